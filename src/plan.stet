@@ -1,0 +1,57 @@
+// Geometry on the floor plan. It is exact, so rounding never decides whether a route is refused.
+
+import ./layout { Position }
+
+// x runs along the joists and y across them.
+pub data Point { x_mm: Position, y_mm: Position }
+
+// A rectangle that includes its edges.
+pub data Area { x_from: Position, x_to: Position, y_from: Position, y_to: Position }
+
+pub fn Area.has(self, point: Point) -> Bool {
+  @x_from <= point.x_mm <= @x_to and @y_from <= point.y_mm <= @y_to
+}
+
+pub fn Area.meets(self, other: Area) -> Bool {
+  @x_from <= other.x_to
+    and other.x_from <= @x_to
+    and @y_from <= other.y_to
+    and other.y_from <= @y_to
+}
+
+// The sign says which side of the line through `from` and `to` the position is on.
+fn side(from: Point, to: Point, x: Position, y: Position) -> Int {
+  (to.x_mm - from.x_mm) * (y - from.y_mm) - (to.y_mm - from.y_mm) * (x - from.x_mm)
+}
+
+// Returns true if no part of the straight line from `from` to `to` is in the area or on its edge.
+pub fn Area.is_clear_of(self, from: Point, to: Point) -> Bool {
+  bounds = Area {
+    x_from: min(from.x_mm, to.x_mm),
+    x_to: max(from.x_mm, to.x_mm),
+    y_from: min(from.y_mm, to.y_mm),
+    y_to: max(from.y_mm, to.y_mm),
+  }
+
+  if not @meets(bounds) { return true }
+
+  // Otherwise, the line misses only if all four corners are on one side of it.
+  a = side(from, to, @x_from, @y_from)
+  b = side(from, to, @x_from, @y_to)
+  c = side(from, to, @x_to, @y_from)
+  d = side(from, to, @x_to, @y_to)
+  (a > 0 and b > 0 and c > 0 and d > 0) or (a < 0 and b < 0 and c < 0 and d < 0)
+}
+
+// Says whether someone is in the area after going `part / whole` of the way from `from` to `to`.
+pub spec fn is_inside_after(area: Area, from: Point, to: Point, part: Int, whole: Int) -> Bool {
+  x = from.x_mm * whole + (to.x_mm - from.x_mm) * part
+  y = from.y_mm * whole + (to.y_mm - from.y_mm) * part
+  area.x_from * whole <= x <= area.x_to * whole and area.y_from * whole <= y <= area.y_to * whole
+}
+
+// Someone who follows a clear line is never in the area, at any fraction of the way.
+pub proof fn clear_line_never_enters(area: Area, from: Point, to: Point, part: Int, whole: Int) {
+  require 0 <= part <= whole, whole > 0, area.is_clear_of(from, to)
+  claim not is_inside_after(area, from, to, part, whole)
+}
