@@ -1,0 +1,156 @@
+// A floor as the framer describes it, and where its walls and joists go.
+
+import json { Json }
+import ./layout { Position }
+import ./plan { Area, Point }
+
+// These ranges only keep the arithmetic finite. They take in every building material.
+pub type Length = Position where it >= 1, "must be at least 1 mm"
+pub type Modulus = F64 where 0 <= it <= 1e7, "must be 0 to 10,000,000"
+pub type Stiffness = F64 where 1 <= it <= 1e7, "must be 1 to 10,000,000"
+pub type Density = F64 where 1 <= it <= 1e5, "must be 1 to 100,000"
+pub type AreaMass = F64 where 0 <= it <= 1e5, "must be 0 to 100,000"
+pub type Damping = F64 where 0 <= it < 100, "must be at least 0 and under 100"
+
+pub type Spans = List<Length>
+  where not it.is_empty(), "needs at least one span",
+    it.sum(span => F64(span)) <= 1e6, "can't add up to more than 1,000,000 mm"
+
+pub data Joists is Json {
+  width_mm: Length,
+  depth_mm: Length,
+  max_spacing_mm: Length,  // from centre to centre
+  e_n_mm2: Stiffness,
+  g_n_mm2: Stiffness,
+  density_kg_m3: Density,
+}
+
+// Decking or a topping. It bends by itself, with no composite action with what's under it.
+pub data Layer is Json {
+  thickness_mm: Length,
+  density_kg_m3: Density,
+  e_n_mm2: Modulus,
+  g_n_mm2: Modulus = 0,
+}
+
+pub type Decking = Layer where it.e_n_mm2 >= 1, "needs an e_n_mm2 of at least 1"
+
+// Rows of crossed struts, each from the top of one joist to the bottom of the next.
+pub data Bracing is Json {
+  rows_x_mm: List<Position>,
+  width_mm: Length,
+  depth_mm: Length,
+  e_n_mm2: Stiffness,
+  density_kg_m3: Density,
+  slip_n_mm: Stiffness,  // the stiffness of the fasteners at each end of a strut
+}
+
+pub type Plies = Int where 1 <= it <= 100
+
+// A stair opening. A trimmer joist runs along each side, and a header carries the cut joists at
+// each end.
+pub data Opening is Json {
+  x_mm: Position,
+  y_mm: Position,
+  length_mm: Length,
+  width_mm: Length,
+  plies: Plies = 1,  // how many joists, side by side, make up each trimmer and header
+} where x_mm + length_mm <= 1_000_000 and y_mm + width_mm <= 1_000_000, "lies outside the floor"
+
+pub fn Opening.area(self) -> Area {
+  Area { x_from: @x_mm, x_to: @x_mm + @length_mm, y_from: @y_mm, y_to: @y_mm + @width_mm }
+}
+
+// Whether the two outermost joists rest on walls along their length.
+pub type Sides = supported | free
+
+pub data Floor is Json {
+  spans_mm: Spans,
+  width_mm: Length,
+  sides: Sides,
+  damping_percent: Damping,
+  joists: Joists,
+  decking: Decking,
+  topping: Layer? = none,
+  bracing: Bracing? = none,
+  extra_mass_kg_m2: AreaMass = 0,
+  openings: List<Opening> = [],
+}
+
+pub fn Floor.length_mm(self) -> Position { @spans_mm.sum() }
+
+pub fn Floor.has(self, point: Point) -> Bool {
+  point.x_mm <= @length_mm() and point.y_mm <= @width_mm
+}
+
+// Returns the x of each wall that carries the joists.
+pub fn Floor.walls(self) -> List<Position> {
+  List.filled_by(@spans_mm.size + 1, count => @spans_mm[..count].sum())
+}
+
+// Returns the y of each joist.
+pub fn Floor.joist_lines(self) -> List<Position> {
+  claim result.size >= 2 and result[0] == 0 and result[result.size - 1] == @width_mm
+  claim every i in 1..result.size { 0 < result[i] - result[i - 1] <= @joists.max_spacing_mm }
+
+  var trimmers = List<Position>()
+  for opening in @openings {
+    trimmers.extend([opening.area().y_from, opening.area().y_to])
+  }
+
+  layout.spread(@width_mm, trimmers, @joists.max_spacing_mm)
+}
+
+// Returns how many pieces of timber lie side by side in the joist at `y`.
+pub fn Floor.plies_at(self, y: Position) -> Int {
+  var plies = 1
+  for opening in @openings {
+    if y == opening.area().y_from or y == opening.area().y_to { plies = max(plies, opening.plies) }
+  }
+
+  plies
+}
+
+// Why a floor can't be built. Openings are numbered from 1.
+pub type Fault =
+  | opening_outside(Int)
+  | openings_touch(Int, Int)
+  | joists_overlap(Position, Position)
+  | bracing_outside(Position)
+  | bracing_repeats(Position)
+
+pub Fault is Shown {
+  fn text(self) -> Text {
+    match self {
+      :opening_outside(number) => "opening {number} lies outside the floor"
+      :openings_touch(first, second) =>
+        "openings {first} and {second} touch or overlap, so enter them as one"
+      :joists_overlap(first, second) => "the joists at y = {first} and {second} mm would overlap"
+      :bracing_outside(x) => "the bracing at x = {x} mm lies outside the floor"
+      :bracing_repeats(x) => "the bracing at x = {x} mm is listed twice"
+    }
+  }
+}
+
+pub fn Floor.check(self) {
+  for i, opening in @openings {
+    area = opening.area()
+    if not @has(Point { x_mm: area.x_to, y_mm: area.y_to }) { fail Fault.opening_outside(i + 1) }
+    if @openings[..i].find_where(other => other.area().meets(area)) is some(earlier) {
+      fail Fault.openings_touch(earlier + 1, i + 1)
+    }
+  }
+
+  lines = @joist_lines()
+  for i in 1..lines.size {
+    timber = (@plies_at(lines[i - 1]) + @plies_at(lines[i])) * @joists.width_mm
+    if 2 * (lines[i] - lines[i - 1]) < timber { fail Fault.joists_overlap(lines[i - 1], lines[i]) }
+  }
+
+  if @bracing is some(bracing) {
+    for i, x in bracing.rows_x_mm {
+      if x > @length_mm() { fail Fault.bracing_outside(x) }
+      if bracing.rows_x_mm[..i].has(x) { fail Fault.bracing_repeats(x) }
+    }
+  }
+}

@@ -1,0 +1,39 @@
+import ./samples { room, stairs, struts }
+
+expect room().joist_lines() == [0, 600, 1200, 1800, 2400, 3000]
+expect Floor { ..room(), spans_mm: [4000, 2500] }.walls() == [0, 4000, 6500]
+
+test "an opening gets a trimmer on each side" {
+  floor = Floor { ..room(), openings: [Opening { ..stairs(), plies: 2 }] }
+  expect floor.joist_lines() == [0, 400, 900, 1400, 1933, 2466, 3000]
+  expect floor.joist_lines().map(y => floor.plies_at(y)) == [1, 2, 1, 2, 1, 1, 1]
+}
+
+fn check_openings(openings: [Opening]) { Floor { ..room(), openings }.check() }
+
+test "an opening may reach a wall, but not pass it" {
+  expect check_openings([Opening { ..stairs(), x_mm: 2000, y_mm: 2000 }]) succeeds
+  expect check_openings([Opening { ..stairs(), x_mm: 2001 }]) fails :opening_outside(1)
+  expect check_openings([Opening { ..stairs(), y_mm: 2001 }]) fails :opening_outside(1)
+}
+
+test "openings have to be apart" {
+  expect check_openings([stairs(), Opening { ..stairs(), y_mm: 1400 }]) fails :openings_touch(1, 2)
+  expect check_openings([stairs(), Opening { ..stairs(), y_mm: 1480 }]) succeeds
+}
+
+test "joists need room for their own width" {
+  expect check_openings([Opening { ..stairs(), y_mm: 80 }]) succeeds
+  expect check_openings([Opening { ..stairs(), y_mm: 79 }]) fails :joists_overlap(0, 79)
+  expect check_openings([Opening { ..stairs(), y_mm: 80, plies: 2 }]) fails :joists_overlap(0, 80)
+}
+
+fn check_rows(rows_x_mm: [Position]) {
+  Floor { ..room(), bracing: Bracing { ..struts(), rows_x_mm } }.check()
+}
+
+test "each row of bracing is on the floor, and listed once" {
+  expect check_rows([3000, 1000]) succeeds
+  expect check_rows([4001]) fails :bracing_outside(4001)
+  expect check_rows([2000, 1000, 2000]) fails :bracing_repeats(2000)
+}
