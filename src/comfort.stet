@@ -1,0 +1,71 @@
+// How much a seat moves, and whether that is within the company's limits.
+//
+// Motion is kept in exact thousandths, so the figures that are printed are the ones that are
+// judged.
+
+import json { Json }
+
+type Thousandths = Decimal(3)
+pub type Amount = Thousandths where 0 <= it <= 1_000_000_000
+pub type Limit = Amount where it > 0, "must be above 0"
+
+pub data Motion is Json {
+  peak_acceleration_m_s2: Amount,
+  rms_velocity_mm_s: Amount,  // over the worst second
+  peak_deflection_mm: Amount,
+}
+
+pub data Limits is Json {
+  peak_acceleration_m_s2: Limit? = none,
+  rms_velocity_mm_s: Limit? = none,
+  peak_deflection_mm: Limit? = none,
+}
+
+// Rounds up, so that motion just over a limit can't pass. Returns none if it's out of all range.
+pub fn rounded_up(value: F64) -> Amount? {
+  Amount.of(Thousandths.units(try (value * 1000.0).ceil().to_int()))
+}
+
+pub fn Limits.is_empty(self) -> Bool { self == Limits {} }
+
+// Takes each limit that isn't set here from `general`.
+pub fn Limits.over(self, general: Limits) -> Limits {
+  Limits {
+    peak_acceleration_m_s2: @peak_acceleration_m_s2 else general.peak_acceleration_m_s2,
+    rms_velocity_mm_s: @rms_velocity_mm_s else general.rms_velocity_mm_s,
+    peak_deflection_mm: @peak_deflection_mm else general.peak_deflection_mm,
+  }
+}
+
+pub spec fn is_comfortable(motion: Motion, limits: Limits) -> Bool {
+  (if limits.peak_acceleration_m_s2 is some(limit) { motion.peak_acceleration_m_s2 <= limit })
+    and (if limits.rms_velocity_mm_s is some(limit) { motion.rms_velocity_mm_s <= limit })
+    and (if limits.peak_deflection_mm is some(limit) { motion.peak_deflection_mm <= limit })
+}
+
+// The share of a limit that some motion takes up, in millionths.
+pub type Usage = Int where it >= 0
+pub const full_usage = 1_000_000
+
+fn share_of(amount: Amount, limit: Limit?) -> Usage {
+  claim (result <= full_usage) == if limit is some(most) { amount <= most } else { true }
+
+  most = limit else return 0
+  (amount.units * full_usage).ceil_div(most.units)
+}
+
+// Returns the usage of the limit that the motion comes closest to, or is furthest over.
+pub fn usage(motion: Motion, limits: Limits) -> Usage {
+  claim (result <= full_usage) == is_comfortable(motion, limits)
+
+  acceleration = share_of(motion.peak_acceleration_m_s2, limits.peak_acceleration_m_s2)
+  velocity = share_of(motion.rms_velocity_mm_s, limits.rms_velocity_mm_s)
+  deflection = share_of(motion.peak_deflection_mm, limits.peak_deflection_mm)
+  max(acceleration, max(velocity, deflection))
+}
+
+pub fn percent(share: Usage) -> Int {
+  claim (result <= 100) == (share <= full_usage)
+
+  share.ceil_div(full_usage / 100)
+}
