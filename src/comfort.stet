@@ -5,7 +5,7 @@
 
 import json { Json }
 
-type Thousandths = Decimal(3)
+pub type Thousandths = Decimal(3)
 pub type Amount = Thousandths where 0 <= it <= 1_000_000_000
 pub type Limit = Amount where it > 0, "must be above 0"
 

@@ -1,6 +1,10 @@
 // Values that the tests of several modules start from.
 
+import ./comfort { Limits }
 import ./floor { Bracing, Floor, Joists, Layer, Opening }
+import ./gait { Walker }
+import ./job { Job, Seat, Walk }
+import ./plan { Point }
 
 // A room of 4 m by 3 m, with six joists of 80 by 200 mm under 22 mm boards.
 pub fn room() -> Floor {
@@ -34,5 +38,26 @@ pub fn struts() -> Bracing {
     e_n_mm2: 11000,
     density_kg_m3: 420,
     slip_n_mm: 3000,
+  }
+}
+
+pub fn screed() -> Layer {
+  Layer { thickness_mm: 50, density_kg_m3: 2000, e_n_mm2: 25000 }
+}
+
+pub fn walker_along(corners: [(Int, Int)]) -> Walker {
+  Walker { mass_kg: 75, route: corners.map(((x_mm, y_mm)) => Point { x_mm, y_mm }) }
+}
+
+// One person walks the length of the room, past one seat.
+pub fn small_job() -> Job {
+  Job {
+    floor: room(),
+    seats: [Seat { name: "sofa", x_mm: 2800, y_mm: 1300 }],
+    walks: [Walk { name: "along", walkers: [walker_along([(500, 1800), (3500, 1800)])] }],
+    paces_hz: [2.0],
+    limits: Limits { rms_velocity_mm_s: 4 },
+    modes_up_to_hz: 30,
+    time_step_ms: 2,
   }
 }

@@ -1,0 +1,146 @@
+// The job file: a floor, who walks on it, where people sit, and what could be improved.
+
+import json { Json }
+import ./comfort { Limits, Thousandths }
+import ./floor { Bracing, Damping, Floor, Layer, Length, Opening }
+import ./gait { Pace, Walker }
+import ./layout { Position }
+import ./plan { Point }
+
+pub type Name = Text where not it.is_blank(), "can't be blank"
+
+pub type Hundredths = Decimal(2)
+pub type Euros = Hundredths where it >= 0, "can't be negative"
+pub type TimeStep = Thousandths where 0 < it <= 1_000_000, "must be 0.001 to 1,000,000"
+pub type Cutoff = F64 where 1 <= it <= 10_000, "must be 1 to 10,000"
+
+pub data Seat is Json { name: Name, x_mm: Position, y_mm: Position, limits: Limits = Limits {} }
+
+pub fn Seat.point(self) -> Point { Point { x_mm: @x_mm, y_mm: @y_mm } }
+
+// The walkers of one walk are on the floor together. Each walk starts from a floor at rest.
+pub data Walk is Json { name: Name, walkers: List<Walker> }
+  where not walkers.is_empty(), "needs at least one walker"
+
+// Each part that is given replaces that part of the floor.
+pub data Improvement is Json {
+  name: Name,
+  cost_eur: Euros,
+  joist_depth_mm: Length? = none,
+  bracing: Bracing? = none,
+  topping: Layer? = none,
+  damping_percent: Damping? = none,
+}
+
+pub fn Improvement.applied_to(self, floor: Floor) -> Floor {
+  var improved = copy floor
+  if @joist_depth_mm is some(depth) { improved.joists.depth_mm = depth }
+  if @bracing is some(bracing) { improved.bracing = bracing }
+  if @topping is some(topping) { improved.topping = topping }
+  if @damping_percent is some(damping) { improved.damping_percent = damping }
+  improved
+}
+
+// With no seats, walks or paces, any floor would pass.
+pub type Seats = List<Seat> where not it.is_empty(), "needs at least one seat"
+pub type Walks = List<Walk> where not it.is_empty(), "needs at least one walk"
+pub type Paces = List<Pace> where not it.is_empty(), "needs at least one pace"
+
+pub data Job is Json {
+  floor: Floor,
+  seats: Seats,
+  walks: Walks,
+  paces_hz: Paces,
+  limits: Limits = Limits {},
+  improvements: List<Improvement> = [],
+  modes_up_to_hz: Cutoff = 80,
+  time_step_ms: TimeStep = 0.5,
+}
+
+pub fn Job.limits_at(self, seat: Seat) -> Limits { seat.limits.over(@limits) }
+
+// What the report calls the floor with no improvement.
+pub const unimproved_name = "as designed"
+
+pub data Refusal { reason: Text }
+
+fn refuse(take reason: Text) -> Refusal { Refusal { reason } }
+
+pub spec fn avoids(route: [Point], openings: [Opening]) -> Bool {
+  every i in 1..route.size {
+    every opening in openings { opening.area().is_clear_of(route[i - 1], route[i]) }
+  }
+}
+
+// `who` names the walker in a refusal.
+fn check_route(route: [Point], floor: Floor, who: Str) {
+  claim if succeeds { avoids(route, floor.openings) }
+
+  if route.find_where(point => not floor.has(point)) is some(i) {
+    fail refuse("{who}: point {i + 1} of the route is outside the floor")
+  }
+
+  for i in 1..route.size {
+    (from, to) = (route[i - 1], route[i])
+    if floor.openings.find_where(opening => not opening.area().is_clear_of(from, to)) is some(hit) {
+      fail refuse("{who}: the route crosses or touches opening {hit + 1} after point {i}")
+    }
+  }
+
+  if route.all(point => point == route[0]) { fail refuse("{who}: the route has no length") }
+}
+
+fn Job.check_walks(self) {
+  claim if succeeds { @routes_avoid_openings() }
+
+  for walk in @walks {
+    for i, walker in walk.walkers {
+      check_route(walker.route, @floor, "walk \"{walk.name}\", walker {i + 1}")
+    }
+  }
+}
+
+pub spec fn Job.routes_avoid_openings(self) -> Bool {
+  every walk in @walks {
+    every walker in walk.walkers { avoids(walker.route, @floor.openings) }
+  }
+}
+
+fn Job.check_seat(self, seat: Seat) {
+  who = "seat \"{seat.name}\""
+  if not @floor.has(seat.point()) { fail refuse("{who} is outside the floor") }
+  if @floor.openings.find_where(opening => opening.area().has(seat.point())) is some(i) {
+    fail refuse("{who} is in opening {i + 1}")
+  }
+
+  if @limits_at(seat).is_empty() { fail refuse("{who} has no comfort limit") }
+}
+
+fn Job.check_improvement(self, improvement: Improvement) {
+  who = "improvement \"{improvement.name}\""
+  improved = improvement.applied_to(@floor)
+  if improved == @floor { fail refuse("{who} changes nothing") }
+  improved.check() catch fault { fail refuse("{who}: {fault}") }
+}
+
+// The report tells things apart by name.
+fn check_names(kind: Str, names: [Text]) {
+  var seen = Set<Text>()
+  for name in names {
+    if seen.has(name) { fail refuse("two {kind} are named \"{name}\"") }
+    seen.add(name)
+  }
+}
+
+// Refuses a job whose parts don't fit together.
+pub fn Job.check(self) {
+  claim if succeeds { @routes_avoid_openings() }
+
+  check_names("seats", @seats.map(seat => seat.name))
+  check_names("walks", @walks.map(walk => walk.name))
+  check_names("options", @improvements.map(improvement => improvement.name) + [unimproved_name])
+  @floor.check() catch fault { fail refuse("{fault}") }
+  for seat in @seats { @check_seat(seat) }
+  for improvement in @improvements { @check_improvement(improvement) }
+  @check_walks()
+}

@@ -1,0 +1,76 @@
+import ./samples { room, screed, small_job, stairs, struts, walker_along }
+
+// Returns why a job with stairs is refused after this change, or "accepted".
+fn outcome(change: fn(edit Job)) -> Text {
+  var job = small_job()
+  job.floor.openings = [stairs()]
+  change(edit job)
+  job.check() catch refusal { return refusal.reason }
+  "accepted"
+}
+
+fn outcome_of_route(corners: [(Int, Int)]) -> Text {
+  outcome((edit job) => job.walks.push(Walk {
+    name: "b",
+    walkers: [job.walks[0].walkers[0], walker_along(corners)],
+  }))
+}
+
+test "a route may go around an opening, but not across it" {
+  expect outcome_of_route([(100, 100), (2600, 100), (2600, 2000)]) == "accepted"
+  expect outcome_of_route([(100, 100), (2600, 100), (100, 2000)])
+    == `walk "b", walker 2: the route crosses or touches opening 1 after point 2`
+}
+
+test "a route has to be on the floor, and lead somewhere" {
+  expect outcome_of_route([(0, 3000), (4000, 3000)]) == "accepted"
+  expect outcome_of_route([(0, 3000), (4001, 3000)])
+    == `walk "b", walker 2: point 2 of the route is outside the floor`
+  expect outcome_of_route([(9, 9), (9, 9)]) == `walk "b", walker 2: the route has no length`
+}
+
+test "a seat needs floor under it, and a limit" {
+  expect outcome((edit job) => job.seats[0].y_mm = 3001) == `seat "sofa" is outside the floor`
+  expect outcome((edit job) => job.seats[0].x_mm = 2500) == `seat "sofa" is in opening 1`
+  expect outcome((edit job) => job.limits = Limits {}) == `seat "sofa" has no comfort limit`
+  expect outcome((edit job) => swap(edit job.limits, edit job.seats[0].limits)) == "accepted"
+}
+
+test "a floor that can't be built is refused" {
+  expect outcome((edit job) => job.floor.joists.max_spacing_mm = 50)
+    == "the joists at y = 0 and 50 mm would overlap"
+}
+
+fn outcome_of_improvement(improvement: Improvement) -> Text {
+  outcome((edit job) => job.improvements.push(improvement))
+}
+
+test "an improvement has to change something, and fit the floor" {
+  expect outcome_of_improvement(Improvement { name: "a", cost_eur: 1, joist_depth_mm: 200 })
+    == `improvement "a" changes nothing`
+  bracing = Bracing { ..struts(), rows_x_mm: [5000] }
+  expect outcome_of_improvement(Improvement { name: "a", cost_eur: 1, bracing })
+    == `improvement "a": the bracing at x = 5000 mm lies outside the floor`
+}
+
+test "names can't repeat" {
+  expect outcome((edit job) => job.seats += job.seats) == `two seats are named "sofa"`
+  expect outcome((edit job) => job.walks += job.walks) == `two walks are named "along"`
+  expect outcome_of_improvement(Improvement { name: "as designed", cost_eur: 1, topping: screed() })
+    == `two options are named "as designed"`
+}
+
+test "an improvement replaces just the parts that it gives" {
+  before = Floor { ..room(), bracing: struts(), topping: room().decking }
+  improvement = Improvement {
+    name: "a",
+    cost_eur: 1,
+    joist_depth_mm: 240,
+    topping: screed(),
+    damping_percent: 3,
+  }
+
+  var after = Floor { ..before, topping: screed(), damping_percent: 3 }
+  after.joists.depth_mm = 240
+  expect improvement.applied_to(before) == after
+}
