@@ -1,0 +1,195 @@
+// Models a floor as a grid of beams: the joists, and strips of deck along and across them.
+//
+// Each node can sink, and slope in x and in y. Mass is lumped at the nodes.
+
+import math { tau }
+import ./band { Band }
+import ./eigen { Structure }
+import ./floor { Floor }
+import ./gait { Spot }
+import ./layout { Position }
+import ./section { Section, metres }
+
+const beams_per_span = 12
+const beams_per_wave = 8.0
+
+// The index of each of a node's unknowns, which is none where a wall holds it.
+type Node { sink: Size? = none, slope_x: Size? = none, slope_y: Size? = none }
+
+// nodes[i][j] is at xs[i] on the joist at ys[j].
+pub type Grid { xs: List<Position>, ys: List<Position>, nodes: List<List<Node>>, unknowns: Size }
+
+// Returns a step along the joists that can follow their shortest wave below the cutoff.
+fn step_mm(floor: Floor, cutoff_hz: F64) -> Position {
+  strip = section.of_deck(floor).times(metres(min(floor.joists.max_spacing_mm, floor.width_mm)))
+  beam = section.of_joist(floor.joists).plus(strip)
+  wave_mm = 1000.0 * tau * ((beam.bending / beam.kg_per_m).sqrt() / (tau * cutoff_hz)).sqrt()
+  longest = floor.spans_mm.max() else panic("a floor has a span")
+  (wave_mm / beams_per_wave).to_int_clamped(1, longest.ceil_div(beams_per_span))
+}
+
+fn next_unknown(edit count: Size) -> Size {
+  count += 1
+  count - 1
+}
+
+pub fn Grid.new(floor: Floor, cutoff_hz: F64) -> Grid {
+  walls = floor.walls()
+  xs = layout.spread(floor.length_mm(), walls, step_mm(floor, cutoff_hz))
+  ys = floor.joist_lines()
+
+  var nodes = List.filled(xs.size, List.filled(ys.size, Node {})), unknowns: Size = 0
+  for n in 0..xs.size * ys.size {
+    // Numbering across the shorter direction keeps the matrix's band narrow.
+    (i, j) = if ys.size <= xs.size {
+      (n / ys.size, n % ys.size)
+    } else {
+      (n % xs.size, n / xs.size)
+    }
+
+    is_on_wall = walls.has(xs[i])
+    is_on_side = floor.sides is :supported and (j == 0 or j == ys.size - 1)
+    edit node = nodes[i][j]
+    if not is_on_wall and not is_on_side { node.sink = next_unknown(edit unknowns) }
+    if not is_on_side { node.slope_x = next_unknown(edit unknowns) }
+    if not is_on_wall { node.slope_y = next_unknown(edit unknowns) }
+  }
+
+  Grid { xs, ys, nodes, unknowns }
+}
+
+// A spring stretches by the sum of each unknown times its factor.
+type Spring { stiffness: F64, terms: List<(Size, F64)> }
+
+type Assembly { springs: List<Spring> = [], masses: List<F64> }
+
+fn Assembly.add_spring(edit self, stiffness: F64, terms: [(Size?, F64)]) {
+  free_terms = terms.filter_map(((unknown, factor)) => unknown.map(index => (index, factor)))
+  @springs.push(Spring { stiffness, terms: free_terms })
+}
+
+fn Assembly.add_mass(edit self, node: Node, kg: F64) {
+  if node.sink is some(unknown) { @masses[unknown] += kg }
+}
+
+type Direction = along_x | along_y
+
+// Returns the slope that bends a beam in this direction, and the one that twists it.
+fn Node.slopes(self, direction: Direction) -> (Size?, Size?) {
+  match direction {
+    :along_x => (@slope_x, @slope_y)
+    :along_y => (@slope_y, @slope_x)
+  }
+}
+
+// A beam is three springs: for bending into an arc, for bending into an S, and for twisting.
+fn Assembly.add_beam(
+  edit self,
+  from: Node,
+  to: Node,
+  direction: Direction,
+  length: F64,
+  beam: Section,
+) {
+  (bend_from, twist_from) = from.slopes(direction)
+  (bend_to, twist_to) = to.slopes(direction)
+  @add_spring(beam.bending / length, [(bend_from, -1.0), (bend_to, 1.0)])
+  @add_spring(12.0 * beam.bending / length.powi(3), [
+    (from.sink, 1.0),
+    (to.sink, -1.0),
+    (bend_from, length / 2.0),
+    (bend_to, length / 2.0),
+  ])
+  @add_spring(beam.torsion / length, [(twist_from, -1.0), (twist_to, 1.0)])
+  for node in [from, to] { @add_mass(node, beam.kg_per_m * length / 2.0) }
+}
+
+fn Assembly.structure(self) -> Structure {
+  var reach = 0
+  for spring in @springs {
+    for (row, _) in spring.terms {
+      for (column, _) in spring.terms { reach = max(reach, row - column) }
+    }
+  }
+
+  var stiffness = Band(@masses.size, reach)
+  for spring in @springs {
+    for (row, a) in spring.terms {
+      for (column, b) in spring.terms {
+        if column <= row { stiffness.add(row, column, spring.stiffness * a * b) }
+      }
+    }
+  }
+
+  Structure { stiffness, masses: @masses }
+}
+
+// Adds a beam from node (i, j) to the next one along the joist.
+fn Grid.add_along(self, edit assembly: Assembly, i: Size, j: Size, beam: Section) {
+  assembly.add_beam(@nodes[i][j], @nodes[i + 1][j], :along_x, metres(@xs[i + 1] - @xs[i]), beam)
+}
+
+// Adds a beam from node (i, j) to the next joist.
+fn Grid.add_across(self, edit assembly: Assembly, i: Size, j: Size, beam: Section) {
+  assembly.add_beam(@nodes[i][j], @nodes[i][j + 1], :along_y, metres(@ys[j + 1] - @ys[j]), beam)
+}
+
+fn Grid.add_joists(self, edit assembly: Assembly, floor: Floor) {
+  joist = section.of_joist(floor.joists)
+  for j in 0..@ys.size {
+    for i in 0..@xs.size - 1 { @add_along(edit assembly, i, j, joist) }
+  }
+}
+
+// Each cell of deck becomes a strip on each of its four edges.
+fn Grid.add_deck(self, edit assembly: Assembly, floor: Floor) {
+  whole = section.of_deck(floor)
+  deck = Section { ..whole, kg_per_m: whole.kg_per_m / 2.0 }  // half of the mass for each direction
+  for i in 0..@xs.size - 1 {
+    for j in 0..@ys.size - 1 {
+      for edge in 0..2 {
+        @add_along(edit assembly, i, j + edge, deck.times(metres(@ys[j + 1] - @ys[j]) / 2.0))
+        @add_across(edit assembly, i + edge, j, deck.times(metres(@xs[i + 1] - @xs[i]) / 2.0))
+      }
+    }
+  }
+}
+
+// `floor` has to be the one that the grid was made for.
+pub fn Grid.structure(self, floor: Floor) -> Structure {
+  var assembly = Assembly { masses: List.filled(@unknowns, 0.0) }
+  @add_joists(edit assembly, floor)
+  @add_deck(edit assembly, floor)
+  assembly.structure()
+}
+
+// How much one end of a beam adds to the sinking at some position, by its own sinking and its
+// slope.
+type EndWeight { line: Size, sink: F64, slope: F64 }
+
+// These are the cubic curves that a beam bends in.
+fn end_weights(lines: [Position], mm: F64) -> [EndWeight; 2] {
+  line = lines[1..lines.size - 1].partition_point(inner => F64(inner) <= mm)
+  length = metres(lines[line + 1] - lines[line])
+  t = (mm - F64(lines[line])) / 1000.0 / length
+  s = 1.0 - t
+  [
+    EndWeight { line, sink: s * s * (1.0 + 2.0 * t), slope: length * t * s * s },
+    EndWeight { line: line + 1, sink: t * t * (1.0 + 2.0 * s), slope: -length * t * t * s },
+  ]
+}
+
+// Returns how far the floor sinks at a spot, when its unknowns have the values in `shape`.
+pub fn Grid.sinking_at(self, spot: Spot, shape: [F64]) -> F64 {
+  var total = 0.0
+  for x in end_weights(@xs, spot.x_mm) {
+    for y in end_weights(@ys, spot.y_mm) {
+      node = @nodes[x.line][y.line]
+      if node.sink is some(unknown) { total += x.sink * y.sink * shape[unknown] }
+      if node.slope_x is some(unknown) { total += x.slope * y.sink * shape[unknown] }
+      if node.slope_y is some(unknown) { total += x.sink * y.slope * shape[unknown] }
+    }
+  }
+
+  total
+}
