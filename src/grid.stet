@@ -1,4 +1,5 @@
-// Models a floor as a grid of beams: the joists, and strips of deck along and across them.
+// Models a floor as a grid of beams: joists, headers, bracing, and strips of deck in both
+// directions.
 //
 // Each node can sink, and slope in x and in y. Mass is lumped at the nodes.
 
@@ -13,7 +14,7 @@ import ./section { Section, metres }
 const beams_per_span = 12
 const beams_per_wave = 8.0
 
-// The index of each of a node's unknowns, which is none where a wall holds it.
+// The index of each of a node's unknowns, which is none where a wall holds it or there's no floor.
 type Node { sink: Size? = none, slope_x: Size? = none, slope_y: Size? = none }
 
 // nodes[i][j] is at xs[i] on the joist at ys[j].
@@ -28,6 +29,15 @@ fn step_mm(floor: Floor, cutoff_hz: F64) -> Position {
   (wave_mm / beams_per_wave).to_int_clamped(1, longest.ceil_div(beams_per_span))
 }
 
+// Says whether the middle of these two xs and two ys is over an opening, and not just on its edge.
+fn is_open(floor: Floor, xs: [Position], ys: [Position]) -> Bool {
+  floor.openings.any(opening => {
+    area = opening.area()
+    2 * area.x_from < xs[0] + xs[1] < 2 * area.x_to
+      and 2 * area.y_from < ys[0] + ys[1] < 2 * area.y_to
+  })
+}
+
 fn next_unknown(edit count: Size) -> Size {
   count += 1
   count - 1
@@ -35,7 +45,10 @@ fn next_unknown(edit count: Size) -> Size {
 
 pub fn Grid.new(floor: Floor, cutoff_hz: F64) -> Grid {
   walls = floor.walls()
-  xs = layout.spread(floor.length_mm(), walls, step_mm(floor, cutoff_hz))
+  var fixed = copy walls
+  for opening in floor.openings { fixed.extend([opening.area().x_from, opening.area().x_to]) }
+  if floor.bracing is some(bracing) { fixed.extend(bracing.rows_x_mm) }
+  xs = layout.spread(floor.length_mm(), fixed, step_mm(floor, cutoff_hz))
   ys = floor.joist_lines()
 
   var nodes = List.filled(xs.size, List.filled(ys.size, Node {})), unknowns: Size = 0
@@ -47,6 +60,7 @@ pub fn Grid.new(floor: Floor, cutoff_hz: F64) -> Grid {
       (n % xs.size, n / xs.size)
     }
 
+    if is_open(floor, [xs[i], xs[i]], [ys[j], ys[j]]) { continue }
     is_on_wall = walls.has(xs[i])
     is_on_side = floor.sides is :supported and (j == 0 or j == ys.size - 1)
     edit node = nodes[i][j]
@@ -136,8 +150,49 @@ fn Grid.add_across(self, edit assembly: Assembly, i: Size, j: Size, beam: Sectio
 
 fn Grid.add_joists(self, edit assembly: Assembly, floor: Floor) {
   joist = section.of_joist(floor.joists)
-  for j in 0..@ys.size {
-    for i in 0..@xs.size - 1 { @add_along(edit assembly, i, j, joist) }
+  for j, y in @ys {
+    beam = joist.times(F64(floor.plies_at(y)))
+    for i in 0..@xs.size - 1 {
+      if not is_open(floor, @xs[i..i + 2], [y, y]) { @add_along(edit assembly, i, j, beam) }
+    }
+  }
+}
+
+fn line_at(lines: [Position], at: Position) -> Size {
+  lines.find(at) else panic("the grid has a line at each opening's edges and each row of bracing")
+}
+
+fn Grid.add_headers(self, edit assembly: Assembly, floor: Floor) {
+  for opening in floor.openings {
+    area = opening.area()
+    header = section.of_joist(floor.joists).times(F64(opening.plies))
+    for x in [area.x_from, area.x_to] {
+      for j in line_at(@ys, area.y_from)..line_at(@ys, area.y_to) {
+        @add_across(edit assembly, line_at(@xs, x), j, header)
+      }
+    }
+  }
+}
+
+// The deck holds the tops of the joists apart. So a strut changes length as its two joists sink by
+// different amounts, and as the one at its lower end rolls.
+fn Grid.add_bracing(self, edit assembly: Assembly, floor: Floor) {
+  bracing = floor.bracing else return
+  for x in bracing.rows_x_mm {
+    row = @nodes[line_at(@xs, x)]
+    for j in 0..@ys.size - 1 {
+      if is_open(floor, [x, x], @ys[j..j + 2]) { continue }
+      gap = metres(@ys[j + 1] - @ys[j])
+      strut = section.of_strut(bracing, gap, metres(floor.joists.depth_mm))
+      for lower in [row[j], row[j + 1]] {
+        assembly.add_spring(strut.vertical_n_m, [
+          (row[j].sink, 1.0),
+          (row[j + 1].sink, -1.0),
+          (lower.slope_y, gap),
+        ])
+        assembly.add_mass(lower, strut.kg)
+      }
+    }
   }
 }
 
@@ -147,6 +202,7 @@ fn Grid.add_deck(self, edit assembly: Assembly, floor: Floor) {
   deck = Section { ..whole, kg_per_m: whole.kg_per_m / 2.0 }  // half of the mass for each direction
   for i in 0..@xs.size - 1 {
     for j in 0..@ys.size - 1 {
+      if is_open(floor, @xs[i..i + 2], @ys[j..j + 2]) { continue }
       for edge in 0..2 {
         @add_along(edit assembly, i, j + edge, deck.times(metres(@ys[j + 1] - @ys[j]) / 2.0))
         @add_across(edit assembly, i + edge, j, deck.times(metres(@xs[i + 1] - @xs[i]) / 2.0))
@@ -159,6 +215,8 @@ fn Grid.add_deck(self, edit assembly: Assembly, floor: Floor) {
 pub fn Grid.structure(self, floor: Floor) -> Structure {
   var assembly = Assembly { masses: List.filled(@unknowns, 0.0) }
   @add_joists(edit assembly, floor)
+  @add_headers(edit assembly, floor)
+  @add_bracing(edit assembly, floor)
   @add_deck(edit assembly, floor)
   assembly.structure()
 }

@@ -1,8 +1,8 @@
 // These compare the grid with textbook solutions for beams and plates.
 import math { pi }
 import ./eigen { Mode }
-import ./floor { Layer }
-import ./samples { room, screed }
+import ./floor { Bracing, Layer, Opening }
+import ./samples { room, screed, stairs, struts }
 
 fn modes_of(floor: Floor, cutoff_hz: F64) -> List<Mode> {
   Grid(floor, cutoff_hz).structure(floor).modes_below(cutoff_hz)
@@ -60,4 +60,74 @@ test "a floor on four walls has a plate's frequencies and first shape" {
     found = Grid(floor, 25).sinking_at(Spot { x_mm: x * 1000.0, y_mm: y * 1000.0 }, modes[0].shape)
     expect found.abs().is_near(peak * (pi * x / 4.0).sin() * (pi * y / width).sin(), peak / 200.0)
   }
+}
+
+// Returns how many metres a node sinks under a standing load of one newton on it.
+fn sinking_under_load(floor: Floor, x: Position, y: Position) -> F64 {
+  grid = Grid(floor, 30)
+  unknown = grid.nodes[line_at(grid.xs, x)][line_at(grid.ys, y)].sink else panic("it's on a wall")
+  load = List.filled_by(grid.unknowns, i => if i == unknown { 1.0 } else { 0.0 })
+  grid.structure(floor).stiffness.factored().solve(load)[unknown]
+}
+
+// A floor whose deck is too weak to share a load, and whose joists twist freely.
+fn bare_frame(width_mm: Int) -> Floor {
+  var floor = Floor { ..room(), width_mm, sides: :free }
+  floor.decking.e_n_mm2 = 1
+  floor.joists.g_n_mm2 = 1
+  floor
+}
+
+const joist_bending = 11e9 * 0.08 * 0.008 / 12.0
+
+// The middle joist is cut from the wall to midspan, where its end hangs on the header.
+test "a header carries a cut joist to the trimmers" {
+  plies = each(1, 2)
+  opening = Opening { x_mm: 0, y_mm: 0, length_mm: 2000, width_mm: 1200, plies }
+  found = sinking_under_load(Floor { ..bare_frame(1200), openings: [opening] }, 2000, 600)
+  trimmers = 0.5 * 4.0.powi(3) / (48.0 * joist_bending)
+  header = 1.2.powi(3) / (48.0 * joist_bending)
+  expect is_within(found, (trimmers + header) / F64(plies), 0.1)
+}
+
+// The outer joists are on walls and roll freely, which leaves their lower struts slack. So the
+// middle joist hangs by one strut from the top of each.
+test "bracing shares a load with the joists on either side" {
+  floor = Floor { ..bare_frame(1200), sides: :supported, bracing: struts() }
+  length = 0.6.hypot(0.2)
+  strut = 1.0 / (length / (11e9 * 0.04 * 0.06) + 2.0 / 3e6) * (0.2 / length).powi(2)
+  joist = 48.0 * joist_bending / 4.0.powi(3)
+  expect is_within(sinking_under_load(floor, 2000, 600), 1.0 / (joist + 2.0 * strut), 0.1)
+}
+
+test "bracing doesn't resist a floor that tilts as a whole" {
+  plain = bare_frame(600)
+  braced = Floor { ..plain, bracing: Bracing { ..struts(), density_kg_m3: 1 } }
+  expect is_within(modes_of(braced, 20)[1].hz, modes_of(plain, 20)[1].hz, 0.1)
+}
+
+test "an opening takes away its deck and cut joists, and adds headers" {
+  floor = Floor { ..room(), sides: :free, openings: [stairs()] }
+  grid = Grid(floor, 30)
+  timber_m = 7.0 * 4.0 - 2.0 + 2.0 * 1.0
+  total = timber_m * 420.0 * 0.08 * 0.2 + (12.0 - 2.0) * 53.2
+
+  // The end walls take the mass of half a beam's length each.
+  on_walls_m = metres(grid.xs[1] + 4000 - grid.xs[grid.xs.size - 2]) / 2.0
+  on_walls = on_walls_m * (7.0 * 420.0 * 0.08 * 0.2 + 3.0 * 53.2)
+  expect grid.structure(floor).masses.sum().is_near(total - on_walls, 1e-6)
+}
+
+test "a beam one millimetre long doesn't spoil the modes" {
+  first_hz = [2500, 2501].map(x => {
+    floor = Floor {
+      ..room(),
+      openings: [stairs()],
+      bracing: Bracing { ..struts(), rows_x_mm: [x] },
+    }
+
+    modes_of(floor, 20)[0].hz
+  })
+
+  expect is_within(first_hz[0], first_hz[1], 0.01)
 }

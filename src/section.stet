@@ -1,6 +1,6 @@
 // The stiffness and mass of a floor's members, in newtons, metres and kilograms.
 
-import ./floor { Floor, Joists, Layer }
+import ./floor { Bracing, Floor, Joists, Layer }
 
 pub fn metres(mm: Int) -> F64 { F64(mm) / 1000.0 }
 
@@ -50,4 +50,18 @@ pub fn of_deck(floor: Floor) -> Section {
   bare = of_layer(floor.decking)
     .plus(Section { bending: 0, torsion: 0, kg_per_m: floor.extra_mass_kg_m2 })
   if floor.topping is some(topping) { bare.plus(of_layer(topping)) } else { bare }
+}
+
+pub data Strut { vertical_n_m: F64, kg: F64 }
+
+// Returns one diagonal of cross bracing. Its timber and the fasteners at both ends act in series.
+pub fn of_strut(bracing: Bracing, gap: F64, joist_depth: F64) -> Strut {
+  length = gap.hypot(joist_depth)
+  area = metres(bracing.width_mm) * metres(bracing.depth_mm)
+  axial_n_m =
+    1.0 / (length / (pascals(bracing.e_n_mm2) * area) + 2.0 / (1000.0 * bracing.slip_n_mm))
+  Strut {
+    vertical_n_m: axial_n_m * (joist_depth / length).powi(2),
+    kg: bracing.density_kg_m3 * area * length,
+  }
 }
