@@ -1,0 +1,67 @@
+// Chooses which of a floor's modes to retain, and checks that a time step can follow them.
+
+import ./comfort { Amount }
+import ./eigen { Mode, Structure }
+import ./floor { Floor }
+import ./gait { Spot }
+import ./grid { Grid }
+import ./job { Cutoff, Refusal, TimeStep }
+
+pub type Modes { grid: Grid, retained: List<Mode>, pub readonly damping_ratio: F64 }
+
+fn retained_modes(structure: Structure, cutoff_hz: F64) -> List<Mode> {
+  if structure.count_below(cutoff_hz / 2.0) > 0 { return structure.modes_below(cutoff_hz) }
+
+  var above_first_hz = cutoff_hz
+  while structure.count_below(above_first_hz) == 0 { above_first_hz *= 2.0 }
+  structure.modes_below(2.0 * structure.modes_below(above_first_hz)[0].hz)
+}
+
+// Retains each mode below the cutoff, or below twice the first mode if that is higher. Otherwise a
+// stiff floor would have no modes, and would seem not to move.
+pub fn Modes.of(floor: Floor, cutoff_hz: Cutoff) -> Modes {
+  grid = Grid(floor, cutoff_hz)
+  structure = grid.structure(floor)
+  if structure.masses.all(kg => kg == 0.0) {
+    fail Refusal { reason: "every joist rests on a wall, so there is nothing to vibrate" }
+  }
+
+  retained = retained_modes(structure, cutoff_hz) catch _unstable {
+    fail Refusal { reason: "the floor is unstable, or too flexible to find its modes" }
+  }
+
+  Modes { grid, retained, damping_ratio: floor.damping_percent / 100.0 }
+}
+
+pub fn Modes.frequencies_hz(self) -> List<F64> { @retained.map(mode => mode.hz) }
+
+// Returns each mode's shape at one spot.
+pub fn Modes.shapes_at(self, spot: Spot) -> List<F64> {
+  @retained.map(mode => @grid.sinking_at(spot, mode.shape))
+}
+
+const steps_per_cycle = 10
+
+// The units are microseconds and thousandths of a hertz.
+pub spec fn resolves(step_ms: TimeStep, hz: Amount) -> Bool {
+  10 * step_ms.units * hz.units <= 1_000_000_000
+}
+
+// Refuses a time step that gives a mode, or the heel strike, too few steps in each cycle.
+pub fn check_time_step(step_ms: TimeStep, modes_hz: [Amount]) {
+  claim succeeds == (resolves(step_ms, 40) and every hz in modes_hz { resolves(step_ms, hz) })
+
+  highest_hz: Amount = max(modes_hz.max() else gait.strike_hz, gait.strike_hz)
+  longest_ms = comfort.Thousandths.units(1_000_000_000 / (steps_per_cycle * highest_hz.units))
+  if step_ms > longest_ms {
+    what = if highest_hz > gait.strike_hz {
+      "the retained mode at {highest_hz} Hz"
+    } else {
+      "a heel strike"
+    }
+
+    fail Refusal {
+      reason: "a time step of {step_ms} ms is too coarse for {what}, so set time_step_ms to {longest_ms} or less",
+    }
+  }
+}
