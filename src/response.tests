@@ -1,0 +1,114 @@
+import math { pi }
+import ./floor { Floor }
+import ./samples { room, walker_along }
+
+fn is_within(value: F64, expected: F64, percent: F64) -> Bool {
+  (value / expected).is_near(1, percent / 100.0)
+}
+
+test "at resonance, a mode's acceleration is the force over twice the damping ratio" {
+  var oscillator = Oscillator(8, 0.05, 0.001), peak = 0.0
+  for step in 1..5000 {
+    oscillator.advance((tau * 8.0 * F64(step) * 0.001).sin())
+    peak = max(peak, oscillator.acceleration().abs())
+  }
+
+  expect is_within(peak, 10, 0.1)
+}
+
+test "the RMS velocity is that of the worst second" {
+  var gauge = Gauge { squares: List.filled(4, 0.0) }
+  for velocity in [3.0, 0.0, 0.0, 0.0, 2.0, -2.0, 2.0, -2.0, 0.0, 0.0] {
+    gauge.record(-5, velocity, 7)
+  }
+
+  expect gauge.peaks == Peaks { acceleration: 5, rms_velocity: 2, deflection: 7 }
+}
+
+test "a foot lifts before the next but one lands" {
+  footfall = Footfall(each(1.0, 2.8))
+  expect footfall.duration_s() < 2.0 * footfall.step_s
+}
+
+// A plain version for two joists that act as one beam of 4 m, walked from x = 0.5 to 3.5 m. It
+// takes the first two modes from the textbook, adds up every foot, and integrates in small explicit
+// steps.
+fn plain_peaks(pace: Pace, seat_m: F64) -> Peaks {
+  bending = 2.0 * 11e9 * 0.08 * 0.008 / 12.0 + 0.6 * 4.9e9 * 0.022.powi(3) / 12.0
+  kg_m = 2.0 * 420.0 * 0.08 * 0.2 + 0.6 * (600.0 * 0.022 + 40.0)
+  footfall = Footfall(pace)
+  dt = 0.0001
+  var q = [0.0, 0.0], v = [0.0, 0.0], peaks = Peaks {}, energy: List<F64> = [0.0]
+  for step in 0..45_000 {
+    var acceleration = 0.0, velocity = 0.0, deflection = 0.0
+    for n in 0..2 {
+      k = F64(n + 1) * pi / 4.0
+      omega = k * k * (bending / kg_m).sqrt()
+      var force = 0.0
+      for foot in 0..5 {
+        (x, time) = (0.5 + 0.75 * F64(foot), F64(step) * dt - F64(foot) / pace)
+        if 0.0 < time < 1.5 {
+          force += footfall.heel(time) * (k * x).sin()
+            + footfall.toe(time) * (k * min(x + 0.18, 3.5)).sin()
+        }
+      }
+
+      a = 75.0 * 9.81 * force / (kg_m * 4.0 / 2.0)
+        - 2.0 * 0.02 * omega * v[n]
+        - omega * omega * q[n]
+      v[n] += a * dt
+      q[n] += v[n] * dt
+      acceleration += a * (k * seat_m).sin()
+      velocity += v[n] * (k * seat_m).sin()
+      deflection += q[n] * (k * seat_m).sin()
+    }
+
+    energy.push(energy[step] + velocity * velocity * dt)
+    peaks.acceleration = max(peaks.acceleration, acceleration.abs())
+    peaks.rms_velocity =
+      max(peaks.rms_velocity, (energy[step] - energy[max(step - 10_000, 0)]).sqrt())
+    peaks.deflection = max(peaks.deflection, deflection.abs())
+  }
+
+  peaks
+}
+
+// Along its middle, the modes that twist this floor stay still.
+fn ladder_peaks(walkers: [Walker], pace: Pace, step_s: F64) -> Peaks {
+  modes = Modes.of(Floor { ..room(), width_mm: 600, sides: :free }, 80)
+  simulate_walk(modes, walkers, pace, [Spot { x_mm: 1300, y_mm: 300 }], step_s)[0]
+}
+
+fn walker() -> Walker { walker_along([(500, 300), (3500, 300)]) }
+
+fn expect_close(found: Peaks, expected: Peaks, percent: F64) {
+  expect is_within(found.acceleration, expected.acceleration, percent)
+  expect is_within(found.rms_velocity, expected.rms_velocity, percent)
+  expect is_within(found.deflection, expected.deflection, percent)
+}
+
+test "a walk along a beam agrees with the plain version" {
+  pace = each(1.6, 2.0, 2.3)
+  expect_close(ladder_peaks([walker()], pace, 0.0005), plain_peaks(pace, 1.3), 1)
+}
+
+test "the coarsest time step that is allowed is still close" {
+  expect_close(ladder_peaks([walker()], 2, 0.0018), ladder_peaks([walker()], 2, 0.0002), 3)
+}
+
+test "two walkers in step act as one of twice the weight" {
+  expect_close(
+    ladder_peaks([walker(), walker()], 2, 0.001),
+    ladder_peaks([Walker { ..walker(), mass_kg: 150 }], 2, 0.001),
+    1e-6,
+  )
+}
+
+test "a walker who starts late is followed to the end" {
+  heavy = Walker { ..walker(), mass_kg: 150 }
+  expect_close(
+    ladder_peaks([walker(), Walker { ..heavy, delay_steps: 20 }], 2, 0.001),
+    ladder_peaks([heavy], 2, 0.001),
+    0.01,
+  )
+}
