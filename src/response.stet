@@ -114,6 +114,8 @@ pub fn simulate_walk(
   seats: [Spot],
   step_s: F64,
 ) -> List<Peaks> {
+  claim result.size == seats.size
+
   crossings = walkers.map(walker => Crossing(walker, pace, modes))
   end_s = crossings.map(crossing => crossing.end_s()).max() else panic("a walk has a walker")
   seat_shapes = seats.map(seat => modes.shapes_at(seat))

@@ -1,0 +1,145 @@
+// Tries the floor and each improvement on every walk at every pace, and picks the cheapest that
+// passes.
+
+import parallel
+import ./comfort { Amount, Motion, full_usage, is_comfortable }
+import ./floor { Floor }
+import ./gait { Pace, Spot }
+import ./job { Euros, Job, Refusal, Walk, unimproved_name }
+import ./modes { Modes, check_time_step, resolves }
+import ./response
+
+// The floor as designed, or with one improvement.
+pub data Option { name: Text, cost_eur: Euros, floor: Floor }
+
+fn options_of(job: Job) -> List<Option> {
+  improved = job.improvements.map(improvement => {
+    Option {
+      name: improvement.name,
+      cost_eur: improvement.cost_eur,
+      floor: improvement.applied_to(job.floor),
+    }
+  })
+
+  [Option { name: unimproved_name, cost_eur: 0, floor: job.floor }] + improved
+}
+
+// Indexed by pace, walk and seat, each in the job's order.
+pub type Motions = List<List<List<Motion>>>
+
+pub data Outcome { option: Option, modes_hz: List<Amount>, motions: Motions, passes: Bool }
+
+pub spec fn covers(job: Job, motions: Motions) -> Bool {
+  motions.size == job.paces_hz.size and every at_pace in motions {
+    at_pace.size == job.walks.size and every on_walk in at_pace { on_walk.size == job.seats.size }
+  }
+}
+
+pub spec fn is_always_comfortable(job: Job, motions: Motions) -> Bool {
+  every at_pace in motions {
+    every on_walk in at_pace { suits_every_seat(job, on_walk) }
+  }
+}
+
+spec fn suits_every_seat(job: Job, on_walk: [Motion]) -> Bool {
+  on_walk.size == job.seats.size
+    and every i, seat in job.seats { is_comfortable(on_walk[i], job.limits_at(seat)) }
+}
+
+fn amount(value: F64) -> Amount {
+  comfort.rounded_up(value)
+    else fail Refusal { reason: "the results are out of all range, so check the units" }
+}
+
+fn measure(job: Job, modes: Modes, walk: Walk, pace: Pace) -> List<Motion> {
+  claim if succeeds { result.size == job.seats.size }
+
+  seats = job.seats.map(seat => Spot.at(seat.point()))
+  step_s = F64(job.time_step_ms.units) / 1e6
+  response.simulate_walk(modes, walk.walkers, pace, seats, step_s).map(peaks => {
+    Motion {
+      peak_acceleration_m_s2: amount(peaks.acceleration),
+      rms_velocity_mm_s: amount(1000.0 * peaks.rms_velocity),
+      peak_deflection_mm: amount(1000.0 * peaks.deflection),
+    }
+  })
+}
+
+fn meets_limits(job: Job, on_walk: [Motion]) -> Bool {
+  require on_walk.size == job.seats.size
+  claim result == suits_every_seat(job, on_walk)
+
+  for i, seat in job.seats {
+    if comfort.usage(on_walk[i], job.limits_at(seat)) > full_usage { return false }
+  }
+
+  true
+}
+
+pub spec fn is_sound(job: Job, outcome: Outcome) -> Bool {
+  covers(job, outcome.motions)
+    and outcome.passes == is_always_comfortable(job, outcome.motions)
+    and every hz in outcome.modes_hz { resolves(job.time_step_ms, hz) }
+}
+
+fn assess(job: Job, option: Option) -> Outcome {
+  claim if succeeds { is_sound(job, result) }
+
+  modes = Modes.of(option.floor, job.modes_up_to_hz)
+  modes_hz = modes.frequencies_hz().map(hz => amount(hz))
+  check_time_step(job.time_step_ms, modes_hz)
+  motions =
+    parallel.map(job.paces_hz, pace => job.walks.map(walk => measure(job, modes, walk, pace)))
+  passes = motions.all(at_pace => at_pace.all(on_walk => meets_limits(job, on_walk)))
+  Outcome { option, modes_hz, motions, passes }
+}
+
+pub spec fn is_cheapest_pass(outcomes: [Outcome], choice: Size?) -> Bool {
+  match choice {
+    some(best) => best < outcomes.size and outcomes[best].passes and every other in outcomes {
+      if other.passes { outcomes[best].option.cost_eur <= other.option.cost_eur }
+    }
+    none => every outcome in outcomes { not outcome.passes }
+  }
+}
+
+// A tie goes to the one that is listed first.
+fn cheapest_pass(outcomes: [Outcome]) -> Size? {
+  claim is_cheapest_pass(outcomes, result)
+
+  var best: Size? = none
+  for i, outcome in outcomes {
+    invariant is_cheapest_pass(outcomes[..i], best)
+
+    if not outcome.passes { continue }
+    if best is some(rival) and outcomes[rival].option.cost_eur <= outcome.option.cost_eur {
+      continue
+    }
+
+    best = i
+  }
+
+  best
+}
+
+// The first outcome is that of the floor as designed, and `best` is the index of the one to build.
+pub data Study { outcomes: List<Outcome>, best: Size? }
+
+pub fn run(job: Job) -> Study {
+  claim if succeeds { job.routes_avoid_openings() }
+  claim if succeeds { result.outcomes.size == job.improvements.size + 1 }
+  claim if succeeds {
+    every outcome in result.outcomes { is_sound(job, outcome) }
+  }
+
+  claim if succeeds { is_cheapest_pass(result.outcomes, result.best) }
+
+  job.check()
+  outcomes = parallel.map(options_of(job), option => {
+    assess(job, option) catch refusal {
+      fail Refusal { reason: "option \"{option.name}\": {refusal.reason}" }
+    }
+  })
+
+  Study { outcomes, best: cheapest_pass(outcomes) }
+}
