@@ -15,6 +15,15 @@ pub data Motion is Json {
   peak_deflection_mm: Amount,
 }
 
+// Returns the larger of each measure.
+pub fn Motion.envelope(self, other: Motion) -> Motion {
+  Motion {
+    peak_acceleration_m_s2: max(@peak_acceleration_m_s2, other.peak_acceleration_m_s2),
+    rms_velocity_mm_s: max(@rms_velocity_mm_s, other.rms_velocity_mm_s),
+    peak_deflection_mm: max(@peak_deflection_mm, other.peak_deflection_mm),
+  }
+}
+
 pub data Limits is Json {
   peak_acceleration_m_s2: Limit? = none,
   rms_velocity_mm_s: Limit? = none,

@@ -1,0 +1,45 @@
+import ./job { Walk }
+import ./samples { small_job }
+import ./study { Option }
+
+fn motion(acceleration: Amount, velocity: Amount) -> Motion {
+  Motion {
+    peak_acceleration_m_s2: acceleration,
+    rms_velocity_mm_s: velocity,
+    peak_deflection_mm: 0.1,
+  }
+}
+
+// The sofa's limit is 4 mm/s, and the desk's is 2.
+fn sample() -> OptionSummary {
+  var job = Job { ..small_job(), paces_hz: [1.8, 2.0] }
+  job.seats.push(Seat { name: "desk", x_mm: 1, y_mm: 1, limits: Limits { rms_velocity_mm_s: 2 } })
+  job.walks.push(Walk { ..job.walks[0], name: "back" })
+  motions: study.Motions = [
+    [[motion(0.9, 1), motion(0.1, 1)], [motion(0.1, 5), motion(0.1, 1)]],
+    [[motion(0.1, 5.001), motion(0.1, 1)], [motion(0.1, 1), motion(0.2, 3)]],
+  ]
+
+  option = Option { name: "a", cost_eur: 0, floor: job.floor }
+  summarize_option(job, Outcome { option, modes_hz: [9], motions, passes: false })
+}
+
+fn brief(reading: Reading) -> Text {
+  "{reading.seat} {reading.walk} {reading.pace_hz} {reading.percent_of_limit}"
+}
+
+test "the troublesome pace is the one furthest over a limit, and not the one with most motion" {
+  expect brief(sample().worst) == "desk back 2 150"
+}
+
+test "each seat has its own worst reading, and the largest of each measure" {
+  seats = sample().seats
+  expect seats.map(seat => brief(seat.worst)) == ["sofa along 2 126", "desk back 2 150"]
+  expect seats.map(seat => seat.peaks) == [motion(0.9, 5.001), motion(0.2, 3)]
+}
+
+test "each pace has its own worst reading" {
+  expect sample().worst_by_pace.map(brief) == ["sofa back 1.8 125", "desk back 2 150"]
+}
+
+expect sample().joists_y_mm.size == 6 and sample().widest_spacing_mm == 600
