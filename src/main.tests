@@ -1,0 +1,73 @@
+// These tests run the real main on a simulated machine.
+import server/scenarios { CommandResult, run_command }
+
+const sample_job = """
+  \{"floor": \{"spans_mm": [4000], "width_mm": 1800, "sides": "supported", "damping_percent": 2,
+    "joists": \{"width_mm": 80, "depth_mm": 200, "max_spacing_mm": 625,
+      "e_n_mm2": 11000, "g_n_mm2": 690, "density_kg_m3": 420},
+    "decking": \{"thickness_mm": 22, "density_kg_m3": 600, "e_n_mm2": 4900},
+    "openings": [\{"x_mm": 0, "y_mm": 0, "length_mm": 1000, "width_mm": 600}]},
+  "seats": [\{"name": "Küche", "x_mm": 2000, "y_mm": 1200}],
+  "walks": [\{"name": "in", "walkers": [\{"mass_kg": 75,
+    "route": [\{"x_mm": 1500, "y_mm": 900}, \{"x_mm": 2500, "y_mm": 900}]}]}],
+  "paces_hz": [1.8, 2.2],
+  "limits": \{"peak_deflection_mm": 0.7},
+  "improvements": [\{"name": "deeper", "cost_eur": 120.50, "joist_depth_mm": 260}],
+  "modes_up_to_hz": 30, "time_step_ms": 2}
+  """
+
+fn with_tool(scene: fn()) {
+  files: [(Str, [u8])] = [("job.json", sample_job)]
+  scenarios.run(main, autostart: false, files: files, scene)
+}
+
+// Runs the sample job with one piece of its text replaced.
+fn run_changed(from: Str, to: Str) -> CommandResult {
+  expect sample_job.contains(from)
+  run_command("-", input: sample_job.replace(from, to))
+}
+
+fn refused(reason: Str) -> CommandResult {
+  CommandResult { exit_code: 2, stderr: "footsteps: {reason}\n" }
+}
+
+test "the result is written as JSON" with scenarios {
+  with_tool(() => {
+    ran = run_command("job.json")
+    expect ran.exit_code == 0 and ran.stderr == ""
+    found = json.decode_strict<Summary>(ran.stdout)
+    expect found.recommended == "deeper"
+    expect found.options.map(option => option.passes) == [false, true]
+    expect found.options[1].cost_eur == 120.5
+  })
+}
+
+test "it exits with 1 if nothing passes" with scenarios {
+  with_tool(() => expect run_changed("0.7", "0.01").exit_code == 1)
+}
+
+test "a route across the stairs, and a coarse time step, are refused" with scenarios {
+  with_tool(() => {
+    expect run_changed(`"x_mm": 1500, "y_mm": 900`, `"x_mm": 100, "y_mm": 100`)
+      == refused(`walk "in", walker 1: the route crosses or touches opening 1 after point 1`)
+    expect run_changed(`"time_step_ms": 2`, `"time_step_ms": 20`) == refused(
+      `option "as designed": a time step of 20.000 ms is too coarse for a heel strike, so set time_step_ms to 2.500 or less`
+    )
+  })
+}
+
+test "a mistake in the file is refused, with its place" with scenarios {
+  with_tool(() => {
+    expect run_changed("[1.8, 2.2]", "[]") == refused("paces_hz: line 9: needs at least one pace")
+    expect run_changed("2.2]", "132]")
+      == refused("paces_hz[1]: line 9: must be a walking pace, from 1 to 2.8 steps a second")
+    expect run_changed("[4000]", "[4.2]")
+      == refused("floor.spans_mm[0]: line 1: must be a whole number")
+    expect run_changed("peak_deflection", "peak_defection") == refused(
+      "limits.peak_defection_mm: line 10: peak_defection_mm isn't allowed here. Did you mean peak_deflection_mm?"
+    )
+    expect run_command("-", input: "") == refused("line 1: must be JSON, but is empty")
+    expect run_command("none.json") == refused(`"none.json": no such file or folder`)
+    expect run_command("").exit_code == 2
+  })
+}
