@@ -1,4 +1,4 @@
-// footsteps JOB
+// footsteps [--json] JOB
 //
 // Exits with 0 if the floor or an improvement passes, 1 if nothing does, and 2 if the job is
 // refused.
@@ -9,12 +9,14 @@ import json
 import scan
 import system
 import ./job { Job, Refusal }
+import ./report
 import ./study
 import ./summary { Summary }
 
 // Walks people across a timber floor, and finds the cheapest improvement that keeps its seats calm.
 data Options {
   job: cli.FileOrDash,  // a JSON file, or - for standard input
+  json: Bool,           // print JSON in place of the report
 }
 
 Options is cli.Cli { job as "JOB" }
@@ -46,6 +48,6 @@ fn main() -> u8 {
     }
   }
 
-  Console.print(json.pretty(json.encode(found)))
+  Console.print(if options.json { json.pretty(json.encode(found)) } else { report.text(found) })
   if found.recommended is none { 1 } else { 0 }
 }

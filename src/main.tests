@@ -33,7 +33,7 @@ fn refused(reason: Str) -> CommandResult {
 
 test "the result is written as JSON" with scenarios {
   with_tool(() => {
-    ran = run_command("job.json")
+    ran = run_command("job.json --json")
     expect ran.exit_code == 0 and ran.stderr == ""
     found = json.decode_strict<Summary>(ran.stdout)
     expect found.recommended == "deeper"
@@ -42,8 +42,26 @@ test "the result is written as JSON" with scenarios {
   })
 }
 
-test "it exits with 1 if nothing passes" with scenarios {
-  with_tool(() => expect run_changed("0.7", "0.01").exit_code == 1)
+fn last_line(ran: CommandResult) -> (Int, Text) {
+  (Int(ran.exit_code), ran.stdout.lines().last() else "")
+}
+
+test "the report ends with what to build, and exits with 1 if nothing passes" with scenarios {
+  with_tool(() => {
+    expect last_line(run_command("job.json"))
+      == (0, `The cheapest improvement that passes is "deeper", for 120.50 €.`)
+    expect last_line(run_changed("0.7", "7"))
+      == (0, "The floor passes as designed, and needs no improvement.")
+    (exit_code, line) = last_line(run_changed("0.7", "0.01"))
+    expect exit_code == 1 and line.starts_with(`Nothing passes. The closest is "deeper", at `)
+  })
+}
+
+test "a name can't send control codes to the terminal" with scenarios {
+  with_tool(() => {
+    ran = run_changed(each("deeper", "Küche"), `a\u001b[2J`)
+    expect ran.exit_code == 0 and not ran.stdout.bytes.has(27)
+  })
 }
 
 test "a route across the stairs, and a coarse time step, are refused" with scenarios {

@@ -1,0 +1,105 @@
+// Writes a summary for people to read.
+
+import printf
+import unicode { Align }
+import ./comfort { Amount, Limit }
+import ./job
+import ./summary { OptionSummary, Reading, SeatSummary, Summary }
+
+// The first column is a name and the rest are figures, apart from any at the end that are words.
+fn table_of(rows: [List<Text>], figures: Size) -> Text {
+  unicode.format_table(rows, [Align.left] + List.filled(figures, Align.right))
+}
+
+fn percent_text(reading: Reading) -> Text { "{reading.percent_of_limit}%" }
+
+fn hz_text(hz: Amount) -> Text { "{(F64(hz.units) / 1000.0).to_fixed(1)} Hz" }
+
+fn pace_text(reading: Reading) -> Text {
+  pace = reading.pace_hz
+  if pace == pace.round() { pace.to_fixed(1) } else { "{pace}" }
+}
+
+fn verdict(option: OptionSummary) -> Str {
+  if option.passes { "passes" } else { "fails" }
+}
+
+fn against(amount: Amount, limit: Limit?) -> Text {
+  most = limit else return "{amount}"
+  "{amount} {if amount <= most { "≤" } else { ">" }} {most}"
+}
+
+fn seat_row(seat: SeatSummary) -> List<Text> {
+  [
+    seat.worst.seat,
+    against(seat.peaks.peak_acceleration_m_s2, seat.limits.peak_acceleration_m_s2),
+    against(seat.peaks.rms_velocity_mm_s, seat.limits.rms_velocity_mm_s),
+    against(seat.peaks.peak_deflection_mm, seat.limits.peak_deflection_mm),
+    percent_text(seat.worst),
+    "{pace_text(seat.worst)} Hz",
+    seat.worst.walk,
+  ]
+}
+
+fn details(option: OptionSummary) -> Text {
+  heading: List<Text> = [
+    "Seat", "Peak m/s²", "RMS mm/s", "Peak mm", "Of limit", "Worst pace", "Worst walk",
+  ]
+  modes = option.modes_hz
+  """
+    {printf.replace_control_chars(option.name)}: {verdict(option)}
+    {option.joists_y_mm.size} joists, at most {option.widest_spacing_mm} mm apart. {modes.size.with_noun("mode", "modes")} retained, up to {hz_text(modes[modes.size - 1])}.
+    {table_of([heading] + option.seats.map(seat_row), 5)}
+    """
+}
+
+fn pace_table(options: [OptionSummary]) -> Text {
+  var heading: List<Text> = ["Pace, Hz"]
+  heading += options[0].worst_by_pace.map(pace_text)
+  rows = options.map(option => [option.name] + option.worst_by_pace.map(percent_text))
+  "The worst seat's share of its limit, at each pace\n"
+    + table_of([heading] + rows, heading.size - 1)
+}
+
+fn comparison(options: [OptionSummary]) -> Text {
+  var rows: List<List<Text>> = [
+    ["Option", "Cost, €", "First mode", "Of limit", "Troublesome pace", "Worst seat", "Result"],
+  ]
+  for option in options {
+    rows.push([
+      option.name,
+      "{option.cost_eur}",
+      hz_text(option.modes_hz[0]),
+      percent_text(option.worst),
+      "{pace_text(option.worst)} Hz",
+      option.worst.seat,
+      verdict(option),
+    ])
+  }
+
+  table_of(rows, 4)
+}
+
+fn conclusion(found: Summary) -> Text {
+  if found.recommended is none {
+    closest = found.options.min_by(option => option.worst.percent_of_limit)
+      else panic("there's always the floor as designed")
+    return "Nothing passes. The closest is \"{closest.name}\", at {percent_text(closest.worst)} of a limit."
+  }
+
+  best = found.options.first_where(option => found.recommended == option.name)
+    else panic("the recommended option is listed")
+  if best.name == job.unimproved_name {
+    return "The floor passes as designed, and needs no improvement."
+  }
+
+  "The cheapest improvement that passes is \"{best.name}\", for {best.cost_eur} €."
+}
+
+pub fn text(found: Summary) -> Text {
+  var parts = found.options.map(details)
+  parts.push(pace_table(found.options))
+  parts.push(comparison(found.options))
+  parts.push(printf.replace_control_chars(conclusion(found)))
+  parts.join("\n")
+}
