@@ -57,6 +57,16 @@ test "the report ends with what to build, and exits with 1 if nothing passes" wi
   })
 }
 
+test "the report warns of a resonant pace that wasn't tested" with scenarios {
+  with_tool(() => {
+    expect not run_command("job.json").stdout.contains("Not tested")
+
+    // The longer floor's first mode, at 10.7 Hz, is four times a pace that is now in range.
+    longer = sample_job.replace("[4000]", "[7000]").replace("2.2]", "2.8]")
+    expect run_command("-", input: longer).stdout.contains("Not tested: a pace of 2.6")
+  })
+}
+
 test "a name can't send control codes to the terminal" with scenarios {
   with_tool(() => {
     ran = run_changed(each("deeper", "Küche"), `a\u001b[2J`)

@@ -41,6 +41,12 @@ fn seat_row(seat: SeatSummary) -> List<Text> {
   ]
 }
 
+fn resonance_warning(option: OptionSummary) -> Text {
+  paces = option.untested_resonant_paces_hz.map(pace => "{pace.to_fixed(2)} Hz")
+  if paces.is_empty() { return "" }
+  "Not tested: a pace of {paces.join(" or ")} would resonate with this floor, and may be worse.\n"
+}
+
 fn details(option: OptionSummary) -> Text {
   heading: List<Text> = [
     "Seat", "Peak m/s²", "RMS mm/s", "Peak mm", "Of limit", "Worst pace", "Worst walk",
@@ -49,7 +55,7 @@ fn details(option: OptionSummary) -> Text {
   """
     {printf.replace_control_chars(option.name)}: {verdict(option)}
     {option.joists_y_mm.size} joists, at most {option.widest_spacing_mm} mm apart. {modes.size.with_noun("mode", "modes")} retained, up to {hz_text(modes[modes.size - 1])}.
-    {table_of([heading] + option.seats.map(seat_row), 5)}
+    {table_of([heading] + option.seats.map(seat_row), 5)}{resonance_warning(option)}
     """
 }
 

@@ -29,6 +29,7 @@ pub data OptionSummary is Json {
   worst: Reading,
   seats: List<SeatSummary>,
   worst_by_pace: List<Reading>,
+  untested_resonant_paces_hz: List<F64>,
 }
 
 pub data Summary { recommended: Text?, options: List<OptionSummary> }
@@ -74,6 +75,25 @@ fn summarize_seat(job: Job, seat: Seat, readings: [Ranked]) -> SeatSummary {
   SeatSummary { limits: job.limits_at(seat), peaks, worst }
 }
 
+const strong_harmonics = 4
+const close_enough = 0.01
+
+// Returns the paces, between the slowest and the quickest that were tested, at which a harmonic of
+// the footsteps matches a mode and no tested pace comes close. The floor may do worse at those.
+fn untested_resonances(modes_hz: [Amount], tested: [Pace]) -> List<F64> {
+  var paces = List<F64>()
+  for hz in modes_hz {
+    for harmonic in 1..=strong_harmonics {
+      pace = (F64(hz.units) / 1000.0 / F64(harmonic)).round_to(2)
+      is_between = tested.any(other => other < pace) and tested.any(other => other > pace)
+      is_tested = tested.any(other => other.is_near(pace, close_enough * pace))
+      if is_between and not is_tested { paces.push_unique(pace) }
+    }
+  }
+
+  paces.sorted_by(pace => pace)
+}
+
 fn summarize_option(job: Job, outcome: Outcome) -> OptionSummary {
   readings = readings_of(job, outcome)
   joists = outcome.option.floor.joist_lines()
@@ -89,6 +109,7 @@ fn summarize_option(job: Job, outcome: Outcome) -> OptionSummary {
     worst_by_pace: job.paces_hz.map(
       pace => worst_of(readings.filter(ranked => ranked.reading.pace_hz == pace))
     ),
+    untested_resonant_paces_hz: untested_resonances(outcome.modes_hz, job.paces_hz),
   }
 }
 

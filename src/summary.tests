@@ -43,3 +43,9 @@ test "each pace has its own worst reading" {
 }
 
 expect sample().joists_y_mm.size == 6 and sample().widest_spacing_mm == 600
+
+test "a resonance between the tested paces is pointed out" {
+  expect untested_resonances([5.7, 7.6, 8.4, 30], [2.2, 1.8, 2.0]) == [1.9, 2.1]
+  expect untested_resonances([7.6], [1.8, 1.91, 2.0]) == []  // close enough to a tested pace
+  expect untested_resonances([7.6], [2.0, 2.2]) == []        // slower than anyone was asked to walk
+}
