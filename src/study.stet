@@ -83,7 +83,7 @@ pub spec fn is_sound(job: Job, outcome: Outcome) -> Bool {
 }
 
 fn assess(job: Job, option: Option) -> Outcome {
-  claim if succeeds { is_sound(job, result) }
+  claim if succeeds { is_sound(job, result) and identical(result.option, option) }
 
   modes = Modes.of(option.floor, job.modes_up_to_hz)
   modes_hz = modes.frequencies_hz().map(hz => amount(hz))
@@ -128,6 +128,14 @@ pub data Study { outcomes: List<Outcome>, best: Size? }
 pub fn run(job: Job) -> Study {
   claim if succeeds { job.routes_avoid_openings() }
   claim if succeeds { result.outcomes.size == job.improvements.size + 1 }
+  claim if succeeds { result.outcomes[0].option.cost_eur == 0 }
+  claim if succeeds {
+    every i, listed in job.improvements {
+      result.outcomes[i + 1].option.name == listed.name
+        and result.outcomes[i + 1].option.cost_eur == listed.cost_eur
+    }
+  }
+
   claim if succeeds {
     every outcome in result.outcomes { is_sound(job, outcome) }
   }
