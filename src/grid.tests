@@ -1,7 +1,7 @@
 // These compare the grid with textbook solutions for beams and plates.
 import math { pi }
 import ./eigen { Mode }
-import ./floor { Bracing, Layer, Opening }
+import ./floor { Bracing, Layer, Opening, Sides }
 import ./samples { room, screed, stairs, struts }
 
 fn modes_of(floor: Floor, cutoff_hz: F64) -> List<Mode> {
@@ -130,4 +130,34 @@ test "a beam one millimetre long doesn't spoil the modes" {
   })
 
   expect is_within(first_hz[0], first_hz[1], 0.01)
+}
+
+type Tenths = Int where 0 <= it <= 9
+
+test "a floor's mirror image has the same frequencies" (
+  x: Tenths,
+  y: Tenths,
+  row: Tenths,
+  sides: Sides,
+) {
+  opening = Opening { ..stairs(), x_mm: 400 * x, y_mm: 200 * y }
+  floor = Floor {
+    ..room(),
+    spans_mm: [3600, 2000],
+    sides,
+    openings: [opening],
+    bracing: Bracing { ..struts(), rows_x_mm: [600 * row] },
+  }
+
+  mirrored = Floor {
+    ..floor,
+    spans_mm: [2000, 3600],
+    openings: [Opening { ..opening, x_mm: 3600 - opening.x_mm, y_mm: 2000 - opening.y_mm }],
+    bracing: Bracing { ..struts(), rows_x_mm: [5600 - 600 * row] },
+  }
+
+  // The joists' positions are rounded to the millimetre, so the two aren't quite alike.
+  (modes, mirrored_modes) = (modes_of(floor, 25), modes_of(mirrored, 26))
+  expect not modes.is_empty()
+  for i, mode in modes { expect is_within(mode.hz, mirrored_modes[i].hz, 0.2) }
 }
