@@ -10,6 +10,8 @@
 - **Several "spans"** are read as joists that run on unbroken over inner walls.
 - **"Cheapest"** goes by the total price that is listed with each improvement. The program doesn't
   combine improvements or work out prices from quantities.
+- **The spec gives no footfall force.** The one in src/gait.stet is fitted to Young's harmonics and
+  Willford's impulse, which were quoted from memory. An engineer should check them against the guide.
 
 ## Rules that must always hold
 1. An option passes only if every seat meets its limits on every walk at every tested pace.
@@ -18,5 +20,20 @@
    further apart than my maximum.
 4. Nobody is walked across a stair opening.
 5. I never get a result from a time step that is too coarse for the retained modes.
-6. The figures are those of the floor that I described: no mode below the cutoff is missed, and
-   each walker puts their whole weight on it.
+6. The figures are those of the floor that I described: no mode of its grid below the cutoff is
+   missed, and each walker puts their whole weight on it.
+
+## Other rules
+- Motion is rounded up to three decimals before it's judged, and passes if it equals its limit.
+- The floor as designed is an option that costs nothing. Between equal prices, the first listed wins.
+- The troublesome pace is the one at which a seat takes up the largest share of one of its limits.
+- A route or a seat that only touches an opening's edge is refused too, as is one outside the floor.
+- An opening has a trimmer along each side, even against a wall. Between trimmers and the floor's
+  sides, joists are as few as possible and evenly spaced. A trimmer counts as one joist, whatever its
+  plies.
+- Openings that touch each other, joists that would overlap, repeated names and an improvement that
+  changes nothing are refused. So is an unknown field.
+- If any option can't be simulated, as with too coarse a time step, the whole job is refused.
+- The report warns if one of the first four harmonics meets a mode at a pace that lies between the
+  tested ones, and over 1% from each. The warning doesn't change the result.
+- No length, and no total of the spans, may be over 1 km.
