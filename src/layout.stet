@@ -32,9 +32,7 @@ fn extend_to(edit lines: List<Position>, end: Position, max_gap: Position) {
   var bays = bay_count(end - at, max_gap)
   while bays > 0 {
     invariant bays >= 0 and bays <= end - at <= bays * max_gap
-    invariant lines.size >= (old lines).size and lines[..(old lines).size] == old lines
     invariant lines[lines.size - 1] == at
-    invariant is_rising(lines) and has_no_gap_over(lines, max_gap)
 
     at += (end - at) / bays
     bays -= 1

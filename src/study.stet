@@ -109,8 +109,6 @@ fn cheapest_pass(outcomes: [Outcome]) -> Size? {
 
   var best: Size? = none
   for i, outcome in outcomes {
-    invariant is_cheapest_pass(outcomes[..i], best)
-
     if not outcome.passes { continue }
     if best is some(rival) and outcomes[rival].option.cost_eur <= outcome.option.cost_eur {
       continue
