@@ -32,6 +32,8 @@ pub data Limits is Json {
 
 // Rounds up, so that motion just over a limit can't pass. Returns none if it's out of all range.
 pub fn rounded_up(value: F64) -> Amount? {
+  claim if result is some(amount) { F64(amount.units) == (value * 1000.0).ceil() }
+
   Amount.of(Thousandths.units(try (value * 1000.0).ceil().to_int()))
 }
 
@@ -39,6 +41,10 @@ pub fn Limits.is_empty(self) -> Bool { self == Limits {} }
 
 // Takes each limit that isn't set here from `general`.
 pub fn Limits.over(self, general: Limits) -> Limits {
+  claim every motion: Motion {
+    is_comfortable(motion, result) == suits(motion, self, general)
+  }
+
   Limits {
     peak_acceleration_m_s2: @peak_acceleration_m_s2 else general.peak_acceleration_m_s2,
     rms_velocity_mm_s: @rms_velocity_mm_s else general.rms_velocity_mm_s,
@@ -50,6 +56,23 @@ pub spec fn is_comfortable(motion: Motion, limits: Limits) -> Bool {
   (if limits.peak_acceleration_m_s2 is some(limit) { motion.peak_acceleration_m_s2 <= limit })
     and (if limits.rms_velocity_mm_s is some(limit) { motion.rms_velocity_mm_s <= limit })
     and (if limits.peak_deflection_mm is some(limit) { motion.peak_deflection_mm <= limit })
+}
+
+// A seat's own limit counts if it has one, and the general one only if it hasn't.
+pub spec fn is_allowed(amount: Amount, own: Limit?, general: Limit?) -> Bool {
+  match own {
+    some(limit) => amount <= limit
+    none => if general is some(limit) { amount <= limit } else { true }
+  }
+}
+
+// The pass rule for one seat. It doesn't call `Limits.over`, so that it can judge it.
+pub spec fn suits(motion: Motion, own: Limits, general: Limits) -> Bool {
+  is_allowed(
+    motion.peak_acceleration_m_s2, own.peak_acceleration_m_s2, general.peak_acceleration_m_s2,
+  )
+    and is_allowed(motion.rms_velocity_mm_s, own.rms_velocity_mm_s, general.rms_velocity_mm_s)
+    and is_allowed(motion.peak_deflection_mm, own.peak_deflection_mm, general.peak_deflection_mm)
 }
 
 // The share of a limit that some motion takes up, in millionths.

@@ -28,3 +28,13 @@ test "a seat's own limits replace the general ones, one by one" {
     == Limits { peak_acceleration_m_s2: 1, rms_velocity_mm_s: 9, peak_deflection_mm: 2 }
   expect Limits {}.over(general) == general
 }
+
+test "a seat's own limit wins on every measure, whether it's tighter or looser" {
+  general = Limits { peak_acceleration_m_s2: 1, rms_velocity_mm_s: 4, peak_deflection_mm: 2 }
+  own = each(
+    Limits { peak_acceleration_m_s2: 0.5, rms_velocity_mm_s: 3, peak_deflection_mm: 0.2 },
+    Limits { peak_acceleration_m_s2: 5, rms_velocity_mm_s: 30, peak_deflection_mm: 7 },
+  )
+
+  expect own.over(general) == own
+}

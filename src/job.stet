@@ -106,7 +106,14 @@ pub spec fn Job.routes_avoid_openings(self) -> Bool {
   }
 }
 
+// A seat with no limit would pass however much it moved.
+pub spec fn Job.has_limit_at(self, seat: Seat) -> Bool {
+  seat.limits != Limits {} or @limits != Limits {}
+}
+
 fn Job.check_seat(self, seat: Seat) {
+  claim if succeeds { @has_limit_at(seat) }
+
   who = "seat \"{seat.name}\""
   if not @floor.has(seat.point()) { fail refuse("{who} is outside the floor") }
   if @floor.openings.find_where(opening => opening.area().has(seat.point())) is some(i) {
@@ -135,6 +142,9 @@ fn check_names(kind: Str, names: [Text]) {
 // Refuses a job whose parts don't fit together.
 pub fn Job.check(self) {
   claim if succeeds { @routes_avoid_openings() }
+  claim if succeeds {
+    every seat in @seats { @has_limit_at(seat) }
+  }
 
   check_names("seats", @seats.map(seat => seat.name))
   check_names("walks", @walks.map(walk => walk.name))

@@ -2,7 +2,7 @@
 // passes.
 
 import parallel
-import ./comfort { Amount, Motion, full_usage, is_comfortable }
+import ./comfort { Amount, Motion, full_usage, suits }
 import ./floor { Floor }
 import ./gait { Pace, Spot }
 import ./job { Euros, Job, Refusal, Walk, unimproved_name }
@@ -43,7 +43,7 @@ pub spec fn is_always_comfortable(job: Job, motions: Motions) -> Bool {
 
 spec fn suits_every_seat(job: Job, on_walk: [Motion]) -> Bool {
   on_walk.size == job.seats.size
-    and every i, seat in job.seats { is_comfortable(on_walk[i], job.limits_at(seat)) }
+    and every i, seat in job.seats { suits(on_walk[i], seat.limits, job.limits) }
 }
 
 fn amount(value: F64) -> Amount {
@@ -125,6 +125,10 @@ pub data Study { outcomes: List<Outcome>, best: Size? }
 
 pub fn run(job: Job) -> Study {
   claim if succeeds { job.routes_avoid_openings() }
+  claim if succeeds {
+    every seat in job.seats { job.has_limit_at(seat) }
+  }
+
   claim if succeeds { result.outcomes.size == job.improvements.size + 1 }
   claim if succeeds { result.outcomes[0].option.cost_eur == 0 }
   claim if succeeds {
