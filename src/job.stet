@@ -2,7 +2,7 @@
 
 import json { Json }
 import ./comfort { Limits, Thousandths }
-import ./floor { Bracing, Damping, Floor, Layer, Length, Opening }
+import ./floor { Bracing, Damping, Floor, Joists, Layer, Length, Opening }
 import ./gait { Pace, Walker }
 import ./layout { Position }
 import ./plan { Point }
@@ -32,7 +32,19 @@ pub data Improvement is Json {
   damping_percent: Damping? = none,
 }
 
+pub spec fn Improvement.turns(self, before: Floor, after: Floor) -> Bool {
+  identical(after, Floor {
+    ..before,
+    joists: Joists { ..before.joists, depth_mm: @joist_depth_mm else before.joists.depth_mm },
+    bracing: @bracing else before.bracing,
+    topping: @topping else before.topping,
+    damping_percent: @damping_percent else before.damping_percent,
+  })
+}
+
 pub fn Improvement.applied_to(self, floor: Floor) -> Floor {
+  claim @turns(floor, result)
+
   var improved = copy floor
   if @joist_depth_mm is some(depth) { improved.joists.depth_mm = depth }
   if @bracing is some(bracing) { improved.bracing = bracing }
@@ -130,17 +142,34 @@ fn Job.check_improvement(self, improvement: Improvement) {
   improved.check() catch fault { fail refuse("{who}: {fault}") }
 }
 
+pub spec fn are_distinct(names: [Text]) -> Bool {
+  every j in 0..names.size {
+    every i in 0..j { names[i] != names[j] }
+  }
+}
+
 // The report tells things apart by name.
 fn check_names(kind: Str, names: [Text]) {
+  claim succeeds == are_distinct(names)
+
   var seen = Set<Text>()
-  for name in names {
+  for at, name in names {
+    invariant every other: Text { seen.has(other) == names[..at].has(other) }
+
     if seen.has(name) { fail refuse("two {kind} are named \"{name}\"") }
     seen.add(name)
   }
 }
 
+pub spec fn Job.has_distinct_options(self) -> Bool {
+  every j, later in @improvements {
+    later.name != unimproved_name and every i in 0..j { @improvements[i].name != later.name }
+  }
+}
+
 // Refuses a job whose parts don't fit together.
 pub fn Job.check(self) {
+  claim if succeeds { @has_distinct_options() }
   claim if succeeds { @routes_avoid_openings() }
   claim if succeeds {
     every seat in @seats { @has_limit_at(seat) }

@@ -12,7 +12,25 @@ import ./response
 // The floor as designed, or with one improvement.
 pub data Option { name: Text, cost_eur: Euros, floor: Floor }
 
+// The first option is the design itself, for nothing. Each of the others is the design with just
+// one improvement, under that improvement's name and price.
+pub spec fn is_listed_at(job: Job, index: Int, option: Option) -> Bool {
+  if index == 0 {
+    return option.name == unimproved_name
+      and option.cost_eur == 0
+      and identical(option.floor, job.floor)
+  }
+
+  listed = job.improvements.get(index - 1) else return false
+  option.name == listed.name
+    and option.cost_eur == listed.cost_eur
+    and listed.turns(job.floor, option.floor)
+}
+
 fn options_of(job: Job) -> List<Option> {
+  claim result.size == job.improvements.size + 1
+  claim every i, option in result { is_listed_at(job, i, option) }
+
   improved = job.improvements.map(improvement => {
     Option {
       name: improvement.name,
@@ -106,6 +124,11 @@ pub spec fn is_cheapest_pass(outcomes: [Outcome], choice: Size?) -> Bool {
 // A tie goes to the one that is listed first.
 fn cheapest_pass(outcomes: [Outcome]) -> Size? {
   claim is_cheapest_pass(outcomes, result)
+  claim if result is some(best) {
+    every earlier in outcomes[..best] {
+      if earlier.passes { earlier.option.cost_eur > outcomes[best].option.cost_eur }
+    }
+  }
 
   var best: Size? = none
   for i, outcome in outcomes {
@@ -130,14 +153,11 @@ pub fn run(job: Job) -> Study {
   }
 
   claim if succeeds { result.outcomes.size == job.improvements.size + 1 }
-  claim if succeeds { result.outcomes[0].option.cost_eur == 0 }
   claim if succeeds {
-    every i, listed in job.improvements {
-      result.outcomes[i + 1].option.name == listed.name
-        and result.outcomes[i + 1].option.cost_eur == listed.cost_eur
-    }
+    every i, outcome in result.outcomes { is_listed_at(job, i, outcome.option) }
   }
 
+  claim if succeeds { job.has_distinct_options() }
   claim if succeeds {
     every outcome in result.outcomes { is_sound(job, outcome) }
   }

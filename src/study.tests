@@ -115,3 +115,21 @@ test "a route across the stairs is never simulated" {
   job.walks[0].walkers[0] = walker_along([(100, 900), (3000, 900)])
   expect run(job) fails Refusal { .. }
 }
+
+test "each improvement is made to the design, and not on top of the one before" {
+  improvements: List<Improvement> = [
+    Improvement { name: "screed", cost_eur: 2, topping: screed() },
+    Improvement { name: "braced", cost_eur: 3, bracing: struts(), damping_percent: 4 },
+  ]
+
+  job = Job { ..small_job(), improvements }
+  expect run(job).outcomes.map(outcome => outcome.option) == [
+    Option { name: "as designed", cost_eur: 0, floor: job.floor },
+    Option { name: "screed", cost_eur: 2, floor: Floor { ..job.floor, topping: screed() } },
+    Option {
+      name: "braced",
+      cost_eur: 3,
+      floor: Floor { ..job.floor, bracing: struts(), damping_percent: 4 },
+    },
+  ]
+}
