@@ -115,6 +115,9 @@ pub fn simulate_walk(
   step_s: F64,
 ) -> List<Peaks> {
   claim result.size == seats.size
+  claim before Oscillator.new(_, ratio, step) {
+    identical(step, step_s) and identical(ratio, modes.damping_ratio)
+  }
 
   crossings = walkers.map(walker => Crossing(walker, pace, modes))
   end_s = crossings.map(crossing => crossing.end_s()).max() else panic("a walk has a walker")

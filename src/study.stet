@@ -64,13 +64,33 @@ spec fn suits_every_seat(job: Job, on_walk: [Motion]) -> Bool {
     and every i, seat in job.seats { suits(on_walk[i], seat.limits, job.limits) }
 }
 
+// Says that `figure` is `value`, rounded up to three decimals.
+spec fn shows(figure: Amount, value: F64) -> Bool { F64(figure.units) == (value * 1000.0).ceil() }
+
 fn amount(value: F64) -> Amount {
+  claim if succeeds { shows(result, value) }
+
   comfort.rounded_up(value)
     else fail Refusal { reason: "the results are out of all range, so check the units" }
 }
 
+// Says that these are the figures of this walk and pace at the job's seats, simulated at the job's
+// time step.
+spec fn is_measured(job: Job, modes: Modes, walk: Walk, pace: Pace, on_walk: [Motion]) -> Bool {
+  opaque
+  spots = job.seats.map(seat => Spot { x_mm: F64(seat.x_mm), y_mm: F64(seat.y_mm) })
+  seconds = F64(job.time_step_ms.units) / 1_000_000.0
+  simulated = response.simulate_walk(modes, walk.walkers, pace, spots, seconds)
+  on_walk.size == simulated.size and every i, peaks in simulated {
+    shows(on_walk[i].peak_acceleration_m_s2, peaks.acceleration)
+      and shows(on_walk[i].rms_velocity_mm_s, 1000.0 * peaks.rms_velocity)
+      and shows(on_walk[i].peak_deflection_mm, 1000.0 * peaks.deflection)
+  }
+}
+
 fn measure(job: Job, modes: Modes, walk: Walk, pace: Pace) -> List<Motion> {
   claim if succeeds { result.size == job.seats.size }
+  claim if succeeds { is_measured(job, modes, walk, pace, result) }
 
   seats = job.seats.map(seat => Spot.at(seat.point()))
   step_s = F64(job.time_step_ms.units) / 1e6
@@ -81,6 +101,29 @@ fn measure(job: Job, modes: Modes, walk: Walk, pace: Pace) -> List<Motion> {
       peak_deflection_mm: amount(1000.0 * peaks.deflection),
     }
   })
+}
+
+spec fn are_walks_measured(job: Job, modes: Modes, pace: Pace, at_pace: [List<Motion>]) -> Bool {
+  at_pace.size == job.walks.size and every w, on_walk in at_pace {
+    on_walk.size == job.seats.size and is_measured(job, modes, job.walks[w], pace, on_walk)
+  }
+}
+
+fn measure_walks(job: Job, modes: Modes, pace: Pace) -> List<List<Motion>> {
+  claim if succeeds { are_walks_measured(job, modes, pace, result) }
+
+  job.walks.map(walk => measure(job, modes, walk, pace))
+}
+
+spec fn are_all_measured(job: Job, modes: Modes, motions: Motions) -> Bool {
+  motions.size == job.paces_hz.size
+    and every p, at_pace in motions { are_walks_measured(job, modes, job.paces_hz[p], at_pace) }
+}
+
+fn measure_all(job: Job, modes: Modes) -> Motions {
+  claim if succeeds { are_all_measured(job, modes, result) }
+
+  parallel.map(job.paces_hz, pace => measure_walks(job, modes, pace))
 }
 
 fn meets_limits(job: Job, on_walk: [Motion]) -> Bool {
@@ -100,14 +143,24 @@ pub spec fn is_sound(job: Job, outcome: Outcome) -> Bool {
     and every hz in outcome.modes_hz { resolves(job.time_step_ms, hz) }
 }
 
+// Says that an outcome lists just the modes that its floor has at the job's cutoff, and that each
+// of its motions was measured on those.
+pub spec fn is_simulated(job: Job, outcome: Outcome) -> Bool {
+  opaque
+  Modes.of(outcome.option.floor, job.modes_up_to_hz) returns modes
+    and outcome.modes_hz.size == modes.frequencies_hz().size
+    and (every i, hz in modes.frequencies_hz() { shows(outcome.modes_hz[i], hz) })
+    and are_all_measured(job, modes, outcome.motions)
+}
+
 fn assess(job: Job, option: Option) -> Outcome {
   claim if succeeds { is_sound(job, result) and identical(result.option, option) }
+  claim if succeeds { is_simulated(job, result) }
 
   modes = Modes.of(option.floor, job.modes_up_to_hz)
   modes_hz = modes.frequencies_hz().map(hz => amount(hz))
   check_time_step(job.time_step_ms, modes_hz)
-  motions =
-    parallel.map(job.paces_hz, pace => job.walks.map(walk => measure(job, modes, walk, pace)))
+  motions = measure_all(job, modes)
   passes = motions.all(at_pace => at_pace.all(on_walk => meets_limits(job, on_walk)))
   Outcome { option, modes_hz, motions, passes }
 }
@@ -159,7 +212,7 @@ pub fn run(job: Job) -> Study {
 
   claim if succeeds { job.has_distinct_options() }
   claim if succeeds {
-    every outcome in result.outcomes { is_sound(job, outcome) }
+    every outcome in result.outcomes { is_sound(job, outcome) and is_simulated(job, outcome) }
   }
 
   claim if succeeds { is_cheapest_pass(result.outcomes, result.best) }

@@ -1,6 +1,7 @@
+import math { pi, tau }
 import ./comfort { Limits }
-import ./job { Improvement, Seat }
-import ./samples { screed, small_job, stairs, struts, walker_along }
+import ./job { Improvement, Seat, TimeStep }
+import ./samples { room, screed, small_job, stairs, struts, walker_along }
 
 fn deeper(name: Str, cost_eur: Euros, joist_depth_mm: Int) -> Improvement {
   Improvement { name, cost_eur, joist_depth_mm }
@@ -132,4 +133,58 @@ test "each improvement is made to the design, and not on top of the one before" 
       floor: Floor { ..job.floor, bracing: struts(), damping_percent: 4 },
     },
   ]
+}
+
+// Two joists that bend as one beam of 4 m, with a walker and a seat on the line between them.
+fn beam_job() -> Job {
+  Job {
+    ..small_job(),
+    floor: Floor { ..room(), width_mm: 600, sides: :free },
+    seats: [Seat { name: "sofa", x_mm: 1300, y_mm: 300 }],
+    walks: [Walk { name: "along", walkers: [walker_along([(500, 300), (1250, 300)])] }],
+  }
+}
+
+// The walker is heavy, so that three decimals are enough to tell one time step from another.
+test "a walk is simulated at the job's time step, however fine or coarse" {
+  steps: [(TimeStep, F64)] = [(0.05, 0.00005), (0.25, 0.00025), (0.5, 0.0005), (1.5, 0.0015)]
+  var job = Job { ..beam_job(), modes_up_to_hz: 60 }, seen = List<Motion>()
+  job.walks[0].walkers[0].mass_kg = 1000
+  modes = Modes.of(job.floor, 60)
+  for (time_step_ms, step_s) in steps {
+    motion = run(Job { ..job, time_step_ms }).outcomes[0].motions[0][0][0]
+    peaks = response.simulate_walk(
+      modes,
+      job.walks[0].walkers,
+      2,
+      [Spot { x_mm: 1300, y_mm: 300 }],
+      step_s,
+    )[0]
+    expect motion == Motion {
+      peak_acceleration_m_s2: amount(peaks.acceleration),
+      rms_velocity_mm_s: amount(1000.0 * peaks.rms_velocity),
+      peak_deflection_mm: amount(1000.0 * peaks.deflection),
+    }
+
+    expect not seen.has(motion)
+    seen.push(motion)
+  }
+}
+
+// A simply supported beam's nth frequency is n² times its first.
+test "a cutoff above the default retains the beam's higher modes" {
+  bending = 2.0 * 11e9 * 0.08 * 0.008 / 12.0 + 0.6 * 4.9e9 * 0.022.powi(3) / 12.0
+  kg_m = 2.0 * 420.0 * 0.08 * 0.2 + 0.6 * (600.0 * 0.022 + 40.0)
+  first_hz = (pi / 4.0).powi(2) * (bending / kg_m).sqrt() / tau
+  job = Job { ..beam_job(), modes_up_to_hz: 450, time_step_ms: 0.2 }
+  found = run(job).outcomes[0].modes_hz.map(hz => F64(hz.units) / 1000.0)
+  expect 25.0 * first_hz < 450.0 and found.all(hz => hz < 450.0)
+  for n in 1..=5 {
+    expect found.any(hz => (hz / first_hz / F64(n * n)).is_near(1, 0.001))
+  }
+}
+
+test "the time step is checked against the modes that a high cutoff brings in" {
+  expect run(Job { ..beam_job(), modes_up_to_hz: 80, time_step_ms: 1 }) succeeds
+  expect run(Job { ..beam_job(), modes_up_to_hz: 150, time_step_ms: 1 }) fails Refusal { .. }
 }
