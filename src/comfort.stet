@@ -79,7 +79,19 @@ pub spec fn suits(motion: Motion, own: Limits, general: Limits) -> Bool {
 pub type Usage = Int where it >= 0
 pub const full_usage = 1_000_000
 
+// Says that an amount takes up no more than `share` of its limit, if it has one.
+pub spec fn is_within_share(amount: Amount, limit: Limit?, share: Int) -> Bool {
+  if limit is some(most) { amount.units * 1_000_000 <= share * most.units } else { true }
+}
+
+pub spec fn takes_at_most(motion: Motion, limits: Limits, share: Int) -> Bool {
+  is_within_share(motion.peak_acceleration_m_s2, limits.peak_acceleration_m_s2, share)
+    and is_within_share(motion.rms_velocity_mm_s, limits.rms_velocity_mm_s, share)
+    and is_within_share(motion.peak_deflection_mm, limits.peak_deflection_mm, share)
+}
+
 fn share_of(amount: Amount, limit: Limit?) -> Usage {
+  claim every share: Usage { (result <= share) == is_within_share(amount, limit, share) }
   claim (result <= full_usage) == if limit is some(most) { amount <= most } else { true }
 
   most = limit else return 0
@@ -89,6 +101,7 @@ fn share_of(amount: Amount, limit: Limit?) -> Usage {
 // Returns the usage of the limit that the motion comes closest to, or is furthest over.
 pub fn usage(motion: Motion, limits: Limits) -> Usage {
   claim (result <= full_usage) == is_comfortable(motion, limits)
+  claim every share: Usage { (result <= share) == takes_at_most(motion, limits, share) }
 
   acceleration = share_of(motion.peak_acceleration_m_s2, limits.peak_acceleration_m_s2)
   velocity = share_of(motion.rms_velocity_mm_s, limits.rms_velocity_mm_s)
@@ -98,6 +111,7 @@ pub fn usage(motion: Motion, limits: Limits) -> Usage {
 
 pub fn percent(share: Usage) -> Int {
   claim (result <= 100) == (share <= full_usage)
+  claim (result - 1) * 10_000 < share <= result * 10_000
 
   share.ceil_div(full_usage / 100)
 }

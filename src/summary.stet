@@ -5,7 +5,7 @@ import ./comfort { Amount, Limits, Motion, Usage, percent }
 import ./gait { Pace }
 import ./job { Euros, Job, Seat }
 import ./layout
-import ./study { Outcome, Study }
+import ./study { Motions, Outcome, Study, covers }
 
 // One seat, on one walk, at one pace.
 pub data Reading is Json {
@@ -38,7 +38,41 @@ pub Summary is Json { writes_null = true }
 // Readings are ranked by their usage, which is finer than the percentage that they show.
 type Ranked { reading: Reading, usage: Usage }
 
+spec fn usage_at(job: Job, motions: Motions, p: Int, w: Int, s: Int) -> Int {
+  comfort.usage(motions[p][w][s], job.limits_at(job.seats[s]))
+}
+
+// Says that this is the reading of some pace, walk and seat, and that `usage` is its share of a
+// limit.
+spec fn is_genuine(job: Job, motions: Motions, reading: Reading, usage: Int) -> Bool {
+  any p, pace in job.paces_hz {
+    any w, walk in job.walks {
+      any s, seat in job.seats {
+        identical(reading.pace_hz, pace)
+          and reading.walk == walk.name
+          and reading.seat == seat.name
+          and reading.motion == motions[p][w][s]
+          and usage == usage_at(job, motions, p, w, s)
+          and (reading.percent_of_limit - 1) * 10_000 < usage <= reading.percent_of_limit * 10_000
+      }
+    }
+  }
+}
+
+spec fn has_usage(readings: [Ranked], usage: Int) -> Bool {
+  any ranked in readings { ranked.usage == usage }
+}
+
 fn readings_of(job: Job, outcome: Outcome) -> List<Ranked> {
+  proved require covers(job, outcome.motions)
+  claim every ranked in result {
+    is_genuine(job, outcome.motions, ranked.reading, ranked.usage)
+  }
+
+  claim every p in 0..job.paces_hz.size, w in 0..job.walks.size, s in 0..job.seats.size {
+    has_usage(result, usage_at(job, outcome.motions, p, w, s))
+  }
+
   var readings = List<Ranked>()
   for p, pace_hz in job.paces_hz {
     for w, walk in job.walks {
@@ -63,6 +97,10 @@ fn readings_of(job: Job, outcome: Outcome) -> List<Ranked> {
 
 // A tie goes to the earliest pace, then walk, then seat.
 fn worst_of(readings: [Ranked]) -> Reading {
+  claim any worst in readings {
+    identical(result, worst.reading) and every other in readings { other.usage <= worst.usage }
+  }
+
   worst = readings.min_by(ranked => -ranked.usage) else panic("a job has a pace, a walk and a seat")
   worst.reading
 }
@@ -94,7 +132,20 @@ fn untested_resonances(modes_hz: [Amount], tested: [Pace]) -> List<F64> {
   paces.sorted_by(pace => pace)
 }
 
+// Says that no seat, on any walk at any pace, takes up more of a limit than in this reading.
+pub spec fn is_worst(job: Job, motions: Motions, reading: Reading) -> Bool {
+  any usage: Usage {
+    is_genuine(job, motions, reading, usage)
+      and every p in 0..job.paces_hz.size, w in 0..job.walks.size, s in 0..job.seats.size {
+        usage_at(job, motions, p, w, s) <= usage
+      }
+  }
+}
+
 fn summarize_option(job: Job, outcome: Outcome) -> OptionSummary {
+  proved require covers(job, outcome.motions)
+  claim is_worst(job, outcome.motions, result.worst)
+
   readings = readings_of(job, outcome)
   joists = outcome.option.floor.joist_lines()
   OptionSummary {
@@ -114,6 +165,8 @@ fn summarize_option(job: Job, outcome: Outcome) -> OptionSummary {
 }
 
 pub fn Summary.of(job: Job, study: Study) -> Summary {
+  proved require every outcome in study.outcomes { covers(job, outcome.motions) }
+
   Summary {
     recommended: study.best.map(best => study.outcomes[best].option.name),
     options: study.outcomes.map(outcome => summarize_option(job, outcome)),

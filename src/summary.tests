@@ -10,6 +10,11 @@ fn motion(acceleration: Amount, velocity: Amount) -> Motion {
   }
 }
 
+fn summarized(job: Job, motions: Motions) -> OptionSummary {
+  option = Option { name: "a", cost_eur: 0, floor: job.floor }
+  summarize_option(job, Outcome { option, modes_hz: [9], motions, passes: false })
+}
+
 // The sofa's limit is 4 mm/s, and the desk's is 2.
 fn sample() -> OptionSummary {
   var job = Job { ..small_job(), paces_hz: [1.8, 2.0] }
@@ -20,8 +25,7 @@ fn sample() -> OptionSummary {
     [[motion(0.1, 5.001), motion(0.1, 1)], [motion(0.1, 1), motion(0.2, 3)]],
   ]
 
-  option = Option { name: "a", cost_eur: 0, floor: job.floor }
-  summarize_option(job, Outcome { option, modes_hz: [9], motions, passes: false })
+  summarized(job, motions)
 }
 
 fn brief(reading: Reading) -> Text {
@@ -48,4 +52,36 @@ test "a resonance between the tested paces is pointed out" {
   expect untested_resonances([5.7, 7.6, 8.4, 30], [2.2, 1.8, 2.0]) == [1.9, 2.1]
   expect untested_resonances([7.6], [1.8, 1.91, 2.0]) == []  // close enough to a tested pace
   expect untested_resonances([7.6], [2.0, 2.2]) == []        // slower than anyone was asked to walk
+}
+
+// One seat with a limit of 4 mm/s, and its velocity at each of three paces.
+fn worst_among(velocities: [Amount]) -> (Text, Text) {
+  job = Job { ..small_job(), paces_hz: [2.2, 1.8, 2.0] }
+  motions: Motions = velocities.map(velocity => [[motion(0.1, velocity)]])
+  found = summarized(job, motions)
+  (brief(found.worst), brief(found.seats[0].worst))
+}
+
+test "paces that show the same percentage are told apart by their figures" {
+  expect worst_among([5.001, 5.04, 5.039]) == ("sofa along 1.8 126", "sofa along 1.8 126")
+  expect worst_among([5.001, 5.002, 5.003]) == ("sofa along 2 126", "sofa along 2 126")
+}
+
+test "of two paces that are just as bad, the first listed is the troublesome one" {
+  expect worst_among([1, 5, 5]).0 == "sofa along 1.8 125"
+  expect worst_among([5, 5, 1]).0 == "sofa along 2.2 125"
+}
+
+test "a seat's largest velocity and deflection needn't come from its worst reading" {
+  job = Job {
+    ..small_job(),
+    paces_hz: [1.8, 2.0, 2.2],
+    limits: Limits { peak_acceleration_m_s2: 1 },
+  }
+
+  deep = Motion { ..motion(0.1, 1), peak_deflection_mm: 0.7 }
+  motions: Motions = [[[motion(0.1, 8)]], [[motion(0.9, 1)]], [[deep]]]
+  seat = summarized(job, motions).seats[0]
+  expect brief(seat.worst) == "sofa along 2 90"
+  expect seat.peaks == Motion { ..motion(0.9, 8), peak_deflection_mm: 0.7 }
 }
