@@ -35,11 +35,34 @@ fn parse_job(source: [u8]) -> Job {
 }
 
 fn summarize(file: cli.FileOrDash) -> Summary {
+  claim if succeeds { result.is_good_advice() }
+  claim if succeeds {
+    any parse_job(_) returned parsed {
+      any study.run(job) returned studied { identical(job, parsed) and result.tells(job, studied) }
+    }
+  }
+
   job = parse_job(io.reader_or_stdin(file.path()).read_all())
   Summary.of(job, study.run(job))
 }
 
 fn main() -> u8 {
+  claim summarize.calls.size <= 1
+  claim every summarize(_) returned found {
+    result == if found.recommended is none { 1 } else { 0 }
+  }
+
+  claim every summarize(_) failed _ { result == 2 and io.printed() == "" }
+  claim every cli.read<Options> returned options {
+    summarize.calls.size == 1 and every summarize(_) returned found {
+      if options.json {
+        io.printed() == "{json.pretty(json.encode(found))}\n"
+      } else {
+        io.printed() == "{report.text(found)}\n"
+      }
+    }
+  }
+
   options = cli.read<Options>("footsteps") catch e { return cli.report(e) }
   found = summarize(options.job) catch e {
     return match e {

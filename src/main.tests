@@ -42,6 +42,27 @@ test "the result is written as JSON" with scenarios {
   })
 }
 
+test "the JSON has each option's verdict and the cheapest pass, and so does the exit code"
+    with scenarios {
+  deepest = `{"name": "deepest", "cost_eur": 200, "joist_depth_mm": 270},`
+  weak = `{"name": "weak", "cost_eur": 5, "joist_depth_mm": 201},`
+  three = sample_job.replace(`"improvements": [`, `"improvements": [` + deepest + weak)
+  with_tool(() => {
+    (limit, exit_code, recommended, verdicts) = each(
+      ("0.7", 0, `"deeper"`, [false, true, false, true]),
+      ("7", 0, `"as designed"`, [true, true, true, true]),
+      ("0.01", 1, "null", [false, false, false, false]),
+    )
+
+    ran = run_command("- --json", input: three.replace("0.7", limit))
+    expect ran.exit_code == exit_code and ran.stdout.contains("\"recommended\": {recommended},")
+    options = json.decode_strict<Summary>(ran.stdout).options
+    expect options.map(option => "{option.name} {option.cost_eur}")
+      == ["as designed 0.00", "deepest 200.00", "weak 5.00", "deeper 120.50"]
+    expect options.map(option => option.passes) == verdicts
+  })
+}
+
 fn last_line(ran: CommandResult) -> (Int, Text) {
   (Int(ran.exit_code), ran.stdout.lines().last() else "")
 }

@@ -2,6 +2,7 @@
 
 import json { Json }
 import ./comfort { Amount, Limits, Motion, Usage, percent }
+import ./floor { Floor }
 import ./gait { Pace }
 import ./job { Euros, Job, Seat }
 import ./layout
@@ -142,9 +143,28 @@ pub spec fn is_worst(job: Job, motions: Motions, reading: Reading) -> Bool {
   }
 }
 
+pub spec fn describes(job: Job, outcome: Outcome, summary: OptionSummary) -> Bool {
+  summary.name == outcome.option.name
+    and summary.cost_eur == outcome.option.cost_eur
+    and summary.passes == outcome.passes
+    and summary.modes_hz == outcome.modes_hz
+    and is_worst(job, outcome.motions, summary.worst)
+    and has_joists_of(outcome.option.floor, summary)
+}
+
+// The joists that are reported reach across the floor, and keep to its maximum spacing.
+spec fn has_joists_of(floor: Floor, summary: OptionSummary) -> Bool {
+  ys = summary.joists_y_mm
+  ys.size >= 2
+    and ys[0] == 0
+    and ys[ys.size - 1] == floor.width_mm
+    and summary.widest_spacing_mm <= floor.joists.max_spacing_mm
+    and every i in 1..ys.size { 0 < ys[i] - ys[i - 1] <= summary.widest_spacing_mm }
+}
+
 fn summarize_option(job: Job, outcome: Outcome) -> OptionSummary {
   proved require covers(job, outcome.motions)
-  claim is_worst(job, outcome.motions, result.worst)
+  claim describes(job, outcome, result)
 
   readings = readings_of(job, outcome)
   joists = outcome.option.floor.joist_lines()
@@ -164,8 +184,34 @@ fn summarize_option(job: Job, outcome: Outcome) -> OptionSummary {
   }
 }
 
+// Says that a summary has the study's options, verdicts and choice.
+pub spec fn Summary.tells(self, job: Job, study: Study) -> Bool {
+  @options.size == study.outcomes.size
+    and (every i, outcome in study.outcomes { describes(job, outcome, @options[i]) })
+    and match study.best {
+      some(best) => best < study.outcomes.size and @recommended == study.outcomes[best].option.name
+      none => @recommended is none
+    }
+}
+
+// The buyer's view, which needs nothing but the summary: whatever bears the recommended name
+// passes, and nothing cheaper does.
+pub spec fn Summary.is_good_advice(self) -> Bool {
+  match @recommended {
+    some(name) => (any option in @options { option.name == name }) and every bought in @options {
+      if bought.name == name {
+        bought.passes and every other in @options {
+          if other.passes { bought.cost_eur <= other.cost_eur }
+        }
+      }
+    }
+    none => every option in @options { not option.passes }
+  }
+}
+
 pub fn Summary.of(job: Job, study: Study) -> Summary {
   proved require every outcome in study.outcomes { covers(job, outcome.motions) }
+  claim result.tells(job, study)
 
   Summary {
     recommended: study.best.map(best => study.outcomes[best].option.name),
