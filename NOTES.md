@@ -27,6 +27,8 @@
 - Motion is rounded up to three decimals before it's judged, and passes if it equals its limit.
 - The floor as designed is an option that costs nothing. Between equal prices, the first listed wins.
 - The troublesome pace is the one at which a seat takes up the largest share of one of its limits.
+- If nothing passes, the report names the option whose largest share is smallest. Shares are compared
+  to a millionth, and not by the whole percentages that are printed. A tie goes to the first listed.
 - A route or a seat that only touches an opening's edge is refused too, as is one outside the floor.
 - An opening has a trimmer along each side, even against a wall. Between trimmers and the floor's
   sides, joists are as few as possible and evenly spaced. A trimmer counts as one joist, whatever its

@@ -88,7 +88,7 @@ fn comparison(options: [OptionSummary]) -> Text {
 
 fn conclusion(found: Summary) -> Text {
   if found.recommended is none {
-    closest = found.options.min_by(option => option.worst.percent_of_limit)
+    closest = found.options.min_by(option => option.usage())
       else panic("there's always the floor as designed")
     return "Nothing passes. The closest is \"{closest.name}\", at {percent_text(closest.worst)} of a limit."
   }

@@ -33,6 +33,12 @@ pub data OptionSummary is Json {
   untested_resonant_paces_hz: List<F64>,
 }
 
+// Returns the largest share of a limit that any seat takes up, which is finer than its percentage.
+pub fn OptionSummary.usage(self) -> Usage {
+  @seats.map(seat => comfort.usage(seat.worst.motion, seat.limits)).max()
+    else panic("a job has a seat")
+}
+
 pub data Summary { recommended: Text?, options: List<OptionSummary> }
 pub Summary is Json { writes_null = true }
 

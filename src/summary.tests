@@ -85,3 +85,5 @@ test "a seat's largest velocity and deflection needn't come from its worst readi
   expect brief(seat.worst) == "sofa along 2 90"
   expect seat.peaks == Motion { ..motion(0.9, 8), peak_deflection_mm: 0.7 }
 }
+
+expect sample().usage() == 1_500_000
