@@ -21,10 +21,16 @@ fn pace_text(reading: Reading) -> Text {
 }
 
 fn verdict(option: OptionSummary) -> Str {
+  claim (result == "passes") == option.passes
+
   if option.passes { "passes" } else { "fails" }
 }
 
 fn against(amount: Amount, limit: Limit?) -> Text {
+  claim if limit is some(most) {
+    if amount > most { result == "{amount} > {most}" } else { result == "{amount} ≤ {most}" }
+  }
+
   most = limit else return "{amount}"
   "{amount} {if amount <= most { "≤" } else { ">" }} {most}"
 }
@@ -48,6 +54,8 @@ fn resonance_warning(option: OptionSummary) -> Text {
 }
 
 fn details(option: OptionSummary) -> Text {
+  claim result.starts_with("{printf.replace_control_chars(option.name)}: {verdict(option)}\n")
+
   heading: List<Text> = [
     "Seat", "Peak m/s²", "RMS mm/s", "Peak mm", "Of limit", "Worst pace", "Worst walk",
   ]
@@ -87,6 +95,18 @@ fn comparison(options: [OptionSummary]) -> Text {
 }
 
 fn conclusion(found: Summary) -> Text {
+  claim match found.recommended {
+    none => result.starts_with("Nothing passes.")
+    some(name) => if name == job.unimproved_name {
+      result == "The floor passes as designed, and needs no improvement."
+    } else {
+      any best in found.options {
+        best.name == name
+          and result == "The cheapest improvement that passes is \"{name}\", for {best.cost_eur} €."
+      }
+    }
+  }
+
   if found.recommended is none {
     closest = found.options.min_by(option => option.usage())
       else panic("there's always the floor as designed")
@@ -103,6 +123,8 @@ fn conclusion(found: Summary) -> Text {
 }
 
 pub fn text(found: Summary) -> Text {
+  claim result.ends_with(printf.replace_control_chars(conclusion(found)))
+
   var parts = found.options.map(details)
   parts.push(pace_table(found.options))
   parts.push(comparison(found.options))
