@@ -85,6 +85,9 @@ pub fn Floor.has(self, point: Point) -> Bool {
 
 // Returns the x of each wall that carries the joists.
 pub fn Floor.walls(self) -> List<Position> {
+  claim result.size == @spans_mm.size + 1 and result[0] == 0
+  claim every i, span in @spans_mm { result[i + 1] == result[i] + span }
+
   List.filled_by(@spans_mm.size + 1, count => @spans_mm[..count].sum())
 }
 
@@ -92,6 +95,9 @@ pub fn Floor.walls(self) -> List<Position> {
 pub fn Floor.joist_lines(self) -> List<Position> {
   claim result.size >= 2 and result[0] == 0 and result[result.size - 1] == @width_mm
   claim every i in 1..result.size { 0 < result[i] - result[i - 1] <= @joists.max_spacing_mm }
+  claim every opening in @openings {
+    result.has(opening.y_mm) and result.has(opening.y_mm + opening.width_mm)
+  }
 
   var trimmers = List<Position>()
   for opening in @openings {
@@ -101,8 +107,17 @@ pub fn Floor.joist_lines(self) -> List<Position> {
   layout.spread(@width_mm, trimmers, @joists.max_spacing_mm)
 }
 
+spec fn Opening.has_trimmer_at(self, y: Position) -> Bool { y == @y_mm or y == @y_mm + @width_mm }
+
 // Returns how many pieces of timber lie side by side in the joist at `y`.
 pub fn Floor.plies_at(self, y: Position) -> Int {
+  claim every opening in @openings {
+    if opening.has_trimmer_at(y) { result >= opening.plies }
+  }
+
+  claim result == 1
+    or any opening in @openings { opening.has_trimmer_at(y) and result == opening.plies }
+
   var plies = 1
   for opening in @openings {
     if y == opening.area().y_from or y == opening.area().y_to { plies = max(plies, opening.plies) }

@@ -2,11 +2,19 @@ import ./samples { room, stairs, struts }
 
 expect room().joist_lines() == [0, 600, 1200, 1800, 2400, 3000]
 expect Floor { ..room(), spans_mm: [4000, 2500] }.walls() == [0, 4000, 6500]
+expect Floor { ..room(), spans_mm: [4000, 2500, 3000, 900] }.walls() == [0, 4000, 6500, 9500, 10400]
 
 test "an opening gets a trimmer on each side" {
   floor = Floor { ..room(), openings: [Opening { ..stairs(), plies: 2 }] }
   expect floor.joist_lines() == [0, 400, 900, 1400, 1933, 2466, 3000]
   expect floor.joist_lines().map(y => floor.plies_at(y)) == [1, 2, 1, 2, 1, 1, 1]
+}
+
+test "a trimmer that two openings share has the most plies that either asks for" {
+  (first, second) = each((3, 2), (2, 3))
+  beyond = Opening { x_mm: 3000, y_mm: 1400, length_mm: 500, width_mm: 600, plies: second }
+  floor = Floor { ..room(), openings: [Opening { ..stairs(), plies: first }, beyond] }
+  expect [400, 900, 1400, 2000].map(y => floor.plies_at(y)) == [first, 1, 3, second]
 }
 
 fn check_openings(openings: [Opening]) { Floor { ..room(), openings }.check() }

@@ -44,6 +44,9 @@ fn next_unknown(edit count: Size) -> Size {
 }
 
 pub fn Grid.new(floor: Floor, cutoff_hz: F64) -> Grid {
+  claim result.ys == floor.joist_lines()
+  claim every wall in floor.walls() { result.xs.has(wall) }
+
   walls = floor.walls()
   var fixed = copy walls
   for opening in floor.openings { fixed.extend([opening.area().x_from, opening.area().x_to]) }

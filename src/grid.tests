@@ -35,6 +35,16 @@ test "joists run on over an inner wall" {
   expect modes.any(mode => is_within(mode.hz, ladder_hz(3.9266), 0.02))
 }
 
+// The roots are the textbook's for three equal spans. Without one inner wall, the first mode would
+// be far lower.
+test "joists run on over two inner walls" {
+  modes = modes_of(Floor { ..ladder(), spans_mm: [4000, 4000, 4000] }, 35)
+  expect is_within(modes[0].hz, ladder_hz(pi), 0.01)
+  for root in [3.5564, 4.2975] {
+    expect modes.any(mode => is_within(mode.hz, ladder_hz(root), 0.02))
+  }
+}
+
 // The room with a screed that resists twisting, as a plate that is stiffer in one direction.
 const plate_kg_m2 = 420.0 * 0.08 * 0.2 / 0.6 + 600.0 * 0.022 + 40.0 + 100.0
 
@@ -80,6 +90,26 @@ fn bare_frame(width_mm: Int) -> Floor {
 
 const joist_bending = 11e9 * 0.08 * 0.008 / 12.0
 
+// For a load of 1 N in the middle of spans of 4, 3 and 5 m, the three-moment equations are
+// 14 a + 3 b = 27/8 and 3 a + 16 b = 27/8, where a and b are the moments over the inner walls.
+test "both inner walls hold back the middle one of three unequal spans" {
+  floor = Floor { ..bare_frame(600), spans_mm: [4000, 3000, 5000] }
+  (a, b) = (27.0 / 8.0 * 13.0 / 215.0, 27.0 / 8.0 * 11.0 / 215.0)
+  expected = (3.0.powi(3) / 48.0 - (a + b) * 3.0.powi(2) / 16.0) / joist_bending
+  expect is_within(sinking_under_load(floor, 5500, 0), expected, 0.1)
+}
+
+test "a shared trimmer is as stiff as its most plies, whichever opening is listed last" {
+  (first, second) = each((3, 1), (1, 3))
+  openings: List<Opening> = [
+    Opening { x_mm: 1000, y_mm: 0, length_mm: 1000, width_mm: 600, plies: first },
+    Opening { x_mm: 2500, y_mm: 0, length_mm: 500, width_mm: 600, plies: second },
+  ]
+
+  found = sinking_under_load(Floor { ..bare_frame(600), openings }, 2000, 600)
+  expect is_within(found, 4.0.powi(3) / (48.0 * 3.0 * joist_bending), 0.1)
+}
+
 // The middle joist is cut from the wall to midspan, where its end hangs on the header.
 test "a header carries a cut joist to the trimmers" {
   plies = each(1, 2)
@@ -98,6 +128,31 @@ test "bracing shares a load with the joists on either side" {
   strut = 1.0 / (length / (11e9 * 0.04 * 0.06) + 2.0 / 3e6) * (0.2 / length).powi(2)
   joist = 48.0 * joist_bending / 4.0.powi(3)
   expect is_within(sinking_under_load(floor, 2000, 600), 1.0 / (joist + 2.0 * strut), 0.1)
+}
+
+// The opening takes the whole width, so the row has nowhere to go and a trimmer bends alone.
+test "bracing doesn't stiffen the trimmers across an opening" {
+  width_mm = each(600, 1200)  // without and with a cut joist between them
+  opening = Opening { x_mm: 1000, y_mm: 0, length_mm: 2000, width_mm }
+  floor = Floor { ..bare_frame(width_mm), openings: [opening], bracing: struts() }
+  expect is_within(sinking_under_load(floor, 2000, 0), 4.0.powi(3) / (48.0 * joist_bending), 0.1)
+}
+
+// The joists are 600 mm apart, and the opening takes two of their five bays from x = 1 to 3 m.
+test "a row of bracing has two struts in each bay, apart from those in an opening" {
+  (x, bays) = each((2000, 3.0), (1001, 3.0), (1000, 5.0), (3000, 5.0), (3500, 5.0))
+  opening = Opening { x_mm: 1000, y_mm: 600, length_mm: 2000, width_mm: 1200 }
+  floor = Floor {
+    ..room(),
+    sides: :free,
+    openings: [opening],
+    bracing: Bracing { ..struts(), rows_x_mm: [x] },
+  }
+
+  grid = Grid(floor, 30)
+  added_kg = grid.structure(floor).masses.sum()
+    - grid.structure(Floor { ..floor, bracing: none }).masses.sum()
+  expect added_kg.is_near(bays * 2.0 * 420.0 * 0.04 * 0.06 * 0.6.hypot(0.2), 1e-9)
 }
 
 test "bracing doesn't resist a floor that tilts as a whole" {

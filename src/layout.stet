@@ -46,6 +46,7 @@ pub fn spread(end: Position, fixed: [Position], max_gap: Position) -> List<Posit
   require max_gap > 0, fixed.all(line => line <= end)
   claim result.size > 0 and result[0] == 0 and result[result.size - 1] == end
   claim is_rising(result) and has_no_gap_over(result, max_gap)
+  claim every line in fixed { result.has(line) }
 
   var lines: List<Position> = [0]
   for line in fixed.sorted() { extend_to(edit lines, line, max_gap) }
