@@ -58,6 +58,9 @@ pub data Opening is Json {
 } where x_mm + length_mm <= 1_000_000 and y_mm + width_mm <= 1_000_000, "lies outside the floor"
 
 pub fn Opening.area(self) -> Area {
+  claim result.x_from == @x_mm and result.x_to - result.x_from == @length_mm
+  claim result.y_from == @y_mm and result.y_to - result.y_from == @width_mm
+
   Area { x_from: @x_mm, x_to: @x_mm + @length_mm, y_from: @y_mm, y_to: @y_mm + @width_mm }
 }
 

@@ -62,3 +62,29 @@ test "the heel lands before the toe, and the toe leaves last" {
   expect footfall.heel(0.25) > 0.9 and footfall.toe(0.25) == 0.0
   expect footfall.heel(0.55) < 0.01 and footfall.toe(0.55) > 0.8
 }
+
+type Metres = Int where 0 <= it <= 4
+type Corners = List<(Metres, Metres)> where it.size <= 5
+type Stride = Int where 100 <= it <= 1200
+
+fn gap(from: Spot, to: Spot) -> F64 { (to.x_mm - from.x_mm).hypot(to.y_mm - from.y_mm) }
+
+// Routes are checked against the openings, so a foot that left its route could land in one.
+test "every heel and toe lands on the route, with a step for each stride of its length" (
+  start: (Metres, Metres),
+  end: (Metres, Metres),
+  corners: Corners,
+  step_mm: Stride,
+) {
+  route = ([start] + corners + [end]).map(((x, y)) => Point { x_mm: 1000 * x, y_mm: 1000 * y })
+  legs = List.filled_by(route.size - 1, i => (Spot.at(route[i]), Spot.at(route[i + 1])))
+  prints = Walker { mass_kg: 75, route, step_mm }.footprints()
+  for spot in prints.flat_map(print => [print.heel, print.toe]) {
+    // Going by way of a spot is no detour only if it's on the line.
+    expect legs.any(((from, to)) => gap(from, spot) + gap(spot, to) <= gap(from, to) + 1e-9)
+  }
+
+  length = legs.sum(((from, to)) => gap(from, to))
+  expect F64((prints.size - 1) * step_mm) <= length + 1e-6
+  expect F64(prints.size * step_mm) >= length - 1e-6
+}

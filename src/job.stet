@@ -84,9 +84,18 @@ pub spec fn avoids(route: [Point], openings: [Opening]) -> Bool {
   }
 }
 
+spec fn stays_on(route: [Point], floor: Floor) -> Bool {
+  every point in route {
+    point.x_mm <= floor.spans_mm.sum() and point.y_mm <= floor.width_mm
+  }
+}
+
 // `who` names the walker in a refusal.
 fn check_route(route: [Point], floor: Floor, who: Str) {
-  claim if succeeds { avoids(route, floor.openings) }
+  claim succeeds
+    == (avoids(route, floor.openings)
+      and stays_on(route, floor)
+      and any point in route { point != route[0] })
 
   if route.find_where(point => not floor.has(point)) is some(i) {
     fail refuse("{who}: point {i + 1} of the route is outside the floor")

@@ -22,6 +22,20 @@ test "a route may go around an opening, but not across it" {
     == `walk "b", walker 2: the route crosses or touches opening 1 after point 2`
 }
 
+// The stairs reach from x = 500 to 2500 mm, and from y = 400 to 1400 mm.
+test "a route may pass a millimetre from each edge of an opening, but not along it" {
+  refusal = `walk "b", walker 2: the route crosses or touches opening 1 after point 1`
+  for (x, y, expected) in [
+    (499, 399, "accepted"),
+    (500, 400, refusal),
+    (2500, 1400, refusal),
+    (2501, 1401, "accepted"),
+  ] {
+    expect outcome_of_route([(x, 0), (x, 3000)]) == expected
+    expect outcome_of_route([(0, y), (4000, y)]) == expected
+  }
+}
+
 test "a route has to be on the floor, and lead somewhere" {
   expect outcome_of_route([(0, 3000), (4000, 3000)]) == "accepted"
   expect outcome_of_route([(0, 3000), (4001, 3000)])
