@@ -216,3 +216,20 @@ test "a floor's mirror image has the same frequencies" (
   expect not modes.is_empty()
   for i, mode in modes { expect is_within(mode.hz, mirrored_modes[i].hz, 0.2) }
 }
+
+// By reciprocity, a weight that is counted in full when the floor sinks is carried in full too.
+test "a foot anywhere between the walls is carried in full, even at an opening's edge" {
+  floor = Floor { ..room(), sides: :free, openings: [stairs()] }
+  grid = Grid(floor, 30)
+  var sunk = List.filled(grid.unknowns, 0.0)
+  for node in grid.nodes.flat_map(row => row) {
+    if node.sink is some(unknown) { sunk[unknown] = 1 }
+  }
+
+  for x_mm in [499.0, 500.0, 777.7, 2500.0, 2501.0, 3600.0] {
+    for y_mm in [0.0, 399.0, 400.0, 1000.0, 1400.0, 1401.0, 2222.2, 3000.0] {
+      if 500.0 < x_mm < 2500.0 and 400.0 < y_mm < 1400.0 { continue }
+      expect grid.sinking_at(Spot { x_mm, y_mm }, sunk).is_near(1, 1e-12)
+    }
+  }
+}

@@ -25,6 +25,39 @@ test "the RMS velocity is that of the worst second" {
   expect gauge.peaks == Peaks { acceleration: 5, rms_velocity: 2, deflection: 7 }
 }
 
+test "a gauge counts motion upward as it does downward" {
+  sign = each(1.0, -1.0)
+  var gauge = Gauge { squares: [0.0] }
+  for size in [1.0, -3.0, 2.0] {
+    gauge.record(sign * size, sign * 2.0 * size, sign * 3.0 * size)
+  }
+
+  expect gauge.peaks == Peaks { acceleration: 3, rms_velocity: 6, deflection: 9 }
+}
+
+type Tenths = Int where 0 <= it <= 18
+
+// Its one mode has a shape of 1 everywhere, so that mode's force is the whole force on the floor.
+test "each footfall puts the walker's whole weight on the floor for one step" (
+  quicker: Tenths,
+  late: Tenths,
+) {
+  pace = F64(10 + quicker) / 10.0
+  walker = Walker { ..walker(), mass_kg: 90, delay_steps: F64(late) / 10.0 }
+  crossing = Crossing {
+    ..Crossing(walker, pace, Modes.of(room(), 1)),
+    heels: List.filled(5, [1.0]),
+    toes: List.filled(5, [1.0]),
+  }
+
+  var total = [0.0]
+  for ms in 0..=steps_in(crossing.end_s(), 0.001) {
+    crossing.add_forces(edit total, F64(ms) / 1000.0)
+  }
+
+  expect is_within(total[0] / 1000.0, 5.0 * 90.0 * 9.81 / pace, 0.05)
+}
+
 test "a foot lifts before the next but one lands" {
   footfall = Footfall(each(1.0, 2.8))
   expect footfall.duration_s() < 2.0 * footfall.step_s
@@ -111,4 +144,35 @@ test "a walker who starts late is followed to the end" {
     ladder_peaks([heavy], 2, 0.001),
     0.01,
   )
+}
+
+// One slow footfall on a well-damped floor bends it as a standing load would. A load P in the
+// middle of one of two equal spans sinks it by 23 PL³ / 1536 EI, and lifts the other by 9 PL³ /
+// 1536 EI.
+test "a walker sinks their own span and lifts the next, as the beam tables say" {
+  floor = Floor {
+    ..room(),
+    spans_mm: [4000, 4000],
+    width_mm: 600,
+    sides: :free,
+    damping_percent: 50,
+  }
+
+  seats = [2000.0, 6000.0].map(x_mm => Spot { x_mm, y_mm: 300 })
+  found = simulate_walk(
+    Modes.of(floor, 200),
+    [walker_along([(2000, 300), (2001, 300)])],
+    1,
+    seats,
+    0.0005,
+  )
+
+  footfall = Footfall(1)
+  weights =
+    List.filled_by(2000, ms => footfall.heel(F64(ms) / 1000.0) + footfall.toe(F64(ms) / 1000.0))
+  load_n = 75.0 * 9.81 * (weights.max() else panic("there are 2,000"))
+  bending = 2.0 * 11e9 * 0.08 * 0.008 / 12.0 + 0.6 * 4.9e9 * 0.022.powi(3) / 12.0
+  unit = load_n * 4.0.powi(3) / (1536.0 * bending)
+  expect is_within(found[0].deflection, 23.0 * unit, 1)
+  expect is_within(found[1].deflection, 9.0 * unit, 1)
 }
