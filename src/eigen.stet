@@ -33,6 +33,8 @@ pub fn Structure.count_below(self, hz: F64) -> Size {
 
 // Returns every mode below `cutoff_hz`, lowest first.
 pub fn Structure.modes_below(self, cutoff_hz: F64) -> List<Mode> {
+  claim if succeeds { result.size == @count_below(cutoff_hz) }
+
   flexibility = Flexibility(self)
   wanted = @count_below(cutoff_hz)
   width = min(@count_below(margin * cutoff_hz) + 4, flexibility.weights.size)
