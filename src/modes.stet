@@ -10,6 +10,10 @@ import ./job { Cutoff, Refusal, TimeStep }
 pub type Modes { grid: Grid, retained: List<Mode>, pub readonly damping_ratio: F64 }
 
 fn retained_modes(structure: Structure, cutoff_hz: F64) -> List<Mode> {
+  claim if succeeds and structure.count_below(cutoff_hz / 2.0) > 0 {
+    result.size == structure.count_below(cutoff_hz)
+  }
+
   if structure.count_below(cutoff_hz / 2.0) > 0 { return structure.modes_below(cutoff_hz) }
 
   var above_first_hz = cutoff_hz
@@ -20,6 +24,16 @@ fn retained_modes(structure: Structure, cutoff_hz: F64) -> List<Mode> {
 // Retains each mode below the cutoff, or below twice the first mode if that is higher. Otherwise a
 // stiff floor would have no modes, and would seem not to move.
 pub fn Modes.of(floor: Floor, cutoff_hz: Cutoff) -> Modes {
+  claim if succeeds {
+    identical(result.damping_ratio, floor.damping_percent / 100.0)
+  }
+
+  claim if succeeds {
+    identical(result.grid, Grid(floor, cutoff_hz))
+      and retained_modes(result.grid.structure(floor), cutoff_hz) returns found
+      and identical(result.retained, found)
+  }
+
   grid = Grid(floor, cutoff_hz)
   structure = grid.structure(floor)
   if structure.masses.all(kg => kg == 0.0) {
@@ -33,7 +47,11 @@ pub fn Modes.of(floor: Floor, cutoff_hz: Cutoff) -> Modes {
   Modes { grid, retained, damping_ratio: floor.damping_percent / 100.0 }
 }
 
-pub fn Modes.frequencies_hz(self) -> List<F64> { @retained.map(mode => mode.hz) }
+pub fn Modes.frequencies_hz(self) -> List<F64> {
+  claim result.size == @retained.size
+
+  @retained.map(mode => mode.hz)
+}
 
 // Returns each mode's shape at one spot.
 pub fn Modes.shapes_at(self, spot: Spot) -> List<F64> {

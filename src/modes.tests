@@ -104,3 +104,12 @@ test "none is missed where joists that are hardly joined have almost the same fr
   floor.decking.e_n_mm2 = 1
   expect_every_mode(floor, each(1.0, 30.0, 160.0))
 }
+
+test "nor is one missed where twice the first mode takes over from the cutoff" {
+  expect_every_mode(room(), F64(each(14..36)))
+}
+
+test "nor at the highest cutoff that a job can ask for" {
+  floor = Floor { ..room(), spans_mm: [600], width_mm: 1200 }
+  expect_every_mode(floor, 10_000)
+}
