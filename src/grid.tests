@@ -1,7 +1,7 @@
 // These compare the grid with textbook solutions for beams and plates.
 import math { pi }
 import ./eigen { Mode }
-import ./floor { Bracing, Layer, Opening, Sides }
+import ./floor { Bracing, Joists, Layer, Opening, Sides }
 import ./samples { room, screed, stairs, struts }
 
 fn modes_of(floor: Floor, cutoff_hz: F64) -> List<Mode> {
@@ -155,6 +155,15 @@ test "a row of bracing has two struts in each bay, apart from those in an openin
   expect added_kg.is_near(bays * 2.0 * 420.0 * 0.04 * 0.06 * 0.6.hypot(0.2), 1e-9)
 }
 
+test "struts are steeper between deeper joists, and so carry more" {
+  var floor = Floor { ..bare_frame(1200), sides: :supported, bracing: struts() }
+  floor.joists.depth_mm = 300
+  length = 0.6.hypot(0.3)
+  strut = 1.0 / (length / (11e9 * 0.04 * 0.06) + 2.0 / 3e6) * (0.3 / length).powi(2)
+  joist = 48.0 * 1.5.powi(3) * joist_bending / 4.0.powi(3)
+  expect is_within(sinking_under_load(floor, 2000, 600), 1.0 / (joist + 2.0 * strut), 0.1)
+}
+
 test "bracing doesn't resist a floor that tilts as a whole" {
   plain = bare_frame(600)
   braced = Floor { ..plain, bracing: Bracing { ..struts(), density_kg_m3: 1 } }
@@ -171,6 +180,52 @@ test "an opening takes away its deck and cut joists, and adds headers" {
   on_walls_m = metres(grid.xs[1] + 4000 - grid.xs[grid.xs.size - 2]) / 2.0
   on_walls = on_walls_m * (7.0 * 420.0 * 0.08 * 0.2 + 3.0 * 53.2)
   expect grid.structure(floor).masses.sum().is_near(total - on_walls, 1e-6)
+}
+
+test "so does a second opening, and each row of bracing adds its own struts" {
+  hatch = Opening { x_mm: 2000, y_mm: 1800, length_mm: 1000, width_mm: 1200, plies: 2 }
+  openings: List<Opening> = [Opening { ..stairs(), y_mm: 0, width_mm: 1200 }, hatch]
+  floor = Floor {
+    ..room(),
+    sides: :free,
+    openings,
+    bracing: Bracing { ..struts(), rows_x_mm: [3500, 1000, 2250] },
+  }
+
+  grid = Grid(floor, 30)
+  expect grid.ys == [0, 600, 1200, 1800, 2400, 3000]
+
+  // Six joists and the hatch's two extra plies, less the two cuts, and then the headers.
+  timber_m = 8.0 * 4.0 - 2.0 - 1.0 + 2.0 * 1.2 + 4.0 * 1.2
+  struts_kg = 2.0 * (5.0 + 3.0 + 1.0) * 420.0 * 0.04 * 0.06 * 0.6.hypot(0.2)
+  total = timber_m * 420.0 * 0.08 * 0.2 + (12.0 - 2.4 - 1.2) * 53.2 + struts_kg
+  on_walls_m = metres(grid.xs[1] + 4000 - grid.xs[grid.xs.size - 2]) / 2.0
+  on_walls = on_walls_m * (8.0 * 420.0 * 0.08 * 0.2 + 3.0 * 53.2)
+  expect grid.structure(floor).masses.sum().is_near(total - on_walls, 1e-6)
+}
+
+test "nothing moves along a wall, even between two nodes" {
+  floor = Floor { ..room(), spans_mm: [4000, 3000, 2000] }
+  grid = Grid(floor, 30)
+  shape = List.filled_by(grid.unknowns, i => F64(i + 1))
+  for (x_mm, y_mm) in [
+    (1111.0, 0.0),
+    (5555.0, 3000.0),
+    (0.0, 777.0),
+    (4000.0, 777.0),
+    (7000.0, 777.0),
+    (9000.0, 777.0),
+  ] {
+    expect grid.sinking_at(Spot { x_mm, y_mm }, shape).is_near(0, 1e-9)
+  }
+}
+
+// The factors are Timoshenko's, for sides in the ratios 1, 2.5 and 10.
+test "a joist resists twisting as a solid rectangle does, on edge or flat" {
+  (long, factor) = each((80, 0.141), (200, 0.249), (800, 0.312))
+  (width_mm, depth_mm) = each((80, long), (long, 80))
+  found = section.of_joist(Joists { ..room().joists, width_mm, depth_mm }).torsion
+  expect is_within(found, 690e6 * factor * metres(long) * 0.08.powi(3), 0.3)
 }
 
 test "a beam one millimetre long doesn't spoil the modes" {
