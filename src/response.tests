@@ -65,30 +65,30 @@ test "a foot lifts before the next but one lands" {
 
 // A plain version for two joists that act as one beam of 4 m, walked from x = 0.5 to 3.5 m. It
 // takes the first two modes from the textbook, adds up every foot, and integrates in small explicit
-// steps.
-fn plain_peaks(pace: Pace, seat_m: F64) -> Peaks {
+// steps. Each walker is a mass in kg and a delay in steps.
+fn plain_peaks(pace: Pace, seat_m: F64, walkers: [(F64, F64)]) -> Peaks {
   bending = 2.0 * 11e9 * 0.08 * 0.008 / 12.0 + 0.6 * 4.9e9 * 0.022.powi(3) / 12.0
   kg_m = 2.0 * 420.0 * 0.08 * 0.2 + 0.6 * (600.0 * 0.022 + 40.0)
   footfall = Footfall(pace)
   dt = 0.0001
   var q = [0.0, 0.0], v = [0.0, 0.0], peaks = Peaks {}, energy: List<F64> = [0.0]
-  for step in 0..45_000 {
+  for step in 0..65_000 {
     var acceleration = 0.0, velocity = 0.0, deflection = 0.0
     for n in 0..2 {
       k = F64(n + 1) * pi / 4.0
       omega = k * k * (bending / kg_m).sqrt()
       var force = 0.0
-      for foot in 0..5 {
-        (x, time) = (0.5 + 0.75 * F64(foot), F64(step) * dt - F64(foot) / pace)
-        if 0.0 < time < 1.5 {
-          force += footfall.heel(time) * (k * x).sin()
-            + footfall.toe(time) * (k * min(x + 0.18, 3.5)).sin()
+      for (kg, delay) in walkers {
+        for foot in 0..5 {
+          (x, time) = (0.5 + 0.75 * F64(foot), F64(step) * dt - (F64(foot) + delay) / pace)
+          if 0.0 < time < 1.5 {
+            force += kg * footfall.heel(time) * (k * x).sin()
+              + kg * footfall.toe(time) * (k * min(x + 0.18, 3.5)).sin()
+          }
         }
       }
 
-      a = 75.0 * 9.81 * force / (kg_m * 4.0 / 2.0)
-        - 2.0 * 0.02 * omega * v[n]
-        - omega * omega * q[n]
+      a = 9.81 * force / (kg_m * 4.0 / 2.0) - 2.0 * 0.02 * omega * v[n] - omega * omega * q[n]
       v[n] += a * dt
       q[n] += v[n] * dt
       acceleration += a * (k * seat_m).sin()
@@ -122,7 +122,14 @@ fn expect_close(found: Peaks, expected: Peaks, percent: F64) {
 
 test "a walk along a beam agrees with the plain version" {
   pace = each(1.6, 2.0, 2.3)
-  expect_close(ladder_peaks([walker()], pace, 0.0005), plain_peaks(pace, 1.3), 1)
+  expect_close(ladder_peaks([walker()], pace, 0.0005), plain_peaks(pace, 1.3, [(75, 0)]), 1)
+}
+
+test "so do three walkers who are out of step" {
+  pace = each(1.6, 2.3)
+  three: [(F64, F64)] = [(60, 2.5), (75, 0), (110, 0.25)]
+  walkers = three.map(((mass_kg, delay_steps)) => Walker { ..walker(), mass_kg, delay_steps })
+  expect_close(ladder_peaks(walkers, pace, 0.0005), plain_peaks(pace, 1.3, three), 1)
 }
 
 test "the coarsest time step that is allowed is still close" {
@@ -139,10 +146,19 @@ test "two walkers in step act as one of twice the weight" {
 
 test "a walker who starts late is followed to the end" {
   heavy = Walker { ..walker(), mass_kg: 150 }
+  late = Walker { ..heavy, delay_steps: 20 }
+  walkers = each([walker(), late], [late, walker()])
+  expect_close(ladder_peaks(walkers, 2, 0.001), ladder_peaks([heavy], 2, 0.001), 0.01)
+}
+
+// Someone who walks along the top of a wall moves nothing, but keeps the simulation running.
+test "the ringing after the last footfall counts toward the worst second" {
+  one_step = walker_along([(2000, 300), (2100, 300)])
+  on_wall = Walker { ..walker_along([(0, 0), (0, 600)]), delay_steps: 20 }
   expect_close(
-    ladder_peaks([walker(), Walker { ..heavy, delay_steps: 20 }], 2, 0.001),
-    ladder_peaks([heavy], 2, 0.001),
-    0.01,
+    ladder_peaks([one_step], 2.8, 0.001),
+    ladder_peaks([one_step, on_wall], 2.8, 0.001),
+    1e-6,
   )
 }
 
