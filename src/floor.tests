@@ -28,12 +28,21 @@ test "an opening may reach a wall, but not pass it" {
 test "openings have to be apart" {
   expect check_openings([stairs(), Opening { ..stairs(), y_mm: 1400 }]) fails :openings_touch(1, 2)
   expect check_openings([stairs(), Opening { ..stairs(), y_mm: 1480 }]) succeeds
+  expect check_openings([
+    stairs(),
+    Opening { ..stairs(), y_mm: 1480 },
+    stairs(),
+  ]) fails :openings_touch(1, 3)
 }
 
 test "joists need room for their own width" {
   expect check_openings([Opening { ..stairs(), y_mm: 80 }]) succeeds
   expect check_openings([Opening { ..stairs(), y_mm: 79 }]) fails :joists_overlap(0, 79)
   expect check_openings([Opening { ..stairs(), y_mm: 80, plies: 2 }]) fails :joists_overlap(0, 80)
+  expect check_openings([Opening { ..stairs(), y_mm: 1920, plies: 2 }]) fails :joists_overlap(
+    2920,
+    3000,
+  )
 }
 
 fn check_rows(rows_x_mm: [Position]) {
@@ -42,6 +51,7 @@ fn check_rows(rows_x_mm: [Position]) {
 
 test "each row of bracing is on the floor, and listed once" {
   expect check_rows([3000, 1000]) succeeds
+  expect check_rows([0, 4000]) succeeds
   expect check_rows([4001]) fails :bracing_outside(4001)
   expect check_rows([2000, 1000, 2000]) fails :bracing_repeats(2000)
 }

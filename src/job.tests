@@ -50,13 +50,33 @@ test "a seat needs floor under it, and a limit" {
   expect outcome((edit job) => swap(edit job.limits, edit job.seats[0].limits)) == "accepted"
 }
 
+test "a seat may be a millimetre from any opening, but not on its edge" {
+  hatch = Opening { x_mm: 3000, y_mm: 2200, length_mm: 500, width_mm: 400 }
+  for (x_mm, y_mm, is_on_edge) in [
+    (3000, 2200, true),
+    (3500, 2600, true),
+    (2999, 2200, false),
+    (3000, 2199, false),
+    (3501, 2600, false),
+    (3500, 2601, false),
+  ] {
+    found = outcome((edit job) => {
+      job.floor.openings.push(hatch)
+      job.seats.push(Seat { name: "desk", x_mm, y_mm })
+    })
+
+    expect found == if is_on_edge { `seat "desk" is in opening 2` } else { "accepted" }
+  }
+}
+
 test "a floor that can't be built is refused" {
   expect outcome((edit job) => job.floor.joists.max_spacing_mm = 50)
     == "the joists at y = 0 and 50 mm would overlap"
 }
 
 fn outcome_of_improvement(improvement: Improvement) -> Text {
-  outcome((edit job) => job.improvements.push(improvement))
+  good = Improvement { name: "good", cost_eur: 1, joist_depth_mm: 240 }
+  outcome((edit job) => job.improvements = each([improvement], [good, improvement]))
 }
 
 test "an improvement has to change something, and fit the floor" {
@@ -87,4 +107,11 @@ test "an improvement replaces just the parts that it gives" {
   var after = Floor { ..before, topping: screed(), damping_percent: 3 }
   after.joists.depth_mm = 240
   expect improvement.applied_to(before) == after
+}
+
+test "an improvement's bracing takes the place of the floor's" {
+  bracing = Bracing { ..struts(), rows_x_mm: [1000, 3000] }
+  improvement = Improvement { name: "a", cost_eur: 1, bracing }
+  expect improvement.applied_to(Floor { ..room(), bracing: struts() })
+    == Floor { ..room(), bracing }
 }

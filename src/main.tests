@@ -120,3 +120,37 @@ test "a mistake in the file is refused, with its place" with scenarios {
     expect run_command("").exit_code == 2
   })
 }
+
+// With nobody to walk or nowhere to sit, any floor would pass.
+test "a job with an empty list, or a price below zero, is refused" with scenarios {
+  walker = `{"mass_kg": 75,`
+    + "\n  "
+    + `"route": [{"x_mm": 1500, "y_mm": 900}, {"x_mm": 2500, "y_mm": 900}]}`
+  with_tool(() => {
+    expect run_changed(`{"name": "Küche", "x_mm": 2000, "y_mm": 1200}`, "")
+      == refused("seats: line 6: needs at least one seat")
+    expect run_changed(`{"name": "in", "walkers": [` + walker + "]}", "")
+      == refused("walks: line 7: needs at least one walk")
+    expect run_changed(walker, "") == refused("walks[0]: line 7: needs at least one walker")
+    expect run_changed("120.50", "-1")
+      == refused("improvements[0].cost_eur: line 11: can't be negative")
+  })
+}
+
+test "a limit or a time step isn't rounded to something that wasn't asked for" with scenarios {
+  with_tool(() => {
+    expect run_changed("0.7", "0.6996")
+      == refused("limits.peak_deflection_mm: line 10: must have at most 3 digits after the point")
+    expect run_changed(`"time_step_ms": 2`, `"time_step_ms": 0.0005`)
+      == refused("time_step_ms: line 12: must have at most 3 digits after the point")
+  })
+}
+
+test "what a job leaves out is as the README says" {
+  job = parse_job(sample_job.replace(`,` + "\n" + `"modes_up_to_hz": 30, "time_step_ms": 2`, ""))
+  walker = job.walks[0].walkers[0]
+  expect job.modes_up_to_hz == 80.0 and job.time_step_ms == 0.5
+  expect walker.step_mm == 750 and walker.delay_steps == 0.0
+  expect job.floor.openings[0].plies == 1 and job.floor.decking.g_n_mm2 == 0.0
+  expect job.floor.extra_mass_kg_m2 == 0.0
+}
