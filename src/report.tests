@@ -1,5 +1,5 @@
 import ./comfort { Limits, Motion }
-import ./job { Euros, Improvement, Job }
+import ./job { Euros, Job, Seat, Walk }
 import ./samples { small_job }
 import ./study { Option, Outcome, Study }
 
@@ -70,4 +70,42 @@ test "of two failing options that show the same percentage, the closest is the o
   ]
   expect report_of(outcomes, none).lines().last()
     == `Nothing passes. The closest is "deeper", at 101% of a limit.`
+}
+
+fn moving_at(velocities: [Amount]) -> List<Motion> {
+  velocities.map(rms_velocity_mm_s => Motion {
+    peak_acceleration_m_s2: 0.5,
+    rms_velocity_mm_s,
+    peak_deflection_mm: 0.2,
+  })
+}
+
+test "each seat, walk and pace is printed beside its own figures" {
+  var job = Job { ..small_job(), paces_hz: [1.8, 2.05, 2.2] }
+  job.seats.push(Seat { name: "desk", x_mm: 1, y_mm: 1, limits: Limits { rms_velocity_mm_s: 2 } })
+  job.walks.push(Walk { ..job.walks[0], name: "back" })
+  motions: study.Motions = [
+    [moving_at([1, 1]), moving_at([2, 1.2])],
+    [moving_at([1, 1]), moving_at([1, 3])],
+    [moving_at([5, 1]), moving_at([1, 1])],
+  ]
+
+  outcomes = [Outcome { ..outcome("as designed", 0, 9), modes_hz: [7.6, 8.4], motions }]
+  expect text(Summary.of(job, Study { outcomes, best: none })) == """
+    as designed: fails
+    6 joists, at most 600 mm apart. 2 modes retained, up to 8.4 Hz.
+    Seat  Peak m/s²       RMS mm/s  Peak mm  Of limit  Worst pace  Worst walk
+    sofa      0.500  5.000 > 4.000    0.200      125%      2.2 Hz  along
+    desk      0.500  3.000 > 2.000    0.200      150%     2.05 Hz  back
+    Not tested: a pace of 1.90 Hz or 2.10 Hz would resonate with this floor, and may be worse.
+
+    The worst seat's share of its limit, at each pace
+    Pace, Hz     1.8  2.05   2.2
+    as designed  60%  150%  125%
+
+    Option       Cost, €  First mode  Of limit  Troublesome pace  Worst seat  Result
+    as designed     0.00      7.6 Hz      150%           2.05 Hz  desk        fails
+
+    Nothing passes. The closest is "as designed", at 150% of a limit.
+    """
 }
