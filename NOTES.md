@@ -7,6 +7,10 @@
 - **The spec doesn't say what a comfort limit measures.** A job may limit peak acceleration, RMS
   velocity and peak deflection. None has a frequency weighting, so they aren't the KB values of
   DIN 4150-2, and limits that were set in those terms don't carry over.
+- **The spec doesn't say which modes to retain.** The cutoff is one for the whole floor, so a short
+  span beside a long one can lose all its own modes, with no warning. With spans of 6 and 1.2 m, a seat
+  on the short one showed 0.03 m/s² at a cutoff of 80 Hz, and 1.05 m/s² at 300 Hz. Should motion that
+  high count, or should such a seat get a warning?
 - **Several "spans"** are read as joists that run on unbroken over inner walls.
 - **"Cheapest"** goes by the total price that is listed with each improvement. The program doesn't
   combine improvements or work out prices from quantities.
@@ -32,7 +36,9 @@
 - A route or a seat that only touches an opening's edge is refused too, as is one outside the floor.
 - An opening has a trimmer along each side, even against a wall. Between trimmers and the floor's
   sides, joists are as few as possible and evenly spaced. A trimmer counts as one joist, whatever its
-  plies.
+  plies. One that two openings share has the larger number of plies.
+- A row of bracing stops at an opening, and goes on beyond it. A row along an opening's end is whole.
+- Deflection counts whether it's up or down.
 - Openings that touch each other, joists that would overlap, repeated names and an improvement that
   changes nothing are refused. So is an unknown field.
 - If any option can't be simulated, as with too coarse a time step, the whole job is refused.

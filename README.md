@@ -51,18 +51,43 @@ deformation in the joists, and no bounce of the deck between two joists. Walkers
 mass or damping. The figures come from the retained modes alone, with no frequency weighting. They
 haven't been compared with measurements of a real floor.
 
+A short span beside a long one may have all its own modes above the cutoff, and then seems almost
+still. If someone sits there, raise `modes_up_to_hz` and see whether the figures change.
+
 ## What's proved
-- An option has a result for every seat, walk and pace, and passes exactly when all of those meet
-  the seat's limits. Merging a seat's own limits with the general ones is only tested.
-- The option that is chosen passes, and none that passes has a lower listed price. Nothing is chosen
-  only if nothing passes.
-- The joists' positions run from one side to the other, and are never further apart than the maximum.
-- In a job that gets a result, no part of any route is in an opening or on its edge. That other
-  routes are accepted, and that feet land on the route, is only tested.
-- In a job that gets a result, the time step gives each reported mode at least ten steps per cycle.
+These hold for every job that gets a result. None says that a job will get one.
+- **Options.** They are the floor as designed, for nothing, and that floor with each one improvement,
+  under its listed name and price. No two share a name.
+- **Passing.** An option has figures for every seat, walk and pace, and passes exactly when all of
+  them meet the seat's limits. A seat's own limit counts before the general one, and every seat has
+  at least one.
+- **The choice.** The recommended option passes, and none that passes has a lower listed price.
+  Nothing is recommended only if nothing passes.
+- **The troublesome pace.** It's that of a seat and walk that take up the largest share of a limit,
+  to a millionth. The percentage is that share, rounded up.
+- **Joists.** The reported positions run from one side to the other, and are never further apart than
+  the maximum. The grid has its joists at the floor's positions, and a line on every wall.
+- **Routes.** No part of any route is in an opening or on its edge. The check accepts any route that
+  is clear of them, stays on the floor and has some length.
+- **The time step and the cutoff.** Each figure is the simulation's answer, rounded up, for that
+  option's floor, that walk, pace and seat, and the job's own cutoff and time step. All the modes that
+  were found are reported, and that time step gives each at least ten steps per cycle. The proof
+  stops at what the mode search and the simulation are given, and at what is done with their answers.
+- **What you get.** The command prints one summary, as the report or as JSON, which has those names,
+  prices, verdicts and that choice. It exits with 0 if an option is recommended and 1 if none is. The
+  report's last line says which, with an improvement's name and price. A refused job exits with 2, and
+  prints nothing on standard output. The proof stops at the report's tables and the JSON's layout.
 
 ## What's only tested
-- The motion itself. Modes are compared with textbook beams and plates, headers and bracing with hand
-  calculations, footfall forces with design-guide values, and a whole walk with a plain version.
-- That no mode of the grid is missed, and that joists are as few as the spacing allows.
-- Reading the job, finding the troublesome pace, and printing the report and the JSON.
+- The motion itself. Modes are compared with textbook beams of up to three spans and with plates.
+  Headers, shared trimmers, bracing at openings and the lift of a neighbouring span are compared with
+  hand calculations, footfall forces with design-guide values, and whole walks with a plain version.
+- That no mode of the grid is missed, against a plain version on generated floors.
+- That feet land on the route and carry the walker's whole weight, and that joists are as few as the
+  spacing allows.
+- Reading the job, that a sound job is accepted, and the other refusals.
+- Each seat's and each pace's own worst figures, the warning of untested paces, the closest option
+  when none passes, and the report's tables.
+
+The ranges of the job's numbers are checked at run time, as it's read. Indexes and whole-number
+arithmetic that the compiler can't prove safe are too, so a bug there stops the command with 101.
