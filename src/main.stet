@@ -47,7 +47,7 @@ fn summarize(file: cli.FileOrDash) -> Summary {
 }
 
 fn main() -> u8 {
-  claim summarize.calls.size <= 1
+  claim cli.read<Options> called and summarize.calls.size <= 1
   claim every summarize(_) returned found {
     result == if found.recommended is none { 1 } else { 0 }
   }
