@@ -188,3 +188,22 @@ test "the time step is checked against the modes that a high cutoff brings in" {
   expect run(Job { ..beam_job(), modes_up_to_hz: 80, time_step_ms: 1 }) succeeds
   expect run(Job { ..beam_job(), modes_up_to_hz: 150, time_step_ms: 1 }) fails Refusal { .. }
 }
+
+// Someone walks the length of a hallway of 2.2 m, whose joists run on over a room of 6 m.
+fn hallway_job() -> Job {
+  Job {
+    floor: Floor { ..room(), spans_mm: [2200, 6000] },
+    seats: [Seat { name: "bench", x_mm: 1100, y_mm: 1200 }],
+    walks: [Walk { name: "hallway", walkers: [walker_along([(1100, 450), (1100, 2700)])] }],
+    paces_hz: [2.0],
+    limits: Limits { peak_acceleration_m_s2: 1 },
+    improvements: [deeper("deeper", 500, 300)],
+  }
+}
+
+test "joists that only lift a span's modes over the cutoff aren't sold as a cure" {
+  expect choice(Job { ..hallway_job(), modes_up_to_hz: 160 }) == "nothing"
+  expect choice(hallway_job()) fails Refusal {
+    reason: `option "deeper": the retained modes miss how the floor moves under seat "bench", so raise modes_up_to_hz`,
+  }
+}
