@@ -145,6 +145,14 @@ fn beam_job() -> Job {
   }
 }
 
+const beam_bending = 2.0 * 11e9 * 0.08 * 0.008 / 12.0 + 0.6 * 4.9e9 * 0.022.powi(3) / 12.0
+const beam_kg_m = 2.0 * 420.0 * 0.08 * 0.2 + 0.6 * (600.0 * 0.022 + 40.0)
+
+// The first mode of that beam over a single span.
+fn beam_hz(span_m: F64) -> F64 {
+  (pi / span_m).powi(2) * (beam_bending / beam_kg_m).sqrt() / tau
+}
+
 // The walker is heavy, so that three decimals are enough to tell one time step from another.
 test "a walk is simulated at the job's time step, however fine or coarse" {
   steps: [(TimeStep, F64)] = [(0.05, 0.00005), (0.25, 0.00025), (0.5, 0.0005), (1.5, 0.0015)]
@@ -173,9 +181,7 @@ test "a walk is simulated at the job's time step, however fine or coarse" {
 
 // A simply supported beam's nth frequency is n² times its first.
 test "a cutoff above the default retains the beam's higher modes" {
-  bending = 2.0 * 11e9 * 0.08 * 0.008 / 12.0 + 0.6 * 4.9e9 * 0.022.powi(3) / 12.0
-  kg_m = 2.0 * 420.0 * 0.08 * 0.2 + 0.6 * (600.0 * 0.022 + 40.0)
-  first_hz = (pi / 4.0).powi(2) * (bending / kg_m).sqrt() / tau
+  first_hz = beam_hz(4)
   job = Job { ..beam_job(), modes_up_to_hz: 450, time_step_ms: 0.2 }
   found = run(job).outcomes[0].modes_hz.map(hz => F64(hz.units) / 1000.0)
   expect 25.0 * first_hz < 450.0 and found.all(hz => hz < 450.0)
@@ -206,4 +212,43 @@ test "joists that only lift a span's modes over the cutoff aren't sold as a cure
   expect choice(hallway_job()) fails Refusal {
     reason: `option "deeper": the retained modes miss how the floor moves under seat "bench", so raise modes_up_to_hz`,
   }
+}
+
+type Decimetres = Int where 12 <= it <= 60
+type Hertz = Int where 1 <= it <= 300
+
+// One slow footfall on a well-damped beam bends it as a standing load would. By the three-moment
+// equation, a load P in the middle of span a, beside span b, sinks it by
+// P a³ (1/48 - 3a / 256 (a + b)) / EI.
+test "a seat that is given figures sinks about as the beam tables say, whatever is beside it" (
+  own: Decimetres,
+  other: Decimetres,
+  is_first: Bool,
+  cutoff: Hertz,
+) {
+  x_mm = 50 * own + if is_first { 0 } else { 100 * other }
+  var job = Job {
+    ..beam_job(),
+    seats: [Seat { name: "sofa", x_mm, y_mm: 300 }],
+    walks: [Walk { name: "a step", walkers: [walker_along([(x_mm, 300), (x_mm + 1, 300)])] }],
+    paces_hz: [1.0],
+    modes_up_to_hz: F64(cutoff),
+    time_step_ms: 0.25,
+  }
+
+  job.floor.spans_mm = if is_first { [100 * own, 100 * other] } else { [100 * other, 100 * own] }
+  job.floor.damping_percent = 50
+
+  (a, b) = (F64(own) / 10.0, F64(other) / 10.0)
+  study = run(job) catch refusal {
+    // Only the shorter span may be refused, and only under twice the mode that it has by itself.
+    expect refusal.reason.ends_with("raise modes_up_to_hz")
+    expect own < other and F64(cutoff) < 2.0 * beam_hz(a)
+    return
+  }
+
+  expected_mm =
+    1000.0 * 75.0 * 9.81 * a.powi(3) * (1.0 / 48.0 - 3.0 * a / (256.0 * (a + b))) / beam_bending
+  found_mm = F64(study.outcomes[0].motions[0][0][0].peak_deflection_mm.units) / 1000.0
+  expect (found_mm / expected_mm).is_near(1, 0.25)
 }
