@@ -8,9 +8,8 @@
   velocity and peak deflection. None has a frequency weighting, so they aren't the KB values of
   DIN 4150-2, and limits that were set in those terms don't carry over.
 - **The spec doesn't say which modes to retain.** The cutoff is one for the whole floor, so a short
-  span beside a long one can lose all its own modes, with no warning. With spans of 6 and 1.2 m, a seat
-  on the short one showed 0.03 m/s² at a cutoff of 80 Hz, and 1.05 m/s² at 300 Hz. Should motion that
-  high count, or should such a seat get a warning?
+  span beside a long one can lose all its own modes. A seat there is refused, since it would pass
+  unmeasured. If motion that high shouldn't count, it could get a warning instead.
 - **Several "spans"** are read as joists that run on unbroken over inner walls.
 - **"Cheapest"** goes by the total price that is listed with each improvement. The program doesn't
   combine improvements or work out prices from quantities.
@@ -41,6 +40,8 @@
 - Deflection counts whether it's up or down.
 - Openings that touch each other, joists that would overlap, repeated names and an improvement that
   changes nothing are refused. So is an unknown field.
+- A seat is refused if the retained modes give less than 80% of the sag of the joists under it,
+  when just those carry their own weight over its span.
 - If any option can't be simulated, as with too coarse a time step, the whole job is refused.
 - The report warns if one of the first four harmonics meets a mode at a pace that lies between the
   tested ones, and over 1% from each. The warning doesn't change the result.

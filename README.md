@@ -51,8 +51,8 @@ deformation in the joists, and no bounce of the deck between two joists. Walkers
 mass or damping. The figures come from the retained modes alone, with no frequency weighting. They
 haven't been compared with measurements of a real floor.
 
-A short span beside a long one may have all its own modes above the cutoff, and then seems almost
-still. If someone sits there, raise `modes_up_to_hz` and see whether the figures change.
+A short span beside a long one may have all its own modes above the cutoff, and would then seem almost
+still. If someone sits there, the job is refused until you raise `modes_up_to_hz`. Try doubling it.
 
 ## What's proved
 These hold for every job that gets a result. None says that a job will get one.

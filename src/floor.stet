@@ -94,6 +94,14 @@ pub fn Floor.walls(self) -> List<Position> {
   List.filled_by(@spans_mm.size + 1, count => @spans_mm[..count].sum())
 }
 
+// Returns the walls on either side of `x`, or none if it's on a wall or beyond the last.
+pub fn Floor.span_around(self, x: Position) -> (Position, Position)? {
+  walls = @walls()
+  if walls.has(x) { return none }
+  next = try walls.find_where(wall => wall > x)
+  (walls[next - 1], walls[next])
+}
+
 // Returns the y of each joist.
 pub fn Floor.joist_lines(self) -> List<Position> {
   claim result.size >= 2 and result[0] == 0 and result[result.size - 1] == @width_mm

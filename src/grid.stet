@@ -254,3 +254,23 @@ pub fn Grid.sinking_at(self, spot: Spot, shape: [F64]) -> F64 {
 
   total
 }
+
+// Returns the masses along the two joists beside `y_mm`, from one wall to the next, with 0 in place
+// of all the others. The nearer joist counts for more.
+pub fn Grid.masses_along(
+  self,
+  y_mm: F64,
+  from: Position,
+  to: Position,
+  masses: [F64],
+) -> List<F64> {
+  var strip = List.filled(@unknowns, 0.0)
+  for i, x in @xs {
+    if not (from < x < to) { continue }
+    for y in end_weights(@ys, y_mm) {
+      if @nodes[i][y.line].sink is some(unknown) { strip[unknown] = y.sink * masses[unknown] }
+    }
+  }
+
+  strip
+}

@@ -1,13 +1,23 @@
-// Chooses which of a floor's modes to retain, and checks that a time step can follow them.
+// Chooses which of a floor's modes to retain, and checks that they are enough for a seat and that a
+// time step can follow them.
 
+import math { tau }
+import ./band { Factors }
 import ./comfort { Amount }
 import ./eigen { Mode, Structure }
 import ./floor { Floor }
 import ./gait { Spot }
 import ./grid { Grid }
 import ./job { Cutoff, Refusal, TimeStep }
+import ./plan { Point }
 
-pub type Modes { grid: Grid, retained: List<Mode>, pub readonly damping_ratio: F64 }
+pub type Modes {
+  grid: Grid,
+  stiffness: Factors,
+  masses: List<F64>,
+  retained: List<Mode>,
+  pub readonly damping_ratio: F64,
+}
 
 fn retained_modes(structure: Structure, cutoff_hz: F64) -> List<Mode> {
   claim if succeeds and structure.count_below(cutoff_hz / 2.0) > 0 {
@@ -44,7 +54,13 @@ pub fn Modes.of(floor: Floor, cutoff_hz: Cutoff) -> Modes {
     fail Refusal { reason: "the floor is unstable, or too flexible to find its modes" }
   }
 
-  Modes { grid, retained, damping_ratio: floor.damping_percent / 100.0 }
+  Modes {
+    grid,
+    stiffness: structure.stiffness.factored(),
+    masses: structure.masses,
+    retained,
+    damping_ratio: floor.damping_percent / 100.0,
+  }
 }
 
 pub fn Modes.frequencies_hz(self) -> List<F64> {
@@ -56,6 +72,21 @@ pub fn Modes.frequencies_hz(self) -> List<F64> {
 // Returns each mode's shape at one spot.
 pub fn Modes.shapes_at(self, spot: Spot) -> List<F64> {
   @retained.map(mode => @grid.sinking_at(spot, mode.shape))
+}
+
+// A span's own modes usually give over 90% of its sag, and a neighbour's under half.
+const least_share_of_sag = 0.8
+
+// Says whether the retained modes account for most of the sag of the joists under a point, when
+// just those carry their own weight over that span. They don't on a stiff part of the floor whose
+// own modes are above the cutoff, such as a short span beside a long one, which would seem not to
+// move.
+pub fn Modes.are_enough_at(self, point: Point, floor: Floor) -> Bool {
+  (from, to) = floor.span_around(point.x_mm) else return true  // nothing moves on a wall
+  load = @grid.masses_along(F64(point.y_mm), from, to, @masses)
+  whole = math.dot(load, @stiffness.solve(load))
+  retained = @retained.sum(mode => (math.dot(load, mode.shape) / (tau * mode.hz)).powi(2))
+  retained >= least_share_of_sag * whole
 }
 
 const steps_per_cycle = 10

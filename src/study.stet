@@ -153,11 +153,20 @@ pub spec fn is_simulated(job: Job, outcome: Outcome) -> Bool {
     and are_all_measured(job, modes, outcome.motions)
 }
 
+fn check_seats(job: Job, floor: Floor, modes: Modes) {
+  if job.seats.first_where(seat => not modes.are_enough_at(seat.point(), floor)) is some(missed) {
+    fail Refusal {
+      reason: "the retained modes miss how the floor moves under seat \"{missed.name}\", so raise modes_up_to_hz",
+    }
+  }
+}
+
 fn assess(job: Job, option: Option) -> Outcome {
   claim if succeeds { is_sound(job, result) and identical(result.option, option) }
   claim if succeeds { is_simulated(job, result) }
 
   modes = Modes.of(option.floor, job.modes_up_to_hz)
+  check_seats(job, option.floor, modes)
   modes_hz = modes.frequencies_hz().map(hz => amount(hz))
   check_time_step(job.time_step_ms, modes_hz)
   motions = measure_all(job, modes)

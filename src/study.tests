@@ -199,7 +199,10 @@ test "the time step is checked against the modes that a high cutoff brings in" {
 fn hallway_job() -> Job {
   Job {
     floor: Floor { ..room(), spans_mm: [2200, 6000] },
-    seats: [Seat { name: "bench", x_mm: 1100, y_mm: 1200 }],
+    seats: [
+      Seat { name: "sofa", x_mm: 5000, y_mm: 1200 },
+      Seat { name: "bench", x_mm: 1100, y_mm: 1200 },
+    ],
     walks: [Walk { name: "hallway", walkers: [walker_along([(1100, 450), (1100, 2700)])] }],
     paces_hz: [2.0],
     limits: Limits { peak_acceleration_m_s2: 1 },
