@@ -255,3 +255,18 @@ test "a seat that is given figures sinks about as the beam tables say, whatever 
   found_mm = F64(study.outcomes[0].motions[0][0][0].peak_deflection_mm.units) / 1000.0
   expect (found_mm / expected_mm).is_near(1, 0.25)
 }
+
+// Returns the time step that a job's refusal asks for.
+fn advised_step(job: Job) -> TimeStep {
+  _ = run(job) catch refusal {
+    advice = refusal.reason.cut_text("set time_step_ms to ").1 else panic("it's about the step")
+    return comfort.Thousandths.read(advice.trim_suffix(" or less")) else panic("it's a number")
+  }
+
+  panic("the job was accepted")
+}
+
+test "the time step that a refusal asks for suits the later options too" {
+  job = Job { ..small_job(), improvements: [deeper("deeper", 1, 500)], time_step_ms: 5 }
+  expect run(Job { ..job, time_step_ms: advised_step(job) }) succeeds
+}
