@@ -270,3 +270,17 @@ test "the time step that a refusal asks for suits the later options too" {
   job = Job { ..small_job(), improvements: [deeper("deeper", 1, 500)], time_step_ms: 5 }
   expect run(Job { ..job, time_step_ms: advised_step(job) }) succeeds
 }
+
+type Depth = Int where 100 <= it <= 600
+type Depths = List<Depth> where it.size <= 3
+
+test "it's the longest step that the whole job accepts" (depths: Depths, cutoff: Hertz) {
+  var job = Job { ..beam_job(), modes_up_to_hz: F64(cutoff), time_step_ms: 5 }
+  for i, depth in depths {
+    job.improvements.push(Improvement { ..deeper("{i}", 1, depth), damping_percent: 3 })
+  }
+
+  advised = advised_step(job)
+  expect run(Job { ..job, time_step_ms: advised }) succeeds
+  expect advised_step(Job { ..job, time_step_ms: advised + 0.001 }) == advised
+}
