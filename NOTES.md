@@ -42,7 +42,8 @@
   changes nothing are refused. So is an unknown field.
 - A seat is refused if the retained modes give less than 80% of the sag of the joists under it,
   when just those carry their own weight over its span.
-- If any option can't be simulated, as with too coarse a time step, the whole job is refused.
+- If any option can't be simulated, as with too coarse a time step, the whole job is refused. The
+  step that the refusal asks for suits every option.
 - The report warns if one of the first four harmonics meets a mode at a pace that lies between the
   tested ones, and over 1% from each. The warning doesn't change the result.
 - No length, and no total of the spans, may be over 1 km.

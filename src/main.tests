@@ -100,7 +100,7 @@ test "a route across the stairs, and a coarse time step, are refused" with scena
     expect run_changed(`"x_mm": 1500, "y_mm": 900`, `"x_mm": 100, "y_mm": 100`)
       == refused(`walk "in", walker 1: the route crosses or touches opening 1 after point 1`)
     expect run_changed(`"time_step_ms": 2`, `"time_step_ms": 20`) == refused(
-      `option "as designed": a time step of 20.000 ms is too coarse for a heel strike, so set time_step_ms to 2.500 or less`
+      `option "deeper": a time step of 20.000 ms is too coarse for the retained mode at 40.191 Hz, so set time_step_ms to 2.488 or less`
     )
   })
 }

@@ -12,6 +12,10 @@ import ./response
 // The floor as designed, or with one improvement.
 pub data Option { name: Text, cost_eur: Euros, floor: Floor }
 
+fn Option.blamed_for(self, refusal: Refusal) -> Refusal {
+  Refusal { reason: "option \"{@name}\": {refusal.reason}" }
+}
+
 // The first option is the design itself, for nothing. Each of the others is the design with just
 // one improvement, under that improvement's name and price.
 pub spec fn is_listed_at(job: Job, index: Int, option: Option) -> Bool {
@@ -148,12 +152,17 @@ pub spec fn is_sound(job: Job, outcome: Outcome) -> Bool {
 pub spec fn is_simulated(job: Job, outcome: Outcome) -> Bool {
   opaque
   Modes.of(outcome.option.floor, job.modes_up_to_hz) returns modes
-    and outcome.modes_hz.size == modes.frequencies_hz().size
-    and (every i, hz in modes.frequencies_hz() { shows(outcome.modes_hz[i], hz) })
+    and is_modelled(job, outcome.option.floor, modes, outcome.modes_hz)
     and are_all_measured(job, modes, outcome.motions)
 }
 
+spec fn reach_every_seat(job: Job, floor: Floor, modes: Modes) -> Bool {
+  every seat in job.seats { modes.are_enough_at(seat.point(), floor) }
+}
+
 fn check_seats(job: Job, floor: Floor, modes: Modes) {
+  claim succeeds == reach_every_seat(job, floor, modes)
+
   if job.seats.first_where(seat => not modes.are_enough_at(seat.point(), floor)) is some(missed) {
     fail Refusal {
       reason: "the retained modes miss how the floor moves under seat \"{missed.name}\", so raise modes_up_to_hz",
@@ -161,17 +170,71 @@ fn check_seats(job: Job, floor: Floor, modes: Modes) {
   }
 }
 
-fn assess(job: Job, option: Option) -> Outcome {
-  claim if succeeds { is_sound(job, result) and identical(result.option, option) }
-  claim if succeeds { is_simulated(job, result) }
+// An option whose modes have been found, and that nobody has walked on yet.
+type Model { option: Option, modes: Modes, modes_hz: List<Amount> }
+
+// Says that `modes_hz` lists these modes, and that they are enough for every seat.
+spec fn is_modelled(job: Job, floor: Floor, modes: Modes, modes_hz: [Amount]) -> Bool {
+  modes_hz.size == modes.frequencies_hz().size
+    and (every i, hz in modes.frequencies_hz() { shows(modes_hz[i], hz) })
+    and reach_every_seat(job, floor, modes)
+}
+
+spec fn Model.is_for(self, job: Job) -> Bool {
+  opaque
+  Modes.of(@option.floor, job.modes_up_to_hz) returns modes
+    and identical(modes, @modes)
+    and is_modelled(job, @option.floor, @modes, @modes_hz)
+}
+
+fn model_of(job: Job, option: Option) -> Model {
+  claim if succeeds { result.is_for(job) and identical(result.option, option) }
 
   modes = Modes.of(option.floor, job.modes_up_to_hz)
   check_seats(job, option.floor, modes)
-  modes_hz = modes.frequencies_hz().map(hz => amount(hz))
-  check_time_step(job.time_step_ms, modes_hz)
-  motions = measure_all(job, modes)
+  Model { option, modes_hz: modes.frequencies_hz().map(hz => amount(hz)), modes }
+}
+
+fn models_of(job: Job, options: [Option]) -> List<Model> {
+  claim if succeeds {
+    result.size == options.size
+      and every i, model in result { model.is_for(job) and identical(model.option, options[i]) }
+  }
+
+  parallel.map(options, option => {
+    model = model_of(job, option) catch refusal { fail option.blamed_for(refusal) }
+    prove model.is_for(job)
+    model
+  })
+}
+
+// All the options are checked together, so that the step which a refusal asks for suits each.
+fn check_step_for_all(job: Job, models: [Model]) {
+  claim if succeeds {
+    every model in models {
+      every hz in model.modes_hz { resolves(job.time_step_ms, hz) }
+    }
+  }
+
+  check_time_step(job.time_step_ms, models.flat_map(model => model.modes_hz)) catch refusal {
+    quickest = models.max_by(model => model.modes_hz.max() else panic("a floor has a mode"))
+      else panic("there's always the floor as designed")
+    fail quickest.option.blamed_for(refusal)
+  }
+}
+
+fn assess(job: Job, model: Model) -> Outcome {
+  proved require model.is_for(job)
+  proved require every hz in model.modes_hz { resolves(job.time_step_ms, hz) }
+  claim if succeeds {
+    is_sound(job, result) and identical(result.option, model.option)
+  }
+
+  claim if succeeds { is_simulated(job, result) }
+
+  motions = measure_all(job, model.modes)
   passes = motions.all(at_pace => at_pace.all(on_walk => meets_limits(job, on_walk)))
-  Outcome { option, modes_hz, motions, passes }
+  Outcome { option: model.option, modes_hz: model.modes_hz, motions, passes }
 }
 
 pub spec fn is_cheapest_pass(outcomes: [Outcome], choice: Size?) -> Bool {
@@ -227,10 +290,10 @@ pub fn run(job: Job) -> Study {
   claim if succeeds { is_cheapest_pass(result.outcomes, result.best) }
 
   job.check()
-  outcomes = parallel.map(options_of(job), option => {
-    assess(job, option) catch refusal {
-      fail Refusal { reason: "option \"{option.name}\": {refusal.reason}" }
-    }
+  models = models_of(job, options_of(job))
+  check_step_for_all(job, models)
+  outcomes = parallel.map(models, model => {
+    assess(job, model) catch refusal { fail model.option.blamed_for(refusal) }
   })
 
   Study { outcomes, best: cheapest_pass(outcomes) }
