@@ -94,6 +94,18 @@ test "names can't repeat" {
     == `two options are named "as designed"`
 }
 
+test "nor can they look the same, by a space at one end or another way to type an umlaut" {
+  (first, second) = each(("screed", "screed "), ("Küche", "Ku\u{308}che"))
+  found = outcome((edit job) => {
+    job.improvements = [
+      Improvement { name: first, cost_eur: 1, joist_depth_mm: 240 },
+      Improvement { name: second, cost_eur: 1, topping: screed() },
+    ]
+  })
+
+  expect found == "two options are named \"{second}\""
+}
+
 test "an improvement replaces just the parts that it gives" {
   before = Floor { ..room(), bracing: struts(), topping: room().decking }
   improvement = Improvement {
