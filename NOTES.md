@@ -39,7 +39,8 @@
 - A row of bracing stops at an opening, and goes on beyond it. A row along an opening's end is whole.
 - Deflection counts whether it's up or down.
 - Openings that touch each other, joists that would overlap, repeated names and an improvement that
-  changes nothing are refused. So is an unknown field.
+  changes nothing are refused. So is an unknown field. Names count as repeated if they differ only in
+  case, in spaces at either end, or in how an accent was typed.
 - A seat is refused if the retained modes give less than 80% of the sag of the joists under it,
   when just those carry their own weight over its span.
 - If any option can't be simulated, as with too coarse a time step, the whole job is refused. The

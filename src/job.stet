@@ -1,6 +1,7 @@
 // The job file: a floor, who walks on it, where people sit, and what could be improved.
 
 import json { Json }
+import unicode { name_key }
 import ./comfort { Limits, Thousandths }
 import ./floor { Bracing, Damping, Floor, Joists, Layer, Length, Opening }
 import ./gait { Pace, Walker }
@@ -153,7 +154,7 @@ fn Job.check_improvement(self, improvement: Improvement) {
 
 pub spec fn are_distinct(names: [Text]) -> Bool {
   every j in 0..names.size {
-    every i in 0..j { names[i] != names[j] }
+    every i in 0..j { name_key(names[i]) != name_key(names[j]) }
   }
 }
 
@@ -163,10 +164,11 @@ fn check_names(kind: Str, names: [Text]) {
 
   var seen = Set<Text>()
   for at, name in names {
-    invariant every other: Text { seen.has(other) == names[..at].has(other) }
+    invariant every other: Text {
+      seen.has(other) == any earlier in names[..at] { name_key(earlier) == other }
+    }
 
-    if seen.has(name) { fail refuse("two {kind} are named \"{name}\"") }
-    seen.add(name)
+    if not seen.add(name_key(name)) { fail refuse("two {kind} are named \"{name}\"") }
   }
 }
 
