@@ -55,3 +55,29 @@ pub proof fn clear_line_never_enters(area: Area, from: Point, to: Point, part: I
   require 0 <= part <= whole, whole > 0, area.is_clear_of(from, to)
   claim not is_inside_after(area, from, to, part, whole)
 }
+
+spec fn is_reached(area: Area, from: Point, to: Point, part: Int, whole: Int) -> Bool {
+  0 <= part <= whole and whole > 0 and is_inside_after(area, from, to, part, whole)
+}
+
+// The part and the whole of the way at which one coordinate first comes between `low` and `high`.
+spec fn entry(low: Int, high: Int, from: Int, to: Int) -> (Int, Int) {
+  if from < low { return (low - from, to - from) }
+  if from > high { (from - high, from - to) } else { (0, 1) }
+}
+
+// No line is turned down without cause: someone who follows one that isn't clear reaches the area.
+pub proof fn blocked_line_enters(area: Area, from: Point, to: Point) {
+  require area.x_from <= area.x_to, area.y_from <= area.y_to, not area.is_clear_of(from, to)
+  claim any part: Int, whole: Int { is_reached(area, from, to, part, whole) }
+
+  // They are inside once the later of x and y has come into range.
+  x = entry(area.x_from, area.x_to, from.x_mm, to.x_mm)
+  y = entry(area.y_from, area.y_to, from.y_mm, to.y_mm)
+  prove 0 <= x.0 <= x.1 and x.1 > 0 and 0 <= y.0 <= y.1 and y.1 > 0
+  if x.0 * y.1 >= y.0 * x.1 {
+    prove is_reached(area, from, to, x.0, x.1) by { cases from.y_mm <= to.y_mm }
+  } else {
+    prove is_reached(area, from, to, y.0, y.1) by { cases from.x_mm <= to.x_mm }
+  }
+}
