@@ -65,6 +65,7 @@ pub fn Modes.of(floor: Floor, cutoff_hz: Cutoff) -> Modes {
 
 pub fn Modes.frequencies_hz(self) -> List<F64> {
   claim result.size == @retained.size
+  claim every i, mode in @retained { identical(result[i], mode.hz) }
 
   @retained.map(mode => mode.hz)
 }
