@@ -155,6 +155,16 @@ test "a row of bracing has two struts in each bay, apart from those in an openin
   expect added_kg.is_near(bays * 2.0 * 420.0 * 0.04 * 0.06 * 0.6.hypot(0.2), 1e-9)
 }
 
+test "the two joists of a bay each carry the mass of one strut" {
+  floor = Floor { ..ladder(), bracing: struts() }
+  grid = Grid(floor, 30)
+  (braced, plain) = (grid.structure(floor).masses, grid.structure(ladder()).masses)
+  for node in grid.nodes[line_at(grid.xs, 2000)] {
+    unknown = node.sink else panic("both sides are free")
+    expect (braced[unknown] - plain[unknown]).is_near(420.0 * 0.04 * 0.06 * 0.6.hypot(0.2), 1e-9)
+  }
+}
+
 test "struts are steeper between deeper joists, and so carry more" {
   var floor = Floor { ..bare_frame(1200), sides: :supported, bracing: struts() }
   floor.joists.depth_mm = 300
