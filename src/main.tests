@@ -105,6 +105,14 @@ test "a route across the stairs, and a coarse time step, are refused" with scena
   })
 }
 
+test "a step that nobody could take is refused" with scenarios {
+  with_tool(() => {
+    expect run_changed(`"mass_kg": 75`, `"mass_kg": 75, "step_mm": 1500`).stderr == ""
+    expect run_changed(`"mass_kg": 75`, `"mass_kg": 75, "step_mm": ` + each("7500", "1501"))
+      == refused("walks[0].walkers[0].step_mm: line 7: must be a walking step, of at most 1,500 mm")
+  })
+}
+
 test "a mistake in the file is refused, with its place" with scenarios {
   with_tool(() => {
     expect run_changed("[1.8, 2.2]", "[]") == refused("paces_hz: line 9: needs at least one pace")
