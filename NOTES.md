@@ -3,7 +3,9 @@
 ## Open questions about the spec
 - **"Steps too coarse for the retained modes"** is read as the simulation's *time* step, and not as a
   walker's stride. It is too coarse if a retained mode gets fewer than ten steps per cycle. The
-  program chooses the beam grid's own step, finely enough for those modes.
+  program chooses the beam grid's own step, finely enough for those modes. A walker's step may be up to
+  1.5 m, whatever the modes. Feet land only where the route and the step put them, so they can miss the
+  middle of a short span. Should a step that is long for its span be refused too?
 - **The spec doesn't say what a comfort limit measures.** A job may limit peak acceleration, RMS
   velocity and peak deflection. None has a frequency weighting, so they aren't the KB values of
   DIN 4150-2, and limits that were set in those terms don't carry over.

@@ -12,6 +12,9 @@ import ./plan { Point }
 // In steps per second. Anything quicker is running, which loads a floor in another way.
 pub type Pace = F64 where 1 <= it <= 2.8, "must be a walking pace, from 1 to 2.8 steps a second"
 
+// With anything longer, a walker could leap over the floor and hardly load it.
+pub type Step = Length where it <= 1500, "must be a walking step, of at most 1,500 mm"
+
 pub type BodyMass = F64 where 1 <= it <= 1000, "must be 1 to 1,000"
 pub type Delay = F64 where 0 <= it <= 10_000, "must be 0 to 10,000"
 pub type Route = List<Point> where it.size >= 2, "needs at least two points"
@@ -19,7 +22,7 @@ pub type Route = List<Point> where it.size >= 2, "needs at least two points"
 pub data Walker is Json {
   mass_kg: BodyMass,
   route: Route,
-  step_mm: Length = 750,
+  step_mm: Step = 750,
   delay_steps: Delay = 0,  // in steps and not seconds, so that walkers keep in step at every pace
 }
 
