@@ -76,8 +76,8 @@ pub proof fn blocked_line_enters(area: Area, from: Point, to: Point) {
   y = entry(area.y_from, area.y_to, from.y_mm, to.y_mm)
   prove 0 <= x.0 <= x.1 and x.1 > 0 and 0 <= y.0 <= y.1 and y.1 > 0
   if x.0 * y.1 >= y.0 * x.1 {
-    prove is_reached(area, from, to, x.0, x.1) by { cases from.y_mm <= to.y_mm }
+    prove is_reached(area, from, to, x.0, x.1)
   } else {
-    prove is_reached(area, from, to, y.0, y.1) by { cases from.x_mm <= to.x_mm }
+    prove is_reached(area, from, to, y.0, y.1)
   }
 }
