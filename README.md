@@ -19,8 +19,9 @@ your listed improvements that keeps every seat within your limits. It checks com
 
     The cheapest improvement that passes is "60 mm screed", for 780.00 €.
 
-It exits with 0 if an option passes, 1 if none does, and 2 if the job is refused. On four cores the
-example takes 0.1 s, a floor of 14 by 20 m takes 4 s, and one of 20 by 30 m takes about a minute.
+It exits with 0 if an option passes, 1 if none does, and 2 if the job is refused. If the report
+can't be written, it exits with 101, or 141 for a closed pipe. On four cores the example takes 0.1
+s, a floor of 14 by 20 m takes 4 s, and one of 20 by 30 m takes about a minute.
 
 ## The job file
 Start from [the example](examples/living-room.json), whose prices and limits are made up. Each name
@@ -51,6 +52,11 @@ deformation in the joists, and no bounce of the deck between two joists. Walkers
 mass or damping. The figures come from the retained modes alone, with no frequency weighting. They
 haven't been compared with measurements of a real floor.
 
+Peak acceleration depends on the cutoff: with 120 Hz in place of 80, none of the example's options
+passes. So set `modes_up_to_hz` to the range that your limit was made for. Close to a wall, the other
+figures can come out low too. The coarsest time step that's allowed can take about 7% off a peak
+acceleration, and the default about 2%.
+
 A short span beside a long one may have all its own modes above the cutoff, and would then seem almost
 still. If someone sits there, the job is refused until you raise `modes_up_to_hz`. Try doubling it.
 
@@ -66,7 +72,7 @@ These hold for every job that gets a result. None says that a job will get one.
 - **The troublesome pace.** It's that of a seat and walk that take up the largest share of a limit,
   to a millionth. The percentage is that share, rounded up.
 - **Joists.** The reported positions run from one side to the other, and are never further apart than
-  the maximum. The grid has its joists at the floor's positions, and a line on every wall.
+  the maximum. The grid has its joists at those positions, and a line on every wall.
 - **Routes.** No part of any route is in an opening or on its edge. The check accepts any route that
   is clear of them, stays on the floor and has some length.
 - **The time step and the cutoff.** Each figure is the simulation's answer, rounded up, for that
@@ -83,6 +89,8 @@ These hold for every job that gets a result. None says that a job will get one.
   Headers, shared trimmers, bracing at openings and the lift of a neighbouring span are compared with
   hand calculations, footfall forces with design-guide values, and whole walks with a plain version.
 - That no mode of the grid is missed, against a plain version on generated floors.
+- That the retained modes are enough for a seat. Every seat of every option is proved to go through the
+  check, but the check is a rule of thumb, which is tested against beam tables on generated spans.
 - That feet land on the route and carry the walker's whole weight, and that joists are as few as the
   spacing allows.
 - Reading the job, that a sound job is accepted, and the other refusals.
