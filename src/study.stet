@@ -195,13 +195,13 @@ fn model_of(job: Job, option: Option) -> Model {
   Model { option, modes_hz: modes.frequencies_hz().map(hz => amount(hz)), modes }
 }
 
-fn models_of(job: Job, options: [Option]) -> List<Model> {
+fn models_of(job: Job) -> List<Model> {
   claim if succeeds {
-    result.size == options.size
-      and every i, model in result { model.is_for(job) and identical(model.option, options[i]) }
+    result.size == job.improvements.size + 1
+      and every i, model in result { model.is_for(job) and is_listed_at(job, i, model.option) }
   }
 
-  parallel.map(options, option => {
+  parallel.map(options_of(job), option => {
     model = model_of(job, option) catch refusal { fail option.blamed_for(refusal) }
     prove model.is_for(job)
     model
@@ -290,11 +290,15 @@ pub fn run(job: Job) -> Study {
   claim if succeeds { is_cheapest_pass(result.outcomes, result.best) }
 
   job.check()
-  models = models_of(job, options_of(job))
+  models = models_of(job)
   check_step_for_all(job, models)
   outcomes = parallel.map(models, model => {
-    assess(job, model) catch refusal { fail model.option.blamed_for(refusal) }
+    outcome = assess(job, model) catch refusal { fail model.option.blamed_for(refusal) }
+    prove identical(outcome.option, model.option)
+    outcome
   })
 
+  // Each outcome keeps the place of its option in the list.
+  prove every i, outcome in outcomes { identical(outcome.option, models[i].option) }
   Study { outcomes, best: cheapest_pass(outcomes) }
 }
