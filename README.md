@@ -39,7 +39,7 @@ joists and y across them. Fields in brackets are optional.
 | [`floor.extra_mass_kg_m2`] | The ceiling, fill and furniture |
 | [`floor.openings`] | For each, the corner `x_mm` and `y_mm`, `length_mm` in x, `width_mm` in y, and the [`plies`, 1] of its trimmers and headers |
 | `seats` | For each, `name`, `x_mm`, `y_mm` and its own [`limits`] |
-| `walks` | For each, `name` and `walkers`, who cross together. A walker has `mass_kg`, a `route` of points, [`step_mm`, 750] and [`delay_steps`, 0] |
+| `walks` | For each, `name` and `walkers`, who cross together. A walker has `mass_kg`, a `route` of points, [`step_mm`, 750] of at most 1,500, and [`delay_steps`, 0] |
 | `paces_hz` | The paces to test, from 1 to 2.8 steps a second |
 | [`limits`] | Any of `peak_acceleration_m_s2`, `rms_velocity_mm_s` (over the worst second) and `peak_deflection_mm`. Every seat needs at least one |
 | [`improvements`] | For each, `name`, `cost_eur` and any of `joist_depth_mm`, `bracing`, `topping` and `damping_percent`, which replace the floor's |
@@ -49,8 +49,12 @@ joists and y across them. Fields in brackets are optional.
 ## What the model leaves out
 The floor is a grid of beams on rigid walls. It has no composite action between layers, no shear
 deformation in the joists, and no bounce of the deck between two joists. Walkers add force, but no
-mass or damping. The figures come from the retained modes alone, with no frequency weighting. They
+mass or damping. The figures come from the retained modes alone, with no frequency weighting, so they
+aren't the KB values of DIN 4150-2, and limits that were set in those terms don't carry over. They
 haven't been compared with measurements of a real floor.
+
+**Have an engineer check the footfall force** before you rely on a result. It's in src/gait.stet, and is
+fitted to Young's harmonics and Willford's impulse, which were quoted from memory.
 
 Peak acceleration depends on the cutoff: with 120 Hz in place of 80, none of the example's options
 passes. So set `modes_up_to_hz` to the range that your limit was made for. Close to a wall, the other
