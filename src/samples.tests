@@ -1,7 +1,7 @@
 // Values that the tests of several modules start from.
 
 import ./comfort { Limits }
-import ./floor { Bracing, Floor, Joists, Layer, Opening }
+import ./floor { Bracing, Floor, Joists, Layer, Opening, Spans }
 import ./gait { Walker }
 import ./job { Job, Seat, Walk }
 import ./plan { Point }
@@ -23,6 +23,19 @@ pub fn room() -> Floor {
     },
     decking: Layer { thickness_mm: 22, density_kg_m3: 600, e_n_mm2: 4900 },
     extra_mass_kg_m2: 40,
+  }
+}
+
+// The example's timbers and layers, with no opening.
+pub fn example_floor(spans_mm: Spans, width_mm: Int) -> Floor {
+  Floor {
+    ..room(),
+    spans_mm,
+    width_mm,
+    joists: Joists { ..room().joists, width_mm: 100, depth_mm: 220 },
+    decking: Layer { ..room().decking, g_n_mm2: 1080 },
+    topping: Layer { thickness_mm: 25, density_kg_m3: 1150, e_n_mm2: 3800 },
+    extra_mass_kg_m2: 30,
   }
 }
 

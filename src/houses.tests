@@ -1,0 +1,144 @@
+// Whole jobs on the example's timbers, with the reports that their owner expects.
+import ./comfort { Limits }
+import ./floor { Floor, Opening }
+import ./gait { Walker }
+import ./job { Improvement, Job, Seat, Walk }
+import ./report
+import ./samples { example_floor, walker_along }
+import ./study
+import ./summary { Summary }
+
+fn report_on(job: Job) -> Text { report.text(Summary.of(job, study.run(job))) + "\n" }
+
+fn across(mass_kg: F64, corners: [(Int, Int)]) -> Walk {
+  Walk { name: "across", walkers: [Walker { ..walker_along(corners), mass_kg }] }
+}
+
+test "a stair's trimmers don't make the next room pass" {
+  stairs = Opening { x_mm: 0, y_mm: 1875, length_mm: 2800, width_mm: 1250, plies: 3 }
+  job = Job {
+    floor: Floor { ..example_floor([4600, 4600], 5000), openings: [stairs] },
+    seats: [Seat { name: "Sofa", x_mm: 6900, y_mm: 2500 }],
+    walks: [across(77, [(6900, 300), (6900, 4700)])],
+    paces_hz: [2.0],
+    limits: Limits { peak_deflection_mm: 0.6 },
+    improvements: [Improvement { name: "260 mm joists", cost_eur: 680, joist_depth_mm: 260 }],
+  }
+
+  expect report_on(job) == """
+    as designed: fails
+    9 joists, at most 625 mm apart. 26 modes retained, up to 71.8 Hz.
+    Seat  Peak m/s²  RMS mm/s        Peak mm  Of limit  Worst pace  Worst walk
+    Sofa      2.519     7.344  0.719 > 0.600      120%      2.0 Hz  across
+
+    260 mm joists: passes
+    9 joists, at most 625 mm apart. 24 modes retained, up to 68.0 Hz.
+    Seat  Peak m/s²  RMS mm/s        Peak mm  Of limit  Worst pace  Worst walk
+    Sofa      2.611     5.847  0.528 ≤ 0.600       88%      2.0 Hz  across
+
+    The worst seat's share of its limit, at each pace
+    Pace, Hz        2.0
+    as designed    120%
+    260 mm joists   88%
+
+    Option         Cost, €  First mode  Of limit  Troublesome pace  Worst seat  Result
+    as designed       0.00     11.4 Hz      120%            2.0 Hz  Sofa        fails
+    260 mm joists   680.00     14.1 Hz       88%            2.0 Hz  Sofa        passes
+
+    The cheapest improvement that passes is "260 mm joists", for 680.00 €.
+    """
+}
+
+test "an opening that only touches an inner wall doesn't stiffen the span beyond" {
+  stairs = Opening { x_mm: 1600, y_mm: 1250, length_mm: 2400, width_mm: 1250, plies: 2 }
+  job = Job {
+    floor: Floor { ..example_floor([4000, 4400], 3750), openings: [stairs] },
+    seats: [Seat { name: "Desk", x_mm: 6200, y_mm: 1900 }],
+    walks: [across(75, [(6200, 300), (6200, 3500)])],
+    paces_hz: [1.8],
+    limits: Limits { rms_velocity_mm_s: 8 },
+  }
+
+  expect report_on(job) == """
+    as designed: fails
+    7 joists, at most 625 mm apart. 16 modes retained, up to 64.9 Hz.
+    Seat  Peak m/s²       RMS mm/s  Peak mm  Of limit  Worst pace  Worst walk
+    Desk      2.130  9.563 > 8.000    0.820      120%      1.8 Hz  across
+
+    The worst seat's share of its limit, at each pace
+    Pace, Hz      1.8
+    as designed  120%
+
+    Option       Cost, €  First mode  Of limit  Troublesome pace  Worst seat  Result
+    as designed     0.00     12.8 Hz      120%            1.8 Hz  Desk        fails
+
+    Nothing passes. The closest is "as designed", at 120% of a limit.
+    """
+}
+
+test "an opening that crosses an inner wall stiffens both its spans, and not a third" {
+  stairs = Opening { x_mm: 2600, y_mm: 1250, length_mm: 2400, width_mm: 1250, plies: 3 }
+  job = Job {
+    floor: Floor { ..example_floor([3600, 3000, 4400], 3750), openings: [stairs] },
+    seats: [
+      Seat { name: "Bed", x_mm: 1500, y_mm: 1900 },
+      Seat { name: "Desk", x_mm: 8800, y_mm: 1900 },
+    ],
+    walks: [across(75, [(300, 2900), (10_700, 2900)])],
+    paces_hz: [2.0],
+    limits: Limits { peak_deflection_mm: 1 },
+  }
+
+  expect report_on(job) == """
+    as designed: passes
+    7 joists, at most 625 mm apart. 21 modes retained, up to 75.9 Hz.
+    Seat  Peak m/s²  RMS mm/s        Peak mm  Of limit  Worst pace  Worst walk
+    Bed       0.850     1.785  0.050 ≤ 1.000        5%      2.0 Hz  across
+    Desk      1.160     4.272  0.155 ≤ 1.000       16%      2.0 Hz  across
+
+    The worst seat's share of its limit, at each pace
+    Pace, Hz     2.0
+    as designed  16%
+
+    Option       Cost, €  First mode  Of limit  Troublesome pace  Worst seat  Result
+    as designed     0.00     14.8 Hz       16%            2.0 Hz  Desk        passes
+
+    The floor passes as designed, and needs no improvement.
+    """
+}
+
+test "thick trimmers may lie close together if they're in different spans" {
+  openings: List<Opening> = [
+    Opening { x_mm: 0, y_mm: 0, length_mm: 2400, width_mm: 1250, plies: 3 },
+    Opening { x_mm: 6000, y_mm: 0, length_mm: 2400, width_mm: 1250, plies: 1 },
+    Opening { x_mm: 6000, y_mm: 1500, length_mm: 1200, width_mm: 1000, plies: 3 },
+  ]
+
+  job = Job {
+    floor: Floor { ..example_floor([4200, 4200], 3750), openings },
+    seats: [
+      Seat { name: "Chair", x_mm: 3200, y_mm: 2000 },
+      Seat { name: "Desk", x_mm: 5200, y_mm: 2000 },
+    ],
+    walks: [across(77, [(5400, 300), (5400, 3000), (1000, 3000)])],
+    paces_hz: [1.9],
+    limits: Limits { peak_deflection_mm: 1 },
+  }
+
+  expect report_on(job) == """
+    as designed: passes
+    8 joists, at most 625 mm apart. 14 modes retained, up to 75.8 Hz.
+    Seat   Peak m/s²  RMS mm/s        Peak mm  Of limit  Worst pace  Worst walk
+    Chair      1.007     3.605  0.113 ≤ 1.000       12%      1.9 Hz  across
+    Desk       0.595     2.512  0.114 ≤ 1.000       12%      1.9 Hz  across
+
+    The worst seat's share of its limit, at each pace
+    Pace, Hz     1.9
+    as designed  12%
+
+    Option       Cost, €  First mode  Of limit  Troublesome pace  Worst seat  Result
+    as designed     0.00     15.2 Hz       12%            1.9 Hz  Desk        passes
+
+    The floor passes as designed, and needs no improvement.
+    """
+}
