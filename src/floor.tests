@@ -1,4 +1,4 @@
-import ./samples { room, stairs, struts }
+import ./samples { Sketches, plies_as_built, room, sketched_floor, sketched_spans, stairs, struts }
 
 expect room().joist_lines() == [0, 600, 1200, 1800, 2400, 3000]
 expect Floor { ..room(), spans_mm: [4000, 2500] }.walls() == [0, 4000, 6500]
@@ -43,6 +43,38 @@ test "joists need room for their own width" {
     2920,
     3000,
   )
+}
+
+// A plain version, which saws across the floor every half metre and looks at the ends of the
+// timber.
+fn has_overlap(floor: Floor) -> Bool {
+  for (from, to) in sketched_spans {
+    for x in from + 250..to by 500 {
+      var timber_ends = Int.min_value()
+      for y in floor.joist_lines() {
+        is_cut = floor.openings.any(opening => {
+          area = opening.area()
+          area.x_from < x < area.x_to and area.y_from < y < area.y_to
+        })
+
+        if is_cut { continue }
+        half_width = plies_as_built(floor, from, to, y) * floor.joists.width_mm / 2
+        if y - half_width < timber_ends { return true }
+        timber_ends = y + half_width
+      }
+    }
+  }
+
+  false
+}
+
+test "joists are refused just if they overlap somewhere" (sketches: Sketches) {
+  floor = sketched_floor(sketches)
+  if has_overlap(floor) {
+    expect floor.check() fails :joists_overlap(_, _)
+  } else {
+    expect floor.check() succeeds
+  }
 }
 
 fn check_rows(rows_x_mm: [Position]) {

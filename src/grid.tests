@@ -2,7 +2,9 @@
 import math { pi }
 import ./eigen { Mode }
 import ./floor { Bracing, Joists, Layer, Opening, Sides }
-import ./samples { room, screed, stairs, struts }
+import ./samples {
+  Sketches, plies_as_built, room, screed, sketched_floor, sketched_spans, stairs, struts,
+}
 
 fn modes_of(floor: Floor, cutoff_hz: F64) -> List<Mode> {
   Grid(floor, cutoff_hz).structure(floor).modes_below(cutoff_hz)
@@ -108,6 +110,38 @@ test "a shared trimmer is as stiff as its most plies, whichever opening is liste
 
   found = sinking_under_load(Floor { ..bare_frame(600), openings }, 2000, 600)
   expect is_within(found, 4.0.powi(3) / (48.0 * 3.0 * joist_bending), 0.1)
+}
+
+// For a load P in the middle of one of two spans L, the moment over the wall between them is
+// 9 P L / 64 if the other span is three times as stiff. It would be 0 if the joist broke there.
+test "a trimmer runs on into the next span as a single joist" {
+  opening = Opening { x_mm: 1000, y_mm: 0, length_mm: 1000, width_mm: 600, plies: 3 }
+  floor = Floor { ..bare_frame(600), spans_mm: [3600, 3600], openings: [opening] }
+  expected = 3.6.powi(3) * (1.0 / 48.0 - 9.0 / 64.0 / 16.0) / joist_bending
+  expect is_within(sinking_under_load(floor, 5400, 600), expected, 0.1)
+}
+
+test "each span has the extra timber of just the openings that reach into it" (sketches: Sketches) {
+  floor = sketched_floor(sketches)
+  single = Floor {
+    ..floor,
+    openings: floor.openings.map(opening => Opening { ..opening, plies: 1 }),
+  }
+
+  grid = Grid(floor, 30)
+  (masses, single_masses) = (grid.structure(floor).masses, grid.structure(single).masses)
+  headers = floor.openings.flat_map(opening => [opening.area().x_from, opening.area().x_to])
+  for (from, to) in sketched_spans {
+    for i, x in grid.xs {
+      if not (from < x < to) or headers.has(x) { continue }
+      ply_kg = 420.0 * 0.08 * 0.2 * metres(grid.xs[i + 1] - grid.xs[i - 1]) / 2.0
+      for j, y in grid.ys {
+        unknown = grid.nodes[i][j].sink else continue
+        extra_plies = (masses[unknown] - single_masses[unknown]) / ply_kg
+        expect extra_plies.is_near(F64(plies_as_built(floor, from, to, y) - 1), 1e-9)
+      }
+    }
+  }
 }
 
 // The middle joist is cut from the wall to midspan, where its end hangs on the header.

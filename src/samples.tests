@@ -74,3 +74,42 @@ pub fn small_job() -> Job {
     time_step_ms: 2,
   }
 }
+
+// Coarse steps make openings often end on a wall, fill a span or share a trimmer.
+type HalfMetres = Int where 0 <= it <= 8
+type Fifths = Int where 0 <= it <= 8
+type FewPlies = Int where 1 <= it <= 5
+pub data Sketch { xs: (HalfMetres, HalfMetres), ys: (Fifths, Fifths), plies: FewPlies }
+pub type Sketches = List<Sketch> where it.size <= 4
+
+pub const sketched_spans = [(0, 1500), (1500, 2500), (2500, 4500)]
+
+// A floor of those three spans, with each sketched opening that is clear of the earlier ones.
+pub fn sketched_floor(sketches: Sketches) -> Floor {
+  var floor = Floor { ..room(), spans_mm: [1500, 1000, 2000], width_mm: 1800, sides: :free }
+  for Sketch { xs, ys, plies } in sketches {
+    opening = Opening {
+      x_mm: 500 * min(xs.0, xs.1),
+      y_mm: 200 * min(ys.0, ys.1),
+      length_mm: 500 * ((xs.0 - xs.1).abs() + 1),
+      width_mm: 200 * ((ys.0 - ys.1).abs() + 1),
+      plies,
+    }
+
+    if not floor.openings.any(other => other.area().meets(opening.area())) {
+      floor.openings.push(opening)
+    }
+  }
+
+  floor
+}
+
+// How many plies a framer would lay at `y`, between two walls.
+pub fn plies_as_built(floor: Floor, from: Int, to: Int, y: Int) -> Int {
+  served = floor.openings.filter(opening => {
+    area = opening.area()
+    min(area.x_to, to) - max(area.x_from, from) > 0 and [area.y_from, area.y_to].has(y)
+  })
+
+  served.map(opening => Int(opening.plies)).max() else 1
+}
