@@ -13,6 +13,7 @@ None.
    whose own joists those modes leave out.
 6. The figures are those of the floor that I described: no mode of its grid below the cutoff is
    missed, and each walker puts their whole weight on it.
+7. No span is given timber for an opening that doesn't reach into it.
 
 ## Other rules
 - The spec's "steps too coarse" are time steps. A walker's stride is limited only to 1.5 m, whatever
@@ -29,13 +30,18 @@ None.
 - A route or a seat that only touches an opening's edge is refused too, as is one outside the floor.
 - An opening has a trimmer along each side, even against a wall. Between trimmers and the floor's
   sides, joists are as few as possible and evenly spaced. A trimmer counts as one joist, whatever its
-  plies. One that two openings share has the larger number of plies.
+  plies.
+- A trimmer's extra plies run from wall to wall, through just the spans that its opening reaches into.
+  Touching a wall isn't reaching beyond it. In other spans the trimmer is a single joist. Where openings
+  share a trimmer, each span takes the most plies among those that reach into it.
+- Joists are refused as overlapping only if they overlap within a span. One that an opening cuts away
+  from wall to wall overlaps nothing in that span.
 - A row of bracing stops at an opening, and goes on beyond it. A row along an opening's end is whole.
 - Bracing may have no rows, which is how an improvement takes the floor's bracing out.
 - Deflection counts whether it's up or down.
-- Openings that touch each other, joists that would overlap, repeated names and an improvement that
-  changes nothing are refused. So is an unknown field. Names count as repeated if they differ only in
-  case, in spaces at either end, or in how an accent was typed.
+- Openings that touch each other, repeated names and an improvement that changes nothing are refused.
+  So is an unknown field. Names count as repeated if they differ only in case, in spaces at either end,
+  or in how an accent was typed.
 - A seat is refused if the retained modes give less than 80% of the sag of the joists under it,
   when just those carry their own weight over its span. That includes some seats on short cut joists
   beside an opening.

@@ -37,7 +37,7 @@ joists and y across them. Fields in brackets are optional.
 | `floor.decking`, [`topping`] | `thickness_mm`, `density_kg_m3`, `e_n_mm2` (0 for a loose fill), [`g_n_mm2`, 0] |
 | [`floor.bracing`] | `rows_x_mm`, and a strut's `width_mm`, `depth_mm`, `e_n_mm2`, `density_kg_m3` and `slip_n_mm`, the stiffness of the fasteners at each end |
 | [`floor.extra_mass_kg_m2`] | The ceiling, fill and furniture |
-| [`floor.openings`] | For each, the corner `x_mm` and `y_mm`, `length_mm` in x, `width_mm` in y, and the [`plies`, 1] of its trimmers and headers |
+| [`floor.openings`] | For each, the corner `x_mm` and `y_mm`, `length_mm` in x, `width_mm` in y, and the [`plies`, 1] of its trimmers and headers. A trimmer has its plies in just the spans that the opening reaches into |
 | `seats` | For each, `name`, `x_mm`, `y_mm` and its own [`limits`] |
 | `walks` | For each, `name` and `walkers`, who cross together. A walker has `mass_kg`, a `route` of points, [`step_mm`, 750] of at most 1,500, and [`delay_steps`, 0] |
 | `paces_hz` | The paces to test, from 1 to 2.8 steps a second |
@@ -77,6 +77,8 @@ These hold for every job that gets a result. None says that a job will get one.
   to a millionth. The percentage is that share, rounded up.
 - **Joists.** The reported positions run from one side to the other, and are never further apart than
   the maximum. The grid has its joists at those positions, and a line on every wall.
+- **Trimmers.** The plies that are counted for a joist in a span are the most of any opening that reaches
+  into that span and has a trimmer there, or else one. Laying them in the grid is only tested.
 - **Routes.** No part of any route is in an opening or on its edge. The check accepts any route that
   is clear of them, stays on the floor and has some length.
 - **The time step and the cutoff.** Each figure is the simulation's answer, rounded up, for that
@@ -95,6 +97,8 @@ These hold for every job that gets a result. None says that a job will get one.
 - That no mode of the grid is missed, against a plain version on generated floors.
 - That the retained modes are enough for a seat. Every seat of every option is proved to go through the
   check, but the check is a rule of thumb, which is tested against beam tables on generated spans.
+- That each span of the grid has just its own openings' timber, and that joists are refused just if they
+  overlap, against plain versions on generated floors.
 - That feet land on the route and carry the walker's whole weight, and that joists are as few as the
   spacing allows.
 - Reading the job, that a sound job is accepted, and the other refusals.

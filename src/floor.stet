@@ -94,6 +94,17 @@ pub fn Floor.walls(self) -> List<Position> {
   List.filled_by(@spans_mm.size + 1, count => @spans_mm[..count].sum())
 }
 
+// The stretch of floor from one wall to the next.
+pub data Span { x_from: Position, x_to: Position }
+
+pub fn Floor.spans(self) -> List<Span> {
+  claim result.size == @spans_mm.size
+  claim every i, span in result { span.x_from == @walls()[i] and span.x_to == @walls()[i + 1] }
+
+  walls = @walls()
+  List.filled_by(@spans_mm.size, i => Span { x_from: walls[i], x_to: walls[i + 1] })
+}
+
 // Returns the walls on either side of `x`, or none if it's on a wall or beyond the last.
 pub fn Floor.span_around(self, x: Position) -> (Position, Position)? {
   walls = @walls()
@@ -118,23 +129,37 @@ pub fn Floor.joist_lines(self) -> List<Position> {
   layout.spread(@width_mm, trimmers, @joists.max_spacing_mm)
 }
 
-spec fn Opening.has_trimmer_at(self, y: Position) -> Bool { y == @y_mm or y == @y_mm + @width_mm }
+// Says that the joist at `y` is one of the opening's trimmers, and that some of the opening's
+// length is between the span's walls.
+spec fn Opening.has_trimmer_at(self, span: Span, y: Position) -> Bool {
+  (y == @y_mm or y == @y_mm + @width_mm) and @x_mm < span.x_to and @x_mm + @length_mm > span.x_from
+}
 
-// Returns how many pieces of timber lie side by side in the joist at `y`.
-pub fn Floor.plies_at(self, y: Position) -> Int {
+// Returns how many pieces of timber lie side by side in the joist at `y`, over one span.
+pub fn Floor.plies_at(self, span: Span, y: Position) -> Int {
   claim every opening in @openings {
-    if opening.has_trimmer_at(y) { result >= opening.plies }
+    if opening.has_trimmer_at(span, y) { result >= opening.plies }
   }
 
   claim result == 1
-    or any opening in @openings { opening.has_trimmer_at(y) and result == opening.plies }
+    or any opening in @openings { opening.has_trimmer_at(span, y) and result == opening.plies }
 
   var plies = 1
   for opening in @openings {
-    if y == opening.area().y_from or y == opening.area().y_to { plies = max(plies, opening.plies) }
+    area = opening.area()
+    if area.x_to <= span.x_from or span.x_to <= area.x_from { continue }
+    if y == area.y_from or y == area.y_to { plies = max(plies, opening.plies) }
   }
 
   plies
+}
+
+// Says whether an opening leaves nothing of the joist at `y` in this span.
+fn Floor.is_cut_away(self, span: Span, y: Position) -> Bool {
+  @openings.any(opening => {
+    area = opening.area()
+    area.x_from <= span.x_from and span.x_to <= area.x_to and area.y_from < y < area.y_to
+  })
 }
 
 // Why a floor can't be built. Openings are numbered from 1.
@@ -167,10 +192,14 @@ pub fn Floor.check(self) {
     }
   }
 
-  lines = @joist_lines()
-  for i in 1..lines.size {
-    timber = (@plies_at(lines[i - 1]) + @plies_at(lines[i])) * @joists.width_mm
-    if 2 * (lines[i] - lines[i - 1]) < timber { fail Fault.joists_overlap(lines[i - 1], lines[i]) }
+  all_lines = @joist_lines()
+  for span in @spans() {
+    lines = all_lines.filter(y => not @is_cut_away(span, y))
+    for i in 1..lines.size {
+      (first, second) = (lines[i - 1], lines[i])
+      timber = (@plies_at(span, first) + @plies_at(span, second)) * @joists.width_mm
+      if 2 * (second - first) < timber { fail Fault.joists_overlap(first, second) }
+    }
   }
 
   if @bracing is some(bracing) {

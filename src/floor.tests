@@ -7,14 +7,15 @@ expect Floor { ..room(), spans_mm: [4000, 2500, 3000, 900] }.walls() == [0, 4000
 test "an opening gets a trimmer on each side" {
   floor = Floor { ..room(), openings: [Opening { ..stairs(), plies: 2 }] }
   expect floor.joist_lines() == [0, 400, 900, 1400, 1933, 2466, 3000]
-  expect floor.joist_lines().map(y => floor.plies_at(y)) == [1, 2, 1, 2, 1, 1, 1]
+  expect floor.joist_lines().map(y => floor.plies_at(floor.spans()[0], y)) == [1, 2, 1, 2, 1, 1, 1]
 }
 
 test "a trimmer that two openings share has the most plies that either asks for" {
   (first, second) = each((3, 2), (2, 3))
   beyond = Opening { x_mm: 3000, y_mm: 1400, length_mm: 500, width_mm: 600, plies: second }
   floor = Floor { ..room(), openings: [Opening { ..stairs(), plies: first }, beyond] }
-  expect [400, 900, 1400, 2000].map(y => floor.plies_at(y)) == [first, 1, 3, second]
+  expect [400, 900, 1400, 2000].map(y => floor.plies_at(floor.spans()[0], y))
+    == [first, 1, 3, second]
 }
 
 fn check_openings(openings: [Opening]) { Floor { ..room(), openings }.check() }
@@ -43,6 +44,18 @@ test "joists need room for their own width" {
     2920,
     3000,
   )
+}
+
+test "a joist that an opening takes out of a whole span overlaps nothing there" {
+  well = Opening { x_mm: 4000, y_mm: 500, length_mm: 2000, width_mm: 1000, plies: 3 }
+  floor = Floor { ..room(), spans_mm: [4000, 2000], openings: [stairs(), well] }
+  expect floor.check() fails :joists_overlap(400, 500)
+
+  // Both of the stairs' trimmers now end at the well.
+  inner = Opening { ..stairs(), y_mm: 600, width_mm: 800 }
+  expect Floor { ..floor, openings: [inner, well] }.check() succeeds
+  shorter = Opening { ..well, length_mm: 1999 }
+  expect Floor { ..floor, openings: [inner, shorter] }.check() fails :joists_overlap(500, 600)
 }
 
 // A plain version, which saws across the floor every half metre and looks at the ends of the

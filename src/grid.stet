@@ -153,16 +153,18 @@ fn Grid.add_across(self, edit assembly: Assembly, i: Size, j: Size, beam: Sectio
 
 fn Grid.add_joists(self, edit assembly: Assembly, floor: Floor) {
   joist = section.of_joist(floor.joists)
-  for j, y in @ys {
-    beam = joist.times(F64(floor.plies_at(y)))
-    for i in 0..@xs.size - 1 {
-      if not is_open(floor, @xs[i..i + 2], [y, y]) { @add_along(edit assembly, i, j, beam) }
+  for span in floor.spans() {
+    for j, y in @ys {
+      beam = joist.times(F64(floor.plies_at(span, y)))
+      for i in line_at(@xs, span.x_from)..line_at(@xs, span.x_to) {
+        if not is_open(floor, @xs[i..i + 2], [y, y]) { @add_along(edit assembly, i, j, beam) }
+      }
     }
   }
 }
 
 fn line_at(lines: [Position], at: Position) -> Size {
-  lines.find(at) else panic("the grid has a line at each opening's edges and each row of bracing")
+  lines.find(at) else panic("the grid has a line at each wall, opening's edge and row of bracing")
 }
 
 fn Grid.add_headers(self, edit assembly: Assembly, floor: Floor) {

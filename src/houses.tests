@@ -8,7 +8,7 @@ import ./samples { example_floor, walker_along }
 import ./study
 import ./summary { Summary }
 
-fn report_on(job: Job) -> Text { report.text(Summary.of(job, study.run(job))) + "\n" }
+fn report_on(job: Job) -> Text { report.text(Summary.of(job, study.run(job))) }
 
 fn across(mass_kg: F64, corners: [(Int, Int)]) -> Walk {
   Walk { name: "across", walkers: [Walker { ..walker_along(corners), mass_kg }] }

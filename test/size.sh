@@ -6,5 +6,5 @@ sed 's/\[4600\]/[5000, 4000, 5000]/; s/5600/20000/' "$(dirname "$0")/../examples
 start=$(date +%s)
 "$PROGRAM" hall.json > report.txt
 echo "the hall took $(( $(date +%s) - start )) s"
-grep -q '^34 joists, at most 613 mm apart. 189 modes retained' report.txt
+grep -q '^34 joists, at most 613 mm apart. 190 modes retained' report.txt
 grep -q '^The cheapest improvement that passes is "60 mm screed"' report.txt
