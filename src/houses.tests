@@ -142,3 +142,50 @@ test "thick trimmers may lie close together if they're in different spans" {
     The floor passes as designed, and needs no improvement.
     """
 }
+
+// At 2.12 Hz, whose fifth harmonic meets the first mode, it fails at 104%.
+test "a floor that passes is warned of the pace that would fail it" {
+  stairs = Opening { x_mm: 0, y_mm: 0, length_mm: 2800, width_mm: 1000, plies: 2 }
+  first = Walker { ..walker_along([(300, 3300), (4400, 3300)]), mass_kg: 85 }
+  second = Walker {
+    ..walker_along([(300, 1600), (3300, 1600), (4400, 2700)]),
+    mass_kg: 60,
+    step_mm: 650,
+    delay_steps: 2.5,
+  }
+
+  job = Job {
+    floor: Floor { ..example_floor([4600], 5600), openings: [stairs] },
+    seats: [
+      Seat { name: "Sofa", x_mm: 2300, y_mm: 4200 },
+      Seat { name: "Dining table", x_mm: 2400, y_mm: 2600 },
+      Seat { name: "Teacups", x_mm: 3900, y_mm: 3400 },
+    ],
+    walks: [
+      Walk { name: "stairs to kitchen", walkers: [walker_along([(3000, 500), (3000, 5300)])] },
+      Walk { name: "two to the balcony", walkers: [first, second] },
+    ],
+    paces_hz: [1.6, 1.8, 2.0, 2.2],
+    limits: Limits { rms_velocity_mm_s: 14 },
+  }
+
+  expect report_on(Job { ..job, paces_hz: [2.12] }).ends_with("at 104% of a limit.")
+  expect report_on(job) == """
+    as designed: passes
+    11 joists, at most 575 mm apart. 16 modes retained, up to 62.0 Hz.
+    Seat          Peak m/s²         RMS mm/s  Peak mm  Of limit  Worst pace  Worst walk
+    Sofa              2.043  11.933 ≤ 14.000    0.935       86%      2.2 Hz  stairs to kitchen
+    Dining table      2.121  11.432 ≤ 14.000    0.965       82%      2.2 Hz  two to the balcony
+    Teacups           2.584   6.379 ≤ 14.000    0.640       46%      2.2 Hz  two to the balcony
+    Not tested: a pace of 1.65 Hz or 1.68 Hz or 1.76 Hz or 1.92 Hz or 2.05 Hz or 2.12 Hz would resonate with this floor, and may be worse.
+
+    The worst seat's share of its limit, at each pace
+    Pace, Hz     1.6  1.8  2.0  2.2
+    as designed  41%  80%  63%  86%
+
+    Option       Cost, €  First mode  Of limit  Troublesome pace  Worst seat  Result
+    as designed     0.00     10.6 Hz       86%            2.2 Hz  Sofa        passes
+
+    The floor passes as designed, and needs no improvement.
+    """
+}
