@@ -92,3 +92,40 @@ test "each of the first four harmonics is pointed out, slowest pace first, if it
   expect untested_resonances([2.1, 4, 5.7, 7.2, 9.9], [1.6, 2.2]) == [1.8, 1.9, 2.0, 2.1]
   expect untested_resonances([8], [1.8, 1.97, 2.03]) == [2.0]
 }
+
+type Hundredths = Int where 100 <= it <= 280
+type Harmonic = Int where 1 <= it <= 12
+type Resonances = List<(Hundredths, Harmonic)> where it.size <= 6
+type Twentieths = Int where 20 <= it <= 56
+type Tested = List<Twentieths> where 2 <= it.size <= 5
+
+// A plain version in whole numbers, which asks of each pace whether one of its harmonics is a mode.
+// A mode that lies just halfway between two hundredths of a pace may be rounded to either.
+test "the warning has just the untested paces at which one of eight harmonics meets any mode" (
+  resonances: Resonances,
+  twentieths: Tested,
+) {
+  modes = resonances.map(((pace, harmonic)) => pace * harmonic)
+  tested = twentieths.map(pace => 5 * pace)
+  warned = untested_resonances(
+    modes.map(mode => comfort.Thousandths.units(10 * mode)),
+    tested.map(pace => F64(pace) / 100.0),
+  )
+
+  for pace in 1..=400 {
+    is_untested = tested.any(other => other < pace)
+      and tested.any(other => other > pace)
+      and tested.all(other => 100 * (other - pace).abs() > pace)
+    is_warned = warned.has(F64(pace) / 100.0)
+    var is_near_a_mode = false
+    for mode in modes {
+      for harmonic in 1..=8 {
+        miss = 2 * (mode - pace * harmonic).abs()
+        if miss <= harmonic { is_near_a_mode = true }
+        if miss < harmonic { expect is_warned == is_untested }
+      }
+    }
+
+    expect is_near_a_mode or not is_warned
+  }
+}
