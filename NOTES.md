@@ -47,6 +47,6 @@ None.
   beside an opening.
 - If any option can't be simulated, as with too coarse a time step, the whole job is refused. The
   step that the refusal asks for suits every option.
-- The report warns if one of the first four harmonics meets a mode at a pace that lies between the
+- The report warns if one of the first eight harmonics meets any retained mode at a pace between the
   tested ones, and over 1% from each. The warning doesn't change the result.
 - No length, and no total of the spans, may be over 1 km.

@@ -19,6 +19,9 @@ your listed improvements that keeps every seat within your limits. It checks com
 
     The cheapest improvement that passes is "60 mm screed", for 780.00 €.
 
+Only the paces that you list decide a result. The report warns of any between them at which one of the
+first eight harmonics of the footsteps meets a retained mode. Add those to `paces_hz` to try them.
+
 It exits with 0 if an option passes, 1 if none does, and 2 if the job is refused. If the report
 can't be written, it exits with 101, or 141 for a closed pipe. On four cores the example takes 0.1
 s, a floor of 14 by 20 m takes 4 s, and one of 20 by 30 m takes about a minute.

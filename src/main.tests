@@ -82,9 +82,11 @@ test "the report warns of a resonant pace that wasn't tested" with scenarios {
   with_tool(() => {
     expect not run_command("job.json").stdout.contains("Not tested")
 
-    // The longer floor's first mode, at 10.7 Hz, is four times a pace that is now in range.
+    // The longer floor's first mode, at 10.7 Hz, is five and four times paces that are now in
+    // range.
     longer = sample_job.replace("[4000]", "[7000]").replace("2.2]", "2.8]")
-    expect run_command("-", input: longer).stdout.contains("Not tested: a pace of 2.6")
+    expect run_command("-", input: longer).stdout
+      .contains("Not tested: a pace of 2.14 Hz or 2.68 Hz would")
   })
 }
 

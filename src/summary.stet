@@ -120,7 +120,7 @@ fn summarize_seat(job: Job, seat: Seat, readings: [Ranked]) -> SeatSummary {
   SeatSummary { limits: job.limits_at(seat), peaks, worst }
 }
 
-const strong_harmonics = 4
+const warned_harmonics = 8
 const close_enough = 0.01
 
 // Returns the paces, between the slowest and the quickest that were tested, at which a harmonic of
@@ -128,7 +128,7 @@ const close_enough = 0.01
 fn untested_resonances(modes_hz: [Amount], tested: [Pace]) -> List<F64> {
   var paces = List<F64>()
   for hz in modes_hz {
-    for harmonic in 1..=strong_harmonics {
+    for harmonic in 1..=warned_harmonics {
       pace = (F64(hz.units) / 1000.0 / F64(harmonic)).round_to(2)
       is_between = tested.any(other => other < pace) and tested.any(other => other > pace)
       is_tested = tested.any(other => other.is_near(pace, close_enough * pace))

@@ -88,8 +88,10 @@ test "a seat's largest velocity and deflection needn't come from its worst readi
 
 expect sample().usage() == 1_500_000
 
-test "each of the first four harmonics is pointed out, slowest pace first, if it's over 1% from those tested" {
-  expect untested_resonances([2.1, 4, 5.7, 7.2, 9.9], [1.6, 2.2]) == [1.8, 1.9, 2.0, 2.1]
+test "each of the first eight harmonics is pointed out, slowest pace first, if it's over 1% from those tested" {
+  expect untested_resonances([2.1, 4, 5.7, 7.2, 9.9], [1.6, 2.2])
+    == [1.65, 1.8, 1.9, 1.98, 2.0, 2.1]
+  expect untested_resonances([16, 18.1], [1.9, 2.1]) == [2.0]  // the eighth, and not the ninth
   expect untested_resonances([8], [1.8, 1.97, 2.03]) == [2.0]
 }
 
