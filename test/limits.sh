@@ -1,0 +1,26 @@
+#!/bin/sh
+# Runs the example at sizes beyond each limit, which have to be refused within seconds.
+set -u
+
+example="$(dirname "$0")/../examples/living-room.json"
+status=0
+
+# Takes the words that the refusal has to have, the spans, the width, and any other sed command.
+refused() {
+  sed "s/\[4600\]/[$2]/; s/5600/$3/; ${4:-}" "$example" > job.json
+  timeout 20 "$PROGRAM" job.json > report.txt 2> error.txt
+  code=$?
+  if [ $code -ne 2 ] || [ -s report.txt ] || ! grep -q "$1" error.txt; then
+    echo "spans of $2 by $3 mm ${4:-}: exit $code, and not a refusal with '$1': $(cat error.txt)"
+    status=1
+  fi
+}
+
+cutoff() { echo "s/\"paces_hz\"/\"modes_up_to_hz\": $1, &/"; }
+
+refused 'span.*15,000 mm' 46000 5600
+refused 'span.*15,000 mm' 46000 56000
+refused 'area.*1,000 m²' '15000, 15000, 10000' 25001 "$(cutoff 5)"
+refused '"as designed".*500.*modes_up_to_hz' '5000, 5000, 5000, 5000, 5000' 38000
+
+exit $status
