@@ -268,6 +268,13 @@ fn cheapest_pass(outcomes: [Outcome]) -> Size? {
   best
 }
 
+spec fn is_within_size_limits(outcome: Outcome) -> Bool {
+  floor = outcome.option.floor
+  (every span in floor.spans_mm { span <= 15_000 })
+    and floor.spans_mm.sum() * floor.width_mm <= 1000 * 1000 * 1000
+    and outcome.modes_hz.size <= 500
+}
+
 // The first outcome is that of the floor as designed, and `best` is the index of the one to build.
 pub data Study { outcomes: List<Outcome>, best: Size? }
 
@@ -285,6 +292,10 @@ pub fn run(job: Job) -> Study {
   claim if succeeds { job.has_distinct_options() }
   claim if succeeds {
     every outcome in result.outcomes { is_sound(job, outcome) and is_simulated(job, outcome) }
+  }
+
+  claim if succeeds {
+    every outcome in result.outcomes { is_within_size_limits(outcome) }
   }
 
   claim if succeeds { is_cheapest_pass(result.outcomes, result.best) }
