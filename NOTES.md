@@ -14,6 +14,7 @@ None.
 6. The figures are those of the floor that I described: no mode of its grid below the cutoff is
    missed, and each walker puts their whole weight on it.
 7. No span is given timber for an opening that doesn't reach into it.
+8. A floor beyond a size limit never gets a result.
 
 ## Other rules
 - The spec's "steps too coarse" are time steps. A walker's stride is limited only to 1.5 m, whatever
@@ -49,4 +50,5 @@ None.
   step that the refusal asks for suits every option.
 - The report warns if one of the first eight harmonics meets any retained mode at a pace between the
   tested ones, and over 1% from each. The warning doesn't change the result.
-- No length, and no total of the spans, may be over 1 km.
+- No length, and no total of the spans, may be over 1 km. That is refused as the file is read, and so
+  before the area is looked at.

@@ -49,6 +49,11 @@ joists and y across them. Fields in brackets are optional.
 | [`modes_up_to_hz`, 80] | Modes below this are retained, or below twice the first mode if that's higher |
 | [`time_step_ms`, 0.5] | It has to give the highest retained mode ten steps per cycle, and be at most 2.5 ms |
 
+## Size limits
+A job beyond one of these is refused, and one exactly at a limit is accepted. They're checked in this order.
+1. No span may be over 15,000 mm.
+2. The floor's area may not be over 1,000 m². That's the total of the spans times the width, openings included.
+
 ## What the model leaves out
 The floor is a grid of beams on rigid walls. It has no composite action between layers, no shear
 deformation in the joists, and no bounce of the deck between two joists. Walkers add force, but no

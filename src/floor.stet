@@ -12,7 +12,10 @@ pub type Density = F64 where 1 <= it <= 1e5, "must be 1 to 100,000"
 pub type AreaMass = F64 where 0 <= it <= 1e5, "must be 0 to 100,000"
 pub type Damping = F64 where 0 <= it < 100, "must be at least 0 and under 100"
 
-pub type Spans = List<Length>
+pub type SpanLength = Int
+  where it >= 1, "must be at least 1 mm", it <= 15_000, "a span can't be over 15,000 mm"
+
+pub type Spans = List<SpanLength>
   where not it.is_empty(), "needs at least one span",
     it.sum(span => F64(span)) <= 1e6, "can't add up to more than 1,000,000 mm"
 
@@ -162,8 +165,11 @@ fn Floor.is_cut_away(self, span: Span, y: Position) -> Bool {
   })
 }
 
-// Why a floor can't be built. Openings are numbered from 1.
+const max_area_m2 = 1000
+
+// Why a floor is refused. Openings are numbered from 1.
 pub type Fault =
+  | too_large(Position, Position)
   | opening_outside(Int)
   | openings_touch(Int, Int)
   | joists_overlap(Position, Position)
@@ -173,6 +179,7 @@ pub type Fault =
 pub Fault is Shown {
   fn text(self) -> Text {
     match self {
+      :too_large(length, width) => "the floor is {length} by {width} mm, and its area can't be over {max_area_m2.with_commas()} m²"
       :opening_outside(number) => "opening {number} lies outside the floor"
       :openings_touch(first, second) =>
         "openings {first} and {second} touch or overlap, so enter them as one"
@@ -184,6 +191,12 @@ pub Fault is Shown {
 }
 
 pub fn Floor.check(self) {
+  claim if succeeds { @spans_mm.sum() * @width_mm <= max_area_m2 * 1_000_000 }
+
+  if @length_mm() * @width_mm > max_area_m2 * 1_000_000 {
+    fail Fault.too_large(@length_mm(), @width_mm)
+  }
+
   for i, opening in @openings {
     area = opening.area()
     if not @has(Point { x_mm: area.x_to, y_mm: area.y_to }) { fail Fault.opening_outside(i + 1) }

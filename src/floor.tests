@@ -18,6 +18,18 @@ test "a trimmer that two openings share has the most plies that either asks for"
     == [first, 1, 3, second]
 }
 
+test "a floor may have 1,000 m², in which its openings count" {
+  floor = Floor {
+    ..room(),
+    spans_mm: [15_000, 15_000, 10_000],
+    width_mm: 25_000,
+    openings: [stairs()],
+  }
+
+  expect floor.check() succeeds
+  expect Floor { ..floor, width_mm: 25_001 }.check() fails :too_large(40_000, 25_001)
+}
+
 fn check_openings(openings: [Opening]) { Floor { ..room(), openings }.check() }
 
 test "an opening may reach a wall, but not pass it" {

@@ -115,6 +115,18 @@ test "a step that nobody could take is refused" with scenarios {
   })
 }
 
+test "a span that is too long is refused, and then an area that is too large" with scenarios {
+  size = `[4000], "width_mm": 1800`
+  too_long = refused("floor.spans_mm[1]: line 1: a span can't be over 15,000 mm")
+  with_tool(() => {
+    expect run_changed("[4000]", "[15000]").stderr == ""
+    expect run_changed("[4000]", "[4000, " + each("15001", "46000", "4600000") + "]") == too_long
+    expect run_changed(size, `[4000, 46000], "width_mm": 56000`) == too_long
+    expect run_changed(size, `[15000, 15000, 10000], "width_mm": 25001`)
+      == refused("the floor is 40000 by 25001 mm, and its area can't be over 1,000 m²")
+  })
+}
+
 test "a mistake in the file is refused, with its place" with scenarios {
   with_tool(() => {
     expect run_changed("[1.8, 2.2]", "[]") == refused("paces_hz: line 9: needs at least one pace")

@@ -1,5 +1,5 @@
 import math { tau }
-import ./floor { Bracing, Length, Opening, Sides }
+import ./floor { Bracing, Opening, Sides, Spans }
 import ./samples { room, screed, stairs, struts }
 
 test "a higher cutoff retains more modes, and leaves the lower ones as they were" {
@@ -22,7 +22,7 @@ test "a floor with no joist between its side walls is refused" {
 }
 
 test "the default cutoff is enough all over an ordinary floor, even on and beside its walls" {
-  spans_mm: List<Length> = each([4000], [4000, 3000, 4000])
+  spans_mm: Spans = each([4000], [4000, 3000, 4000])
   floor = Floor { ..room(), spans_mm, sides: each(Sides.all), openings: [stairs()] }
   modes = Modes.of(floor, 80)
   for x_mm in [0, 1, 200, 2600, 3999, 4000, 4001, 5500, 7000, 9000, 11_000] {
