@@ -53,6 +53,7 @@ joists and y across them. Fields in brackets are optional.
 A job beyond one of these is refused, and one exactly at a limit is accepted. They're checked in this order.
 1. No span may be over 15,000 mm.
 2. The floor's area may not be over 1,000 m². That's the total of the spans times the width, openings included.
+3. No option may have over 500 modes to retain. Lower `modes_up_to_hz`, or enter a smaller part of the floor.
 
 ## What the model leaves out
 The floor is a grid of beams on rigid walls. It has no composite action between layers, no shear

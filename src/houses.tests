@@ -2,7 +2,7 @@
 import ./comfort { Limits }
 import ./floor { Floor, Opening }
 import ./gait { Walker }
-import ./job { Improvement, Job, Seat, Walk }
+import ./job { Improvement, Job, Refusal, Seat, Walk }
 import ./report
 import ./samples { example_floor, walker_along }
 import ./study
@@ -188,4 +188,18 @@ test "a floor that passes is warned of the pace that would fail it" {
 
     The floor passes as designed, and needs no improvement.
     """
+}
+
+test "a floor with over 500 modes is refused, by its option's name" {
+  job = Job {
+    floor: example_floor([5000, 5000, 5000, 5000, 5000], 38_000),
+    seats: [Seat { name: "Desk", x_mm: 2500, y_mm: 2000 }],
+    walks: [across(75, [(2500, 500), (2500, 4000)])],
+    paces_hz: [2.0],
+    limits: Limits { rms_velocity_mm_s: 6 },
+  }
+
+  expect report_on(job) fails Refusal {
+    reason: `option "as designed": there are over 500 modes to retain, so try a lower modes_up_to_hz or a smaller part of the floor`,
+  }
 }

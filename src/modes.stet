@@ -31,9 +31,48 @@ fn retained_modes(structure: Structure, cutoff_hz: F64) -> List<Mode> {
   structure.modes_below(2.0 * structure.modes_below(above_first_hz)[0].hz)
 }
 
+const max_modes = 500
+
+fn too_many_modes() -> Refusal {
+  Refusal {
+    reason: "there are over {max_modes} modes to retain, so try a lower modes_up_to_hz or a smaller part of the floor",
+  }
+}
+
+// Says whether `retained_modes` would find more than `most`. It only counts, which is far quicker.
+fn retains_over(structure: Structure, cutoff_hz: F64, most: Size) -> Bool {
+  if structure.masses.count(kg => kg > 0.0) <= most { return false }
+  if structure.count_below(cutoff_hz) > most { return true }
+  if structure.count_below(cutoff_hz / 2.0) > 0 { return false }
+
+  // Twice the first mode takes over from the cutoff, so close in on that mode until it's clear.
+  var low_hz = cutoff_hz / 2.0, high_hz = cutoff_hz
+  while structure.count_below(high_hz) == 0 { (low_hz, high_hz) = (high_hz, 2.0 * high_hz) }
+  while structure.count_below(2.0 * low_hz) <= most {
+    if structure.count_below(2.0 * high_hz) <= most or high_hz / low_hz < 1.0 + 1e-9 {
+      return false
+    }
+
+    middle_hz = (low_hz + high_hz) / 2.0
+    if structure.count_below(middle_hz) == 0 { low_hz = middle_hz } else { high_hz = middle_hz }
+  }
+
+  true
+}
+
+fn has_modes_over(floor: Floor, cutoff_hz: F64, most: Size) -> Bool {
+  retains_over(Grid(floor, cutoff_hz).structure(floor), cutoff_hz, most)
+}
+
+// Refuses a floor that has too many modes to retain, without the wait for finding them.
+pub fn check_mode_count(floor: Floor, cutoff_hz: Cutoff) {
+  if has_modes_over(floor, cutoff_hz, max_modes) { fail too_many_modes() }
+}
+
 // Retains each mode below the cutoff, or below twice the first mode if that is higher. Otherwise a
 // stiff floor would have no modes, and would seem not to move.
 pub fn Modes.of(floor: Floor, cutoff_hz: Cutoff) -> Modes {
+  claim if succeeds { result.frequencies_hz().size <= max_modes }
   claim if succeeds {
     identical(result.damping_ratio, floor.damping_percent / 100.0)
   }
@@ -53,6 +92,9 @@ pub fn Modes.of(floor: Floor, cutoff_hz: Cutoff) -> Modes {
   retained = retained_modes(structure, cutoff_hz) catch _unstable {
     fail Refusal { reason: "the floor is unstable, or too flexible to find its modes" }
   }
+
+  // A count can be out by a mode that lies within rounding of twice the first.
+  if retained.size > max_modes { fail too_many_modes() }
 
   Modes {
     grid,

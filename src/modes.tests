@@ -104,6 +104,10 @@ fn expect_every_mode(floor: Floor, cutoff_hz: Cutoff) {
   found = modes.frequencies_hz()
   expect found.size == expected.size
   for i, hz in found { expect (hz / expected[i]).is_near(1, 1e-6) }
+
+  // Counting alone tells a floor that is exactly at a limit from one that is over it.
+  expect not has_modes_over(floor, cutoff_hz, expected.size)
+  expect has_modes_over(floor, cutoff_hz, expected.size - 1)
 }
 
 type Tenths = Int where 0 <= it <= 9

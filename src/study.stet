@@ -6,7 +6,7 @@ import ./comfort { Amount, Motion, full_usage, suits }
 import ./floor { Floor }
 import ./gait { Pace, Spot }
 import ./job { Euros, Job, Refusal, Walk, unimproved_name }
-import ./modes { Modes, check_time_step, resolves }
+import ./modes { Modes, check_mode_count, check_time_step, resolves }
 import ./response
 
 // The floor as designed, or with one improvement.
@@ -195,6 +195,15 @@ fn model_of(job: Job, option: Option) -> Model {
   Model { option, modes_hz: modes.frequencies_hz().map(hz => amount(hz)), modes }
 }
 
+// Every option's modes are counted before any are found, so that a refusal doesn't wait for those.
+fn check_mode_counts(job: Job) {
+  _ = parallel.map(options_of(job), option => {
+    check_mode_count(option.floor, job.modes_up_to_hz) catch refusal {
+      fail option.blamed_for(refusal)
+    }
+  })
+}
+
 fn models_of(job: Job) -> List<Model> {
   claim if succeeds {
     result.size == job.improvements.size + 1
@@ -301,6 +310,7 @@ pub fn run(job: Job) -> Study {
   claim if succeeds { is_cheapest_pass(result.outcomes, result.best) }
 
   job.check()
+  check_mode_counts(job)
   models = models_of(job)
   check_step_for_all(job, models)
   outcomes = parallel.map(models, model => {

@@ -23,4 +23,10 @@ refused 'span.*15,000 mm' 46000 56000
 refused 'area.*1,000 m²' '15000, 15000, 10000' 25001 "$(cutoff 5)"
 refused '"as designed".*500.*modes_up_to_hz' '5000, 5000, 5000, 5000, 5000' 38000
 
+# The floor as designed is within the limit, and would take far longer than this to solve.
+refused '"260 mm joists".*500' '5000, 5000, 5000, 5000' 35000 's/"joist_depth_mm": 260 }/"joist_depth_mm": 100 }/'
+
+# Its first mode is above the cutoff, and over 500 lie below twice that.
+refused '"as designed".*500' "$(printf '2000, %.0s' $(seq 15))2000" 31000 "$(cutoff 1)"
+
 exit $status
