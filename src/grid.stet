@@ -20,13 +20,22 @@ type Node { sink: Size? = none, slope_x: Size? = none, slope_y: Size? = none }
 // nodes[i][j] is at xs[i] on the joist at ys[j].
 pub type Grid { xs: List<Position>, ys: List<Position>, nodes: List<List<Node>>, unknowns: Size }
 
+fn longest_step_mm(floor: Floor) -> Position {
+  longest = floor.spans_mm.max() else panic("a floor has a span")
+  longest.ceil_div(beams_per_span)
+}
+
 // Returns a step along the joists that can follow their shortest wave below the cutoff.
 fn step_mm(floor: Floor, cutoff_hz: F64) -> Position {
   strip = section.of_deck(floor).times(metres(min(floor.joists.max_spacing_mm, floor.width_mm)))
   beam = section.of_joist(floor.joists).plus(strip)
   wave_mm = 1000.0 * tau * ((beam.bending / beam.kg_per_m).sqrt() / (tau * cutoff_hz)).sqrt()
-  longest = floor.spans_mm.max() else panic("a floor has a span")
-  (wave_mm / beams_per_wave).to_int_clamped(1, longest.ceil_div(beams_per_span))
+  (wave_mm / beams_per_wave).to_int_clamped(1, longest_step_mm(floor))
+}
+
+// Says whether no lower cutoff would give the floor a coarser grid.
+pub fn is_coarsest(floor: Floor, cutoff_hz: F64) -> Bool {
+  step_mm(floor, cutoff_hz) == longest_step_mm(floor)
 }
 
 // Says whether the middle of these two xs and two ys is over an opening, and not just on its edge.

@@ -7,7 +7,7 @@ import ./comfort { Amount }
 import ./eigen { Mode, Structure }
 import ./floor { Floor }
 import ./gait { Spot }
-import ./grid { Grid }
+import ./grid { Grid, is_coarsest }
 import ./job { Cutoff, Refusal, TimeStep }
 import ./plan { Point }
 
@@ -60,8 +60,19 @@ fn retains_over(structure: Structure, cutoff_hz: F64, most: Size) -> Bool {
   true
 }
 
+// A very soft floor's grid is so fine that just building it takes minutes. So this counts on the
+// grids for ever lower cutoffs, coarsest first. Grids differ too little for a mode that is under a
+// quarter of the cutoff on one to be over the cutoff on another.
+fn coarser_grid_has_over(floor: Floor, cutoff_hz: F64, most: Size) -> Bool {
+  if is_coarsest(floor, cutoff_hz) { return false }
+  lower_hz = cutoff_hz / 4.0
+  coarser_grid_has_over(floor, lower_hz, most)
+    or Grid(floor, lower_hz).structure(floor).count_below(lower_hz) > most
+}
+
 fn has_modes_over(floor: Floor, cutoff_hz: F64, most: Size) -> Bool {
-  retains_over(Grid(floor, cutoff_hz).structure(floor), cutoff_hz, most)
+  coarser_grid_has_over(floor, cutoff_hz, most)
+    or retains_over(Grid(floor, cutoff_hz).structure(floor), cutoff_hz, most)
 }
 
 // Refuses a floor that has too many modes to retain, without the wait for finding them.

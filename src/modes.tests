@@ -1,6 +1,6 @@
 import math { tau }
 import ./floor { Bracing, Opening, Sides, Spans }
-import ./samples { room, screed, stairs, struts }
+import ./samples { Sketches, room, screed, sketched_floor, stairs, struts }
 
 test "a higher cutoff retains more modes, and leaves the lower ones as they were" {
   (few, many) = (Modes.of(room(), 30).frequencies_hz(), Modes.of(room(), 50).frequencies_hz())
@@ -145,4 +145,20 @@ test "nor is one missed where twice the first mode takes over from the cutoff" {
 test "nor at the highest cutoff that a job can ask for" {
   floor = Floor { ..room(), spans_mm: [600], width_mm: 1200 }
   expect_every_mode(floor, 10_000)
+}
+
+type Softness = Int where 0 <= it <= 3
+
+test "a coarser grid never counts a mode that the floor's own doesn't have" (
+  sketches: Sketches,
+  joists: Softness,
+  deck: Softness,
+  cutoff: Hertz,
+) {
+  var floor = sketched_floor(sketches)
+  floor.joists.e_n_mm2 /= 10.0.powi(joists)
+  floor.decking.e_n_mm2 /= 10.0.powi(deck)
+  cutoff_hz = F64(cutoff)
+  own = Grid(floor, cutoff_hz).structure(floor).count_below(cutoff_hz)
+  expect not coarser_grid_has_over(floor, cutoff_hz, own)
 }

@@ -29,4 +29,9 @@ refused '"260 mm joists".*500' '5000, 5000, 5000, 5000' 35000 's/"joist_depth_mm
 # Its first mode is above the cutoff, and over 500 lie below twice that.
 refused '"as designed".*500' "$(printf '2000, %.0s' $(seq 15))2000" 31000 "$(cutoff 1)"
 
+# Everything is a film of 1 mm with next to no stiffness, so its own grid would take over 12 GB. The
+# deeper joists get 10 mm, or they would be refused for changing nothing.
+film='s/\(_n_mm2\|depth_mm\|thickness_mm\)": [0-9]*/\1": 1/g; s/"joist_depth_mm": 1/&0/'
+refused '"as designed".*500' '5000, 5000, 5000, 5000, 5000' 38000 "$film"
+
 exit $status
