@@ -88,6 +88,8 @@ These hold for every job that gets a result. None says that a job will get one.
   the maximum. The grid has its joists at those positions, and a line on every wall.
 - **Trimmers.** The plies that are counted for a joist in a span are the most of any opening that reaches
   into that span and has a trimmer there, or else one. Laying them in the grid is only tested.
+- **Size.** No option has a span over 15,000 mm, an area over 1,000 m² or over 500 retained modes. The
+  number of modes is checked on every call, once they're found.
 - **Routes.** No part of any route is in an opening or on its edge. The check accepts any route that
   is clear of them, stays on the floor and has some length.
 - **The time step and the cutoff.** Each figure is the simulation's answer, rounded up, for that
@@ -110,6 +112,8 @@ These hold for every job that gets a result. None says that a job will get one.
   overlap, against plain versions on generated floors.
 - That feet land on the route and carry the walker's whole weight, and that joists are as few as the
   spacing allows.
+- That a job exactly at a size limit is accepted, and that one beyond it is refused in order and within
+  seconds. The count of modes that does so is compared with a plain version on generated floors.
 - Reading the job, that a sound job is accepted, and the other refusals.
 - Each seat's and each pace's own worst figures, the warning of untested paces, the closest option
   when none passes, and the report's tables.

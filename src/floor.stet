@@ -191,8 +191,6 @@ pub Fault is Shown {
 }
 
 pub fn Floor.check(self) {
-  claim if succeeds { @spans_mm.sum() * @width_mm <= max_area_m2 * 1_000_000 }
-
   if @length_mm() * @width_mm > max_area_m2 * 1_000_000 {
     fail Fault.too_large(@length_mm(), @width_mm)
   }

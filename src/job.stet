@@ -180,6 +180,10 @@ pub spec fn Job.has_distinct_options(self) -> Bool {
 
 // Refuses a job whose parts don't fit together.
 pub fn Job.check(self) {
+  claim if succeeds {
+    @floor.spans_mm.sum() * @floor.width_mm <= 1000 * 1000 * 1000
+  }
+
   claim if succeeds { @has_distinct_options() }
   claim if succeeds { @routes_avoid_openings() }
   claim if succeeds {

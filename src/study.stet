@@ -172,6 +172,7 @@ fn check_seats(job: Job, floor: Floor, modes: Modes) {
 
 // An option whose modes have been found, and that nobody has walked on yet.
 type Model { option: Option, modes: Modes, modes_hz: List<Amount> }
+  claim @modes_hz.size <= 500
 
 // Says that `modes_hz` lists these modes, and that they are enough for every seat.
 spec fn is_modelled(job: Job, floor: Floor, modes: Modes, modes_hz: [Amount]) -> Bool {
@@ -239,7 +240,7 @@ fn assess(job: Job, model: Model) -> Outcome {
     is_sound(job, result) and identical(result.option, model.option)
   }
 
-  claim if succeeds { is_simulated(job, result) }
+  claim if succeeds { is_simulated(job, result) and result.modes_hz.size <= 500 }
 
   motions = measure_all(job, model.modes)
   passes = motions.all(at_pace => at_pace.all(on_walk => meets_limits(job, on_walk)))
