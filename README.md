@@ -55,6 +55,8 @@ A job beyond one of these is refused, and one exactly at a limit is accepted. Th
 2. The floor's area may not be over 1,000 m². That's the total of the spans times the width, openings included.
 3. No option may have over 500 modes to retain. Lower `modes_up_to_hz`, or enter a smaller part of the floor.
 
+A floor near the limits can take a few minutes. `PROGRAM=tmp/footsteps slow/largest.sh` runs three.
+
 ## What the model leaves out
 The floor is a grid of beams on rigid walls. It has no composite action between layers, no shear
 deformation in the joists, and no bounce of the deck between two joists. Walkers add force, but no

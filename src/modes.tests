@@ -1,6 +1,6 @@
 import math { tau }
 import ./floor { Bracing, Opening, Sides, Spans }
-import ./samples { Sketches, room, screed, sketched_floor, stairs, struts }
+import ./samples { Sketches, example_floor, room, screed, sketched_floor, stairs, struts }
 
 test "a higher cutoff retains more modes, and leaves the lower ones as they were" {
   (few, many) = (Modes.of(room(), 30).frequencies_hz(), Modes.of(room(), 50).frequencies_hz())
@@ -161,4 +161,11 @@ test "a coarser grid never counts a mode that the floor's own doesn't have" (
   cutoff_hz = F64(cutoff)
   own = Grid(floor, cutoff_hz).structure(floor).count_below(cutoff_hz)
   expect not coarser_grid_has_over(floor, cutoff_hz, own)
+}
+
+// Its 500th mode is at 79.61 Hz, and the next at 79.78 Hz.
+test "a floor may have exactly 500 modes to retain, and not one more" {
+  floor = example_floor([5000, 5000, 5000, 5000], 36_251)
+  expect check_mode_count(floor, 79.7) succeeds
+  expect check_mode_count(floor, 79.85) fails Refusal { .. }
 }
