@@ -41,6 +41,7 @@ fn too_many_modes() -> Refusal {
 
 // Says whether `retained_modes` would find more than `most`. It only counts, which is far quicker.
 fn retains_over(structure: Structure, cutoff_hz: F64, most: Size) -> Bool {
+  // There is one mode for each mass. With none, the search for the first would never end.
   if structure.masses.count(kg => kg > 0.0) <= most { return false }
   if structure.count_below(cutoff_hz) > most { return true }
   if structure.count_below(cutoff_hz / 2.0) > 0 { return false }
