@@ -15,6 +15,10 @@ None.
    missed, and each walker puts their whole weight on it.
 7. No span is given timber for an opening that doesn't reach into it.
 8. A floor beyond a size limit never gets a result.
+9. No option that misses a floor limit, or any seat's KB limit, passes or is recommended.
+10. No place that counts sags more than I'm told, wherever the seats and routes are.
+11. A job with no KB limit and no floor limits keeps the figures, verdicts and advice that it had
+    before those existed.
 
 ## Other rules
 - The spec's "steps too coarse" are time steps. A walker's stride is limited only to 1.5 m, whatever
@@ -23,7 +27,18 @@ None.
 - Joists run on unbroken over inner walls.
 - "Cheapest" goes by the price that is listed with each improvement. Improvements aren't combined, and
   prices aren't worked out from quantities.
-- Motion is rounded up to three decimals before it's judged, and passes if it equals its limit.
+- Motion, KB and each place's sag are rounded up to three decimals before they're judged, and the first
+  mode is rounded down. A figure that equals its limit passes. `modes_hz` is rounded up.
+- KB is the largest √s over a walk. With v in mm/s, a time step of h seconds and a = 5.6·π·h, each step
+  sets w = ((1 − a)·w + v − previous v) / (1 + a), and then s = s + (1 − e^(−h/0.125))·(w² − s). All
+  start at 0. Like the other measures, it's followed until a second after the last foot lifts.
+- Sag is taken on every joist, at the nine inner tenth points of every span, with x rounded down to a
+  millimetre. A place inside an opening is left out, and one on its edge counts. Between places whose
+  rounded sags tie, the smallest x wins, and then the smallest y.
+- An option's share is the largest of its seats', its first mode's (the limit over the mode) and its
+  sag's. That one governs, and ties to a millionth go in that order. The pace table, the troublesome
+  pace and the worst seat go by the seats alone.
+- An empty `floor_limits` counts as none. Floor limits don't stand in for a seat's limit.
 - The floor as designed is an option that costs nothing. Between equal prices, the first listed wins.
 - The troublesome pace is the one at which a seat takes up the largest share of one of its limits.
 - If nothing passes, the report names the option whose largest share is smallest. Shares are compared
