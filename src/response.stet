@@ -1,11 +1,13 @@
 // Steps a floor's modes through time as people walk on it, and measures the motion at each seat.
 
-import math { tau }
+import math { pi, tau }
 import ./band { add_scaled }
 import ./gait { Footfall, Pace, Spot, Walker }
 import ./modes { Modes }
 
 const rms_window_s = 1.0
+const kb_corner_hz = 5.6
+const kb_averaging_s = 0.125
 
 // One mode, with a mass of 1 kg. Its steps are exact for a force that changes evenly over each.
 type Oscillator {
@@ -86,11 +88,45 @@ fn Crossing.add_forces(self, edit forces: [F64], time_s: F64) {
   }
 }
 
-// The worst motion at a seat, in metres and seconds.
-pub data Peaks { acceleration: F64 = 0, rms_velocity: F64 = 0, deflection: F64 = 0 }
+// DIN 4150-2's weighting: a high-pass filter on the velocity, and a running mean of its square.
+type KbMeter {
+  half_turn: F64,  // half of the angle that the corner frequency turns through in a step
+  smoothing: F64,
+  previous_mm_s: F64 = 0,
+  weighted: F64 = 0,
+  mean_square: F64 = 0,
+}
+
+fn KbMeter.new(step_s: F64) -> KbMeter {
+  KbMeter {
+    half_turn: kb_corner_hz * pi * step_s,
+    smoothing: 1.0 - (-step_s / kb_averaging_s).exp(),
+  }
+}
+
+// Returns KB after one more time step.
+fn KbMeter.advance(edit self, velocity_mm_s: F64) -> F64 {
+  @weighted = ((1.0 - @half_turn) * @weighted + velocity_mm_s - @previous_mm_s) / (1.0 + @half_turn)
+  @previous_mm_s = velocity_mm_s
+  @mean_square += @smoothing * (@weighted * @weighted - @mean_square)
+  @mean_square.sqrt()
+}
+
+// The worst motion at a seat, in metres and seconds. KB has no unit.
+pub data Peaks { acceleration: F64 = 0, rms_velocity: F64 = 0, deflection: F64 = 0, kb: F64 = 0 }
 
 // `squares` is a ring of the last second's squared velocities.
-type Gauge { squares: List<F64>, oldest: Size = 0, total: F64 = 0, peaks: Peaks = Peaks {} }
+type Gauge {
+  squares: List<F64>,
+  oldest: Size = 0,
+  total: F64 = 0,
+  meter: KbMeter,
+  peaks: Peaks = Peaks {},
+}
+
+fn Gauge.new(step_s: F64) -> Gauge {
+  Gauge { squares: List.filled(steps_in(rms_window_s, step_s), 0.0), meter: KbMeter(step_s) }
+}
 
 fn Gauge.record(edit self, acceleration: F64, velocity: F64, deflection: F64) {
   @total += velocity * velocity - replace(edit @squares[@oldest], velocity * velocity)
@@ -99,6 +135,7 @@ fn Gauge.record(edit self, acceleration: F64, velocity: F64, deflection: F64) {
     acceleration: max(@peaks.acceleration, acceleration.abs()),
     rms_velocity: max(@peaks.rms_velocity, (@total.abs() / F64(@squares.size)).sqrt()),
     deflection: max(@peaks.deflection, deflection.abs()),
+    kb: max(@peaks.kb, @meter.advance(1000.0 * velocity)),
   }
 }
 
@@ -123,7 +160,7 @@ pub fn simulate_walk(
   end_s = crossings.map(crossing => crossing.end_s()).max() else panic("a walk has a walker")
   seat_shapes = seats.map(seat => modes.shapes_at(seat))
   var oscillators = modes.frequencies_hz().map(hz => Oscillator(hz, modes.damping_ratio, step_s))
-  var gauges = seats.map(_ => Gauge { squares: List.filled(steps_in(rms_window_s, step_s), 0.0) })
+  var gauges = seats.map(_ => Gauge(step_s))
   var forces = List.filled(oscillators.size, 0.0)
 
   for step in 1..=steps_in(end_s + rms_window_s, step_s) {

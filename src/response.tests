@@ -17,22 +17,46 @@ test "at resonance, a mode's acceleration is the force over twice the damping ra
 }
 
 test "the RMS velocity is that of the worst second" {
-  var gauge = Gauge { squares: List.filled(4, 0.0) }
+  var gauge = Gauge(0.25)
   for velocity in [3.0, 0.0, 0.0, 0.0, 2.0, -2.0, 2.0, -2.0, 0.0, 0.0] {
     gauge.record(-5, velocity, 7)
   }
 
-  expect gauge.peaks == Peaks { acceleration: 5, rms_velocity: 2, deflection: 7 }
+  expect gauge.peaks == Peaks { ..gauge.peaks, acceleration: 5, rms_velocity: 2, deflection: 7 }
 }
 
 test "a gauge counts motion upward as it does downward" {
   sign = each(1.0, -1.0)
-  var gauge = Gauge { squares: [0.0] }
+  var gauge = Gauge(1)
   for size in [1.0, -3.0, 2.0] {
     gauge.record(sign * size, sign * 2.0 * size, sign * 3.0 * size)
   }
 
-  expect gauge.peaks == Peaks { acceleration: 3, rms_velocity: 6, deflection: 9 }
+  expect gauge.peaks == Peaks { ..gauge.peaks, acceleration: 3, rms_velocity: 6, deflection: 9 }
+}
+
+// The standard weights a sine by 1 / √(1 + (5.6 / f)²). Its square ripples at twice its frequency,
+// and the running mean lets some of that through.
+test "a steady vibration has the KB that the standard's curve gives it" {
+  hz = each(1.0, 5.6, 10.0, 80.0)
+  var meter = KbMeter(0.0001), largest = 0.0
+  for step in 1..=30_000 {
+    kb = meter.advance(3.0 * (tau * hz * F64(step) * 0.0001).sin())
+    if step > 20_000 { largest = max(largest, kb) }
+  }
+
+  ripple = 1.0 / 1.0.hypot(2.0 * tau * hz * 0.125)
+  expect is_within(largest, 3.0 / 1.0.hypot(5.6 / hz) * ((1.0 + ripple) / 2.0).sqrt(), 0.01)
+}
+
+test "KB starts from rest, counts in mm/s either way, and keeps its largest value" {
+  var gauge = Gauge(0.002)
+  gauge.record(0, each(0.004, -0.004), 0)
+  first = 4.0 / (1.0 + 5.6 * pi * 0.002) * (1.0 - (-0.016).exp()).sqrt()
+  expect is_within(gauge.peaks.kb, first, 1e-9)
+
+  for _ in 0..1000 { gauge.record(0, 0, 0) }
+  expect is_within(gauge.peaks.kb, first, 1e-9)
 }
 
 type Tenths = Int where 0 <= it <= 18
@@ -72,6 +96,7 @@ fn plain_peaks(pace: Pace, seat_m: F64, walkers: [(F64, F64)]) -> Peaks {
   footfall = Footfall(pace)
   dt = 0.0001
   var q = [0.0, 0.0], v = [0.0, 0.0], peaks = Peaks {}, energy: List<F64> = [0.0]
+  var slow_velocity = 0.0, felt_square = 0.0
   for step in 0..65_000 {
     var acceleration = 0.0, velocity = 0.0, deflection = 0.0
     for n in 0..2 {
@@ -101,6 +126,11 @@ fn plain_peaks(pace: Pace, seat_m: F64, walkers: [(F64, F64)]) -> Peaks {
     peaks.rms_velocity =
       max(peaks.rms_velocity, (energy[step] - energy[max(step - 10_000, 0)]).sqrt())
     peaks.deflection = max(peaks.deflection, deflection.abs())
+
+    // KB leaves out the part of the velocity that is slower than 5.6 Hz.
+    slow_velocity += (velocity - slow_velocity) * tau * 5.6 * dt
+    felt_square += ((velocity - slow_velocity).powi(2) - felt_square) * dt / 0.125
+    peaks.kb = max(peaks.kb, 1000.0 * felt_square.sqrt())
   }
 
   peaks
@@ -118,6 +148,7 @@ fn expect_close(found: Peaks, expected: Peaks, percent: F64) {
   expect is_within(found.acceleration, expected.acceleration, percent)
   expect is_within(found.rms_velocity, expected.rms_velocity, percent)
   expect is_within(found.deflection, expected.deflection, percent)
+  expect is_within(found.kb, expected.kb, percent)
 }
 
 test "a walk along a beam agrees with the plain version" {
