@@ -13,6 +13,7 @@ pub data Motion is Json {
   peak_acceleration_m_s2: Amount,
   rms_velocity_mm_s: Amount,  // over the worst second
   peak_deflection_mm: Amount,
+  kb_max: Amount,
 }
 
 // Returns the larger of each measure.
@@ -21,6 +22,7 @@ pub fn Motion.envelope(self, other: Motion) -> Motion {
     peak_acceleration_m_s2: max(@peak_acceleration_m_s2, other.peak_acceleration_m_s2),
     rms_velocity_mm_s: max(@rms_velocity_mm_s, other.rms_velocity_mm_s),
     peak_deflection_mm: max(@peak_deflection_mm, other.peak_deflection_mm),
+    kb_max: max(@kb_max, other.kb_max),
   }
 }
 
@@ -28,6 +30,7 @@ pub data Limits is Json {
   peak_acceleration_m_s2: Limit? = none,
   rms_velocity_mm_s: Limit? = none,
   peak_deflection_mm: Limit? = none,
+  kb_max: Limit? = none,
 }
 
 // Rounds up, so that motion just over a limit can't pass. Returns none if it's out of all range.
@@ -49,6 +52,7 @@ pub fn Limits.over(self, general: Limits) -> Limits {
     peak_acceleration_m_s2: @peak_acceleration_m_s2 else general.peak_acceleration_m_s2,
     rms_velocity_mm_s: @rms_velocity_mm_s else general.rms_velocity_mm_s,
     peak_deflection_mm: @peak_deflection_mm else general.peak_deflection_mm,
+    kb_max: @kb_max else general.kb_max,
   }
 }
 
@@ -56,6 +60,7 @@ pub spec fn is_comfortable(motion: Motion, limits: Limits) -> Bool {
   (if limits.peak_acceleration_m_s2 is some(limit) { motion.peak_acceleration_m_s2 <= limit })
     and (if limits.rms_velocity_mm_s is some(limit) { motion.rms_velocity_mm_s <= limit })
     and (if limits.peak_deflection_mm is some(limit) { motion.peak_deflection_mm <= limit })
+    and (if limits.kb_max is some(limit) { motion.kb_max <= limit })
 }
 
 // A seat's own limit counts if it has one, and the general one only if it hasn't.
@@ -73,6 +78,7 @@ pub spec fn suits(motion: Motion, own: Limits, general: Limits) -> Bool {
   )
     and is_allowed(motion.rms_velocity_mm_s, own.rms_velocity_mm_s, general.rms_velocity_mm_s)
     and is_allowed(motion.peak_deflection_mm, own.peak_deflection_mm, general.peak_deflection_mm)
+    and is_allowed(motion.kb_max, own.kb_max, general.kb_max)
 }
 
 // The share of a limit that some motion takes up, in millionths.
@@ -88,6 +94,7 @@ pub spec fn takes_at_most(motion: Motion, limits: Limits, share: Int) -> Bool {
   is_within_share(motion.peak_acceleration_m_s2, limits.peak_acceleration_m_s2, share)
     and is_within_share(motion.rms_velocity_mm_s, limits.rms_velocity_mm_s, share)
     and is_within_share(motion.peak_deflection_mm, limits.peak_deflection_mm, share)
+    and is_within_share(motion.kb_max, limits.kb_max, share)
 }
 
 fn share_of(amount: Amount, limit: Limit?) -> Usage {
@@ -106,7 +113,8 @@ pub fn usage(motion: Motion, limits: Limits) -> Usage {
   acceleration = share_of(motion.peak_acceleration_m_s2, limits.peak_acceleration_m_s2)
   velocity = share_of(motion.rms_velocity_mm_s, limits.rms_velocity_mm_s)
   deflection = share_of(motion.peak_deflection_mm, limits.peak_deflection_mm)
-  max(acceleration, max(velocity, deflection))
+  kb = share_of(motion.kb_max, limits.kb_max)
+  max(max(acceleration, velocity), max(deflection, kb))
 }
 
 pub fn percent(share: Usage) -> Int {

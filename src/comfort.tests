@@ -7,7 +7,13 @@ test rounded_up {
 }
 
 fn percent_of(limits: Limits) -> Int {
-  motion = Motion { peak_acceleration_m_s2: 0.5, rms_velocity_mm_s: 3, peak_deflection_mm: 0.2 }
+  motion = Motion {
+    peak_acceleration_m_s2: 0.5,
+    rms_velocity_mm_s: 3,
+    peak_deflection_mm: 0.2,
+    kb_max: 3.6,
+  }
+
   percent(usage(motion, limits))
 }
 
@@ -15,11 +21,14 @@ test "the tightest limit decides" {
   expect percent_of(Limits { peak_acceleration_m_s2: 1 }) == 50
   expect percent_of(Limits { peak_acceleration_m_s2: 1, rms_velocity_mm_s: 4 }) == 75
   expect percent_of(Limits { rms_velocity_mm_s: 4, peak_deflection_mm: 0.1 }) == 200
+  expect percent_of(Limits { rms_velocity_mm_s: 4, kb_max: 4 }) == 90
 }
 
 test "motion that equals its limit meets it, and any more doesn't" {
   expect percent_of(Limits { rms_velocity_mm_s: 3 }) == 100
   expect percent_of(Limits { rms_velocity_mm_s: 2.999 }) == 101
+  expect percent_of(Limits { kb_max: 3.6 }) == 100
+  expect percent_of(Limits { kb_max: 3.599 }) == 101
 }
 
 test "a seat's own limits replace the general ones, one by one" {
@@ -30,10 +39,21 @@ test "a seat's own limits replace the general ones, one by one" {
 }
 
 test "a seat's own limit wins on every measure, whether it's tighter or looser" {
-  general = Limits { peak_acceleration_m_s2: 1, rms_velocity_mm_s: 4, peak_deflection_mm: 2 }
+  general = Limits {
+    peak_acceleration_m_s2: 1,
+    rms_velocity_mm_s: 4,
+    peak_deflection_mm: 2,
+    kb_max: 6,
+  }
+
   own = each(
-    Limits { peak_acceleration_m_s2: 0.5, rms_velocity_mm_s: 3, peak_deflection_mm: 0.2 },
-    Limits { peak_acceleration_m_s2: 5, rms_velocity_mm_s: 30, peak_deflection_mm: 7 },
+    Limits {
+      peak_acceleration_m_s2: 0.5,
+      rms_velocity_mm_s: 3,
+      peak_deflection_mm: 0.2,
+      kb_max: 1,
+    },
+    Limits { peak_acceleration_m_s2: 5, rms_velocity_mm_s: 30, peak_deflection_mm: 7, kb_max: 9 },
   )
 
   expect own.over(general) == own

@@ -1,6 +1,6 @@
 // Whole jobs on the example's timbers, with the reports that their owner expects.
 import ./comfort { Limits }
-import ./floor { Floor, Opening }
+import ./floor { Floor, Layer, Opening }
 import ./gait { Walker }
 import ./job { Improvement, Job, Refusal, Seat, Walk }
 import ./report
@@ -28,13 +28,13 @@ test "a stair's trimmers don't make the next room pass" {
   expect report_on(job) == """
     as designed: fails
     9 joists, at most 625 mm apart. 26 modes retained, up to 71.8 Hz.
-    Seat  Peak m/s²  RMS mm/s        Peak mm  Of limit  Worst pace  Worst walk
-    Sofa      2.519     7.344  0.719 > 0.600      120%      2.0 Hz  across
+    Seat  Peak m/s²  RMS mm/s        Peak mm  KB max  Of limit  Worst pace  Worst walk
+    Sofa      2.519     7.344  0.719 > 0.600   8.000      120%      2.0 Hz  across
 
     260 mm joists: passes
     9 joists, at most 625 mm apart. 24 modes retained, up to 68.0 Hz.
-    Seat  Peak m/s²  RMS mm/s        Peak mm  Of limit  Worst pace  Worst walk
-    Sofa      2.611     5.847  0.528 ≤ 0.600       88%      2.0 Hz  across
+    Seat  Peak m/s²  RMS mm/s        Peak mm  KB max  Of limit  Worst pace  Worst walk
+    Sofa      2.611     5.847  0.528 ≤ 0.600   8.311       88%      2.0 Hz  across
 
     The worst seat's share of its limit, at each pace
     Pace, Hz        2.0
@@ -62,8 +62,8 @@ test "an opening that only touches an inner wall doesn't stiffen the span beyond
   expect report_on(job) == """
     as designed: fails
     7 joists, at most 625 mm apart. 16 modes retained, up to 64.9 Hz.
-    Seat  Peak m/s²       RMS mm/s  Peak mm  Of limit  Worst pace  Worst walk
-    Desk      2.130  9.563 > 8.000    0.820      120%      1.8 Hz  across
+    Seat  Peak m/s²       RMS mm/s  Peak mm  KB max  Of limit  Worst pace  Worst walk
+    Desk      2.130  9.563 > 8.000    0.820  10.821      120%      1.8 Hz  across
 
     The worst seat's share of its limit, at each pace
     Pace, Hz      1.8
@@ -92,9 +92,9 @@ test "an opening that crosses an inner wall stiffens both its spans, and not a t
   expect report_on(job) == """
     as designed: passes
     7 joists, at most 625 mm apart. 21 modes retained, up to 75.9 Hz.
-    Seat  Peak m/s²  RMS mm/s        Peak mm  Of limit  Worst pace  Worst walk
-    Bed       0.850     1.785  0.050 ≤ 1.000        5%      2.0 Hz  across
-    Desk      1.160     4.272  0.155 ≤ 1.000       16%      2.0 Hz  across
+    Seat  Peak m/s²  RMS mm/s        Peak mm  KB max  Of limit  Worst pace  Worst walk
+    Bed       0.850     1.785  0.050 ≤ 1.000   2.592        5%      2.0 Hz  across
+    Desk      1.160     4.272  0.155 ≤ 1.000   5.529       16%      2.0 Hz  across
 
     The worst seat's share of its limit, at each pace
     Pace, Hz     2.0
@@ -128,9 +128,9 @@ test "thick trimmers may lie close together if they're in different spans" {
   expect report_on(job) == """
     as designed: passes
     8 joists, at most 625 mm apart. 14 modes retained, up to 75.8 Hz.
-    Seat   Peak m/s²  RMS mm/s        Peak mm  Of limit  Worst pace  Worst walk
-    Chair      1.007     3.605  0.113 ≤ 1.000       12%      1.9 Hz  across
-    Desk       0.595     2.512  0.114 ≤ 1.000       12%      1.9 Hz  across
+    Seat   Peak m/s²  RMS mm/s        Peak mm  KB max  Of limit  Worst pace  Worst walk
+    Chair      1.007     3.605  0.113 ≤ 1.000   4.504       12%      1.9 Hz  across
+    Desk       0.595     2.512  0.114 ≤ 1.000   2.942       12%      1.9 Hz  across
 
     The worst seat's share of its limit, at each pace
     Pace, Hz     1.9
@@ -143,8 +143,7 @@ test "thick trimmers may lie close together if they're in different spans" {
     """
 }
 
-// At 2.12 Hz, whose fifth harmonic meets the first mode, it fails at 104%.
-test "a floor that passes is warned of the pace that would fail it" {
+fn living_room() -> Job {
   stairs = Opening { x_mm: 0, y_mm: 0, length_mm: 2800, width_mm: 1000, plies: 2 }
   first = Walker { ..walker_along([(300, 3300), (4400, 3300)]), mass_kg: 85 }
   second = Walker {
@@ -154,7 +153,7 @@ test "a floor that passes is warned of the pace that would fail it" {
     delay_steps: 2.5,
   }
 
-  job = Job {
+  Job {
     floor: Floor { ..example_floor([4600], 5600), openings: [stairs] },
     seats: [
       Seat { name: "Sofa", x_mm: 2300, y_mm: 4200 },
@@ -168,15 +167,19 @@ test "a floor that passes is warned of the pace that would fail it" {
     paces_hz: [1.6, 1.8, 2.0, 2.2],
     limits: Limits { rms_velocity_mm_s: 14 },
   }
+}
 
+// At 2.12 Hz, whose fifth harmonic meets the first mode, it fails at 104%.
+test "a floor that passes is warned of the pace that would fail it" {
+  job = living_room()
   expect report_on(Job { ..job, paces_hz: [2.12] }).ends_with("at 104% of a limit.")
   expect report_on(job) == """
     as designed: passes
     11 joists, at most 575 mm apart. 16 modes retained, up to 62.0 Hz.
-    Seat          Peak m/s²         RMS mm/s  Peak mm  Of limit  Worst pace  Worst walk
-    Sofa              2.043  11.933 ≤ 14.000    0.935       86%      2.2 Hz  stairs to kitchen
-    Dining table      2.121  11.432 ≤ 14.000    0.965       82%      2.2 Hz  two to the balcony
-    Teacups           2.584   6.379 ≤ 14.000    0.640       46%      2.2 Hz  two to the balcony
+    Seat          Peak m/s²         RMS mm/s  Peak mm  KB max  Of limit  Worst pace  Worst walk
+    Sofa              2.043  11.933 ≤ 14.000    0.935  13.281       86%      2.2 Hz  stairs to kitchen
+    Dining table      2.121  11.432 ≤ 14.000    0.965  12.157       82%      2.2 Hz  two to the balcony
+    Teacups           2.584   6.379 ≤ 14.000    0.640   6.387       46%      2.2 Hz  two to the balcony
     Not tested: a pace of 1.65 Hz or 1.68 Hz or 1.76 Hz or 1.92 Hz or 2.05 Hz or 2.12 Hz would resonate with this floor, and may be worse.
 
     The worst seat's share of its limit, at each pace
@@ -202,4 +205,46 @@ test "a floor with over 500 modes is refused, by its option's name" {
   expect report_on(job) fails Refusal {
     reason: `option "as designed": there are over 500 modes to retain, so try a lower modes_up_to_hz or a smaller part of the floor`,
   }
+}
+
+fn screed() -> Improvement {
+  topping = Layer { thickness_mm: 60, density_kg_m3: 2100, e_n_mm2: 25000, g_n_mm2: 10000 }
+  Improvement { name: "60 mm screed", cost_eur: 780, damping_percent: 3, topping }
+}
+
+test "KB can be a seat's only limit, and its own counts before the general one" {
+  var job = Job {
+    ..living_room(),
+    paces_hz: [2.2],
+    limits: Limits { kb_max: 2.5 },
+    improvements: [screed()],
+    time_step_ms: 1,
+  }
+
+  job.seats.remove(1)
+  job.seats[0].limits.kb_max = 4.5
+  expect report_on(job) == """
+    as designed: fails
+    11 joists, at most 575 mm apart. 16 modes retained, up to 62.0 Hz.
+    Seat     Peak m/s²  RMS mm/s  Peak mm          KB max  Of limit  Worst pace  Worst walk
+    Sofa         2.040    11.930    0.935  13.278 > 4.500      296%      2.2 Hz  stairs to kitchen
+    Teacups      2.564     6.377    0.640   6.384 > 2.500      256%      2.2 Hz  two to the balcony
+
+    60 mm screed: passes
+    11 joists, at most 575 mm apart. 11 modes retained, up to 78.3 Hz.
+    Seat     Peak m/s²  RMS mm/s  Peak mm         KB max  Of limit  Worst pace  Worst walk
+    Sofa         0.835     4.272    0.385  4.355 ≤ 4.500       97%      2.2 Hz  two to the balcony
+    Teacups      0.749     2.397    0.242  2.430 ≤ 2.500       98%      2.2 Hz  two to the balcony
+
+    The worst seat's share of its limit, at each pace
+    Pace, Hz       2.2
+    as designed   296%
+    60 mm screed   98%
+
+    Option        Cost, €  First mode  Of limit  Troublesome pace  Worst seat  Result
+    as designed      0.00     10.6 Hz      296%            2.2 Hz  Sofa        fails
+    60 mm screed   780.00      9.4 Hz       98%            2.2 Hz  Teacups     passes
+
+    The cheapest improvement that passes is "60 mm screed", for 780.00 €.
+    """
 }

@@ -41,6 +41,7 @@ fn seat_row(seat: SeatSummary) -> List<Text> {
     against(seat.peaks.peak_acceleration_m_s2, seat.limits.peak_acceleration_m_s2),
     against(seat.peaks.rms_velocity_mm_s, seat.limits.rms_velocity_mm_s),
     against(seat.peaks.peak_deflection_mm, seat.limits.peak_deflection_mm),
+    against(seat.peaks.kb_max, seat.limits.kb_max),
     percent_text(seat.worst),
     "{pace_text(seat.worst)} Hz",
     seat.worst.walk,
@@ -57,13 +58,13 @@ fn details(option: OptionSummary) -> Text {
   claim result.starts_with("{printf.replace_control_chars(option.name)}: {verdict(option)}\n")
 
   heading: List<Text> = [
-    "Seat", "Peak m/s²", "RMS mm/s", "Peak mm", "Of limit", "Worst pace", "Worst walk",
+    "Seat", "Peak m/s²", "RMS mm/s", "Peak mm", "KB max", "Of limit", "Worst pace", "Worst walk",
   ]
   modes = option.modes_hz
   """
     {printf.replace_control_chars(option.name)}: {verdict(option)}
     {option.joists_y_mm.size} joists, at most {option.widest_spacing_mm} mm apart. {modes.size.with_noun("mode", "modes")} retained, up to {hz_text(modes[modes.size - 1])}.
-    {table_of([heading] + option.seats.map(seat_row), 5)}{resonance_warning(option)}
+    {table_of([heading] + option.seats.map(seat_row), 6)}{resonance_warning(option)}
     """
 }
 

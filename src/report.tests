@@ -16,6 +16,7 @@ fn outcome(name: Str, cost_eur: Euros, velocity: Amount) -> Outcome {
     peak_acceleration_m_s2: 0.5,
     rms_velocity_mm_s: velocity,
     peak_deflection_mm: 0.2,
+    kb_max: 7,
   }
 
   Outcome {
@@ -35,13 +36,13 @@ test "a figure that equals its limit is shown as meeting it, and one just over a
   expect report_of([outcome("as designed", 0, 4.001), outcome("deeper", 12.5, 4)], 1) == """
     as designed: fails
     6 joists, at most 600 mm apart. 2 modes retained, up to 21.3 Hz.
-    Seat      Peak m/s²       RMS mm/s        Peak mm  Of limit  Worst pace  Worst walk
-    sofa  0.500 ≤ 2.000  4.001 > 4.000  0.200 ≤ 0.300      101%      2.0 Hz  along
+    Seat      Peak m/s²       RMS mm/s        Peak mm  KB max  Of limit  Worst pace  Worst walk
+    sofa  0.500 ≤ 2.000  4.001 > 4.000  0.200 ≤ 0.300   7.000      101%      2.0 Hz  along
 
     deeper: passes
     6 joists, at most 600 mm apart. 2 modes retained, up to 21.3 Hz.
-    Seat      Peak m/s²       RMS mm/s        Peak mm  Of limit  Worst pace  Worst walk
-    sofa  0.500 ≤ 2.000  4.000 ≤ 4.000  0.200 ≤ 0.300      100%      2.0 Hz  along
+    Seat      Peak m/s²       RMS mm/s        Peak mm  KB max  Of limit  Worst pace  Worst walk
+    sofa  0.500 ≤ 2.000  4.000 ≤ 4.000  0.200 ≤ 0.300   7.000      100%      2.0 Hz  along
 
     The worst seat's share of its limit, at each pace
     Pace, Hz      2.0
@@ -77,6 +78,7 @@ fn moving_at(velocities: [Amount]) -> List<Motion> {
     peak_acceleration_m_s2: 0.5,
     rms_velocity_mm_s,
     peak_deflection_mm: 0.2,
+    kb_max: 7,
   })
 }
 
@@ -94,9 +96,9 @@ test "each seat, walk and pace is printed beside its own figures" {
   expect text(Summary.of(job, Study { outcomes, best: none })) == """
     as designed: fails
     6 joists, at most 600 mm apart. 2 modes retained, up to 8.4 Hz.
-    Seat  Peak m/s²       RMS mm/s  Peak mm  Of limit  Worst pace  Worst walk
-    sofa      0.500  5.000 > 4.000    0.200      125%      2.2 Hz  along
-    desk      0.500  3.000 > 2.000    0.200      150%     2.05 Hz  back
+    Seat  Peak m/s²       RMS mm/s  Peak mm  KB max  Of limit  Worst pace  Worst walk
+    sofa      0.500  5.000 > 4.000    0.200   7.000      125%      2.2 Hz  along
+    desk      0.500  3.000 > 2.000    0.200   7.000      150%     2.05 Hz  back
     Not tested: a pace of 1.90 Hz or 2.10 Hz would resonate with this floor, and may be worse.
 
     The worst seat's share of its limit, at each pace

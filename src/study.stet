@@ -89,6 +89,7 @@ spec fn is_measured(job: Job, modes: Modes, walk: Walk, pace: Pace, on_walk: [Mo
     shows(on_walk[i].peak_acceleration_m_s2, peaks.acceleration)
       and shows(on_walk[i].rms_velocity_mm_s, 1000.0 * peaks.rms_velocity)
       and shows(on_walk[i].peak_deflection_mm, 1000.0 * peaks.deflection)
+      and shows(on_walk[i].kb_max, peaks.kb)
   }
 }
 
@@ -103,6 +104,7 @@ fn measure(job: Job, modes: Modes, walk: Walk, pace: Pace) -> List<Motion> {
       peak_acceleration_m_s2: amount(peaks.acceleration),
       rms_velocity_mm_s: amount(1000.0 * peaks.rms_velocity),
       peak_deflection_mm: amount(1000.0 * peaks.deflection),
+      kb_max: amount(peaks.kb),
     }
   })
 }

@@ -172,6 +172,7 @@ test "a walk is simulated at the job's time step, however fine or coarse" {
       peak_acceleration_m_s2: amount(peaks.acceleration),
       rms_velocity_mm_s: amount(1000.0 * peaks.rms_velocity),
       peak_deflection_mm: amount(1000.0 * peaks.deflection),
+      kb_max: amount(peaks.kb),
     }
 
     expect not seen.has(motion)

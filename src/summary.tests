@@ -7,6 +7,7 @@ fn motion(acceleration: Amount, velocity: Amount) -> Motion {
     peak_acceleration_m_s2: acceleration,
     rms_velocity_mm_s: velocity,
     peak_deflection_mm: 0.1,
+    kb_max: 2,
   }
 }
 
@@ -72,18 +73,18 @@ test "of two paces that are just as bad, the first listed is the troublesome one
   expect worst_among([5, 5, 1]).0 == "sofa along 2.2 125"
 }
 
-test "a seat's largest velocity and deflection needn't come from its worst reading" {
+test "a seat's largest velocity, deflection and KB needn't come from its worst reading" {
   job = Job {
     ..small_job(),
     paces_hz: [1.8, 2.0, 2.2],
     limits: Limits { peak_acceleration_m_s2: 1 },
   }
 
-  deep = Motion { ..motion(0.1, 1), peak_deflection_mm: 0.7 }
+  deep = Motion { ..motion(0.1, 1), peak_deflection_mm: 0.7, kb_max: 9 }
   motions: Motions = [[[motion(0.1, 8)]], [[motion(0.9, 1)]], [[deep]]]
   seat = summarized(job, motions).seats[0]
   expect brief(seat.worst) == "sofa along 2 90"
-  expect seat.peaks == Motion { ..motion(0.9, 8), peak_deflection_mm: 0.7 }
+  expect seat.peaks == Motion { ..motion(0.9, 8), peak_deflection_mm: 0.7, kb_max: 9 }
 }
 
 expect sample().usage() == 1_500_000
