@@ -9,11 +9,15 @@ pub type Thousandths = Decimal(3)
 pub type Amount = Thousandths where 0 <= it <= 1_000_000_000
 pub type Limit = Amount where it > 0, "must be above 0"
 
+// KB can be a few times the RMS velocity. It has this wider range, so that it's never the reason
+// why a job is refused.
+pub type Figure = Thousandths where 0 <= it <= 9_000_000_000
+
 pub data Motion is Json {
   peak_acceleration_m_s2: Amount,
   rms_velocity_mm_s: Amount,  // over the worst second
   peak_deflection_mm: Amount,
-  kb_max: Amount,
+  kb_max: Figure,
 }
 
 // Returns the larger of each measure.
@@ -34,10 +38,10 @@ pub data Limits is Json {
 }
 
 // Rounds up, so that motion just over a limit can't pass. Returns none if it's out of all range.
-pub fn rounded_up(value: F64) -> Amount? {
+pub fn rounded_up(value: F64) -> Figure? {
   claim if result is some(amount) { F64(amount.units) == (value * 1000.0).ceil() }
 
-  Amount.of(Thousandths.units(try (value * 1000.0).ceil().to_int()))
+  Figure.of(Thousandths.units(try (value * 1000.0).ceil().to_int()))
 }
 
 pub fn Limits.is_empty(self) -> Bool { self == Limits {} }
@@ -64,7 +68,7 @@ pub spec fn is_comfortable(motion: Motion, limits: Limits) -> Bool {
 }
 
 // A seat's own limit counts if it has one, and the general one only if it hasn't.
-pub spec fn is_allowed(amount: Amount, own: Limit?, general: Limit?) -> Bool {
+pub spec fn is_allowed(amount: Figure, own: Limit?, general: Limit?) -> Bool {
   match own {
     some(limit) => amount <= limit
     none => if general is some(limit) { amount <= limit } else { true }
@@ -86,7 +90,7 @@ pub type Usage = Int where it >= 0
 pub const full_usage = 1_000_000
 
 // Says that an amount takes up no more than `share` of its limit, if it has one.
-pub spec fn is_within_share(amount: Amount, limit: Limit?, share: Int) -> Bool {
+pub spec fn is_within_share(amount: Figure, limit: Limit?, share: Int) -> Bool {
   if limit is some(most) { amount.units * 1_000_000 <= share * most.units } else { true }
 }
 
@@ -97,7 +101,7 @@ pub spec fn takes_at_most(motion: Motion, limits: Limits, share: Int) -> Bool {
     and is_within_share(motion.kb_max, limits.kb_max, share)
 }
 
-fn share_of(amount: Amount, limit: Limit?) -> Usage {
+fn share_of(amount: Figure, limit: Limit?) -> Usage {
   claim every share: Usage { (result <= share) == is_within_share(amount, limit, share) }
   claim (result <= full_usage) == if limit is some(most) { amount <= most } else { true }
 

@@ -2,7 +2,7 @@
 
 import printf
 import unicode { Align }
-import ./comfort { Amount, Limit }
+import ./comfort { Amount, Figure, Limit }
 import ./job
 import ./summary { OptionSummary, Reading, SeatSummary, Summary }
 
@@ -26,7 +26,7 @@ fn verdict(option: OptionSummary) -> Str {
   if option.passes { "passes" } else { "fails" }
 }
 
-fn against(amount: Amount, limit: Limit?) -> Text {
+fn against(amount: Figure, limit: Limit?) -> Text {
   claim if limit is some(most) {
     if amount > most { result == "{amount} > {most}" } else { result == "{amount} ≤ {most}" }
   }

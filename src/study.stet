@@ -2,7 +2,7 @@
 // passes.
 
 import parallel
-import ./comfort { Amount, Motion, full_usage, suits }
+import ./comfort { Amount, Figure, Motion, full_usage, suits }
 import ./floor { Floor }
 import ./gait { Pace, Spot }
 import ./job { Euros, Job, Refusal, Walk, unimproved_name }
@@ -69,13 +69,22 @@ spec fn suits_every_seat(job: Job, on_walk: [Motion]) -> Bool {
 }
 
 // Says that `figure` is `value`, rounded up to three decimals.
-spec fn shows(figure: Amount, value: F64) -> Bool { F64(figure.units) == (value * 1000.0).ceil() }
+spec fn shows(figure: Figure, value: F64) -> Bool { F64(figure.units) == (value * 1000.0).ceil() }
+
+fn out_of_range() -> Refusal {
+  Refusal { reason: "the results are out of all range, so check the units" }
+}
+
+fn rounded(value: F64) -> Figure {
+  claim if succeeds { shows(result, value) }
+
+  comfort.rounded_up(value) else fail out_of_range()
+}
 
 fn amount(value: F64) -> Amount {
   claim if succeeds { shows(result, value) }
 
-  comfort.rounded_up(value)
-    else fail Refusal { reason: "the results are out of all range, so check the units" }
+  Amount.of(rounded(value)) else fail out_of_range()
 }
 
 // Says that these are the figures of this walk and pace at the job's seats, simulated at the job's
@@ -104,7 +113,7 @@ fn measure(job: Job, modes: Modes, walk: Walk, pace: Pace) -> List<Motion> {
       peak_acceleration_m_s2: amount(peaks.acceleration),
       rms_velocity_mm_s: amount(1000.0 * peaks.rms_velocity),
       peak_deflection_mm: amount(1000.0 * peaks.deflection),
-      kb_max: amount(peaks.kb),
+      kb_max: rounded(peaks.kb),
     }
   })
 }

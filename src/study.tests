@@ -1,5 +1,6 @@
 import math { pi, tau }
 import ./comfort { Limits }
+import ./floor { Joists, Layer }
 import ./job { Improvement, Seat, TimeStep }
 import ./samples { room, screed, small_job, stairs, struts, walker_along }
 
@@ -284,4 +285,39 @@ test "it's the longest step that the whole job accepts" (depths: Depths, cutoff:
   advised = advised_step(job)
   expect run(Job { ..job, time_step_ms: advised }) succeeds
   expect advised_step(Job { ..job, time_step_ms: advised + 0.001 }) == advised
+}
+
+// Next to no stiffness or mass, as if the units were wrong.
+fn film() -> Floor {
+  Floor {
+    spans_mm: [300],
+    width_mm: 1,
+    sides: :free,
+    damping_percent: 2,
+    joists: Joists {
+      width_mm: 1,
+      depth_mm: 1,
+      max_spacing_mm: 625,
+      e_n_mm2: 100,
+      g_n_mm2: 1,
+      density_kg_m3: 1,
+    },
+    decking: Layer { thickness_mm: 1, density_kg_m3: 1, e_n_mm2: 1 },
+  }
+}
+
+test "a job whose other figures are in range isn't refused for its KB" {
+  var job = Job {
+    ..small_job(),
+    floor: film(),
+    seats: [Seat { name: "sofa", x_mm: 150, y_mm: 0 }],
+    walks: [Walk { name: "a step", walkers: [walker_along([(150, 0), (151, 0)])] }],
+    time_step_ms: 0.5,
+  }
+
+  expect run(job).outcomes[0].motions[0][0][0].kb_max > 1_000_000_000
+  job.walks[0].walkers[0].mass_kg = 150
+  expect run(job) fails Refusal {
+    reason: `option "as designed": the results are out of all range, so check the units`,
+  }
 }
