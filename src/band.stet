@@ -20,6 +20,12 @@ pub fn Band.add(edit self, row: Int, column: Int, value: F64) {
   @entries[@index(row, column)] += value
 }
 
+pub fn Band.at(self, row: Int, column: Int) -> F64 {
+  require (row - column).abs() <= @reach
+
+  @entries[@index(max(row, column), min(row, column))]
+}
+
 // L and D of a matrix that equals L D Lᵀ. D takes the place of L's diagonal, which is all ones.
 pub type Factors { packed: Band }
 
@@ -88,4 +94,28 @@ pub simd fn Factors.solve(self, take load: List<F64>) -> List<F64> {
   }
 
   x
+}
+
+// Returns those entries of the matrix's inverse that lie within its band, for about the work of
+// factoring it. By Takahashi's equations, each column follows from L's and from the later ones.
+pub simd fn Factors.inverse_band(self) -> Band {
+  band = @packed
+  var inverse = Band(band.size, band.reach)
+  for column in reverse 0..band.size {
+    next = column + 1
+    below = List.filled_by(min(band.reach, band.size - next), i => band.at(next + i, column))
+
+    // This is the inverse's later rows and columns, times that column of L.
+    var product = List.filled(below.size, 0.0)
+    for i, factor in below {
+      row = inverse.entries[band.index(next + i, next)..band.index(next + i, next + i) + 1]
+      product[i] = math.dot(row, below[..i + 1])
+      add_scaled(edit product[..i], factor, row[..i])
+    }
+
+    for i, entry in product { inverse.add(next + i, column, -entry) }
+    inverse.add(column, column, 1.0 / band.at(column, column) + math.dot(below, product))
+  }
+
+  inverse
 }
