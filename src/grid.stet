@@ -251,16 +251,36 @@ fn end_weights(lines: [Position], mm: F64) -> [EndWeight; 2] {
   ]
 }
 
-// Returns how far the floor sinks at a spot, when its unknowns have the values in `shape`.
-pub fn Grid.sinking_at(self, spot: Spot, shape: [F64]) -> F64 {
-  var total = 0.0
+// Returns the unknowns that move a spot, and how much each counts. They share a load on that spot
+// in the same way.
+fn Grid.weights_at(self, spot: Spot) -> List<(Size, F64)> {
+  var weights = List<(Size, F64)>()
   for x in end_weights(@xs, spot.x_mm) {
     for y in end_weights(@ys, spot.y_mm) {
       node = @nodes[x.line][y.line]
-      if node.sink is some(unknown) { total += x.sink * y.sink * shape[unknown] }
-      if node.slope_x is some(unknown) { total += x.slope * y.sink * shape[unknown] }
-      if node.slope_y is some(unknown) { total += x.sink * y.slope * shape[unknown] }
+      if node.sink is some(unknown) { weights.push((unknown, x.sink * y.sink)) }
+      if node.slope_x is some(unknown) { weights.push((unknown, x.slope * y.sink)) }
+      if node.slope_y is some(unknown) { weights.push((unknown, x.sink * y.slope)) }
     }
+  }
+
+  weights
+}
+
+// Returns how far the floor sinks at a spot, when its unknowns have the values in `shape`.
+pub fn Grid.sinking_at(self, spot: Spot, shape: [F64]) -> F64 {
+  var total = 0.0
+  for (unknown, weight) in @weights_at(spot) { total += weight * shape[unknown] }
+  total
+}
+
+// Returns how many metres a spot sinks under one newton on it. It has to be on a joist, where only
+// one beam's unknowns have any weight, so that the band of the stiffness's inverse is enough.
+pub fn Grid.flexibility_at(self, spot: Spot, inverse: Band) -> F64 {
+  weights = @weights_at(spot).filter(((_, weight)) => weight != 0.0)
+  var total = 0.0
+  for (row, a) in weights {
+    for (column, b) in weights { total += a * b * inverse.at(row, column) }
   }
 
   total

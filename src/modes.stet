@@ -129,6 +129,13 @@ pub fn Modes.shapes_at(self, spot: Spot) -> List<F64> {
   @retained.map(mode => @grid.sinking_at(spot, mode.shape))
 }
 
+// Returns how many metres each of these places on the joists sinks under one newton on it alone.
+// That comes from the grid's whole stiffness, and not just the retained modes.
+pub fn Modes.flexibilities_at(self, places: [Point]) -> List<F64> {
+  inverse = @stiffness.inverse_band()
+  places.map(place => @grid.flexibility_at(Spot.at(place), inverse))
+}
+
 // A span's own modes usually give over 90% of its sag, and a neighbour's under half.
 const least_share_of_sag = 0.8
 

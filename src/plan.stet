@@ -12,6 +12,11 @@ pub fn Area.has(self, point: Point) -> Bool {
   @x_from <= point.x_mm <= @x_to and @y_from <= point.y_mm <= @y_to
 }
 
+// Says whether a point is inside, and not just on an edge.
+pub fn Area.surrounds(self, point: Point) -> Bool {
+  @x_from < point.x_mm < @x_to and @y_from < point.y_mm < @y_to
+}
+
 pub fn Area.meets(self, other: Area) -> Bool {
   @x_from <= other.x_to
     and other.x_from <= @x_to

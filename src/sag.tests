@@ -1,0 +1,101 @@
+import ./floor { Bracing, Opening, Sides }
+import ./gait { Spot }
+import ./grid { Grid }
+import ./samples { Sketches, room, sketched_floor, struts }
+
+fn largest_on(floor: Floor, cutoff_hz: F64 = 30) -> Sag {
+  largest(floor, Modes.of(floor, cutoff_hz)) else panic("it's in range")
+}
+
+// Two joists that share next to no load.
+fn bare_frame() -> Floor {
+  var floor = Floor { ..room(), width_mm: 600, sides: :free }
+  floor.decking.e_n_mm2 = 1
+  floor.joists.g_n_mm2 = 1
+  floor
+}
+
+// P L³ / 48 EI is 2.2727 mm. The first mode alone would give 2.240.
+test "a joist sags as the beam tables say, however few modes are retained" {
+  expect largest_on(bare_frame(), each(1.0, 80.0, 1000.0))
+    == Sag { mm: 2.273, at: Point { x_mm: 2000, y_mm: 0 } }
+}
+
+// 23 P L³ / 1536 EI is 1.6335 mm, in the middle of both spans of both joists.
+test "a tie goes to the smallest x, and then the smallest y" {
+  expect largest_on(Floor { ..bare_frame(), spans_mm: [4000, 4000] })
+    == Sag { mm: 1.634, at: Point { x_mm: 2000, y_mm: 0 } }
+}
+
+test "sags are rounded before they're compared" {
+  expect largest_on(Floor { ..bare_frame(), spans_mm: [250] })
+    == Sag { mm: 0.001, at: Point { x_mm: 25, y_mm: 0 } }
+}
+
+test "places are at the tenth points, rounded down, and on an opening's edge but not inside it" {
+  opening = Opening { x_mm: 201, y_mm: 0, length_mm: 303, width_mm: 1200 }
+  places = places_on(Floor { ..room(), spans_mm: [1009], width_mm: 1200, openings: [opening] })
+  whole: List<Int> = [100, 201, 302, 403, 504, 605, 706, 807, 908]
+  for (y, xs) in [(0, whole), (600, whole[..2] + whole[4..]), (1200, whole)] {
+    expect places.filter(place => place.y_mm == y).map(place => Int(place.x_mm)) == xs
+  }
+}
+
+// A plain version, which loads each place in turn, solves the whole grid and reads it as a seat.
+fn expect_plain_sags(floor: Floor) {
+  grid = Grid(floor, 30)
+  stiffness = grid.structure(floor).stiffness.factored()
+  units = List.filled_by(
+    grid.unknowns,
+    unknown => List.filled_by(grid.unknowns, i => if i == unknown { 1.0 } else { 0.0 }),
+  )
+
+  modes = Modes.of(floor, 30)
+  sags = sags_of(floor, modes) else panic("they're in range")
+  var wall = 0, count = 0, worst = copy sags[0]
+  for span in floor.spans_mm {
+    for tenth in 1..=9 {
+      x_mm = (10 * wall + tenth * span) / 10
+      cut = floor.openings.filter(opening => 0 < x_mm - opening.x_mm < opening.length_mm)
+      for y_mm in floor.joist_lines() {
+        if cut.any(opening => 0 < y_mm - opening.y_mm < opening.width_mm) { continue }
+        spot = Spot { x_mm: F64(x_mm), y_mm: F64(y_mm) }
+        load = units.map(unit => 1000.0 * grid.sinking_at(spot, unit))
+        microns = 1e6 * grid.sinking_at(spot, stiffness.solve(load))
+
+        found = sags[count]
+        expect found.at == Point { x_mm, y_mm }
+        expect F64(found.mm.units) == microns.ceil()
+        if found.mm > worst.mm { worst = found }
+        count += 1
+      }
+    }
+
+    wall += span
+  }
+
+  expect count == sags.size and largest(floor, modes) == worst
+}
+
+type Row = Int where 0 <= it <= 4500
+type Extra = Int where 0 <= it <= 99
+
+test "each place sags as a plain version says, and the largest is the floor's" (
+  sketches: Sketches,
+  sides: Sides,
+  row: Row?,
+  extra_mm: Extra,
+) {
+  var floor = Floor { ..sketched_floor(sketches), sides, width_mm: 2000 }
+  floor.spans_mm[2] += extra_mm
+  if row is some(x) { floor.bracing = Bracing { ..struts(), rows_x_mm: [x] } }
+  expect_plain_sags(floor)
+}
+
+test "so does a wide floor, whose nodes are numbered along the joists" {
+  expect_plain_sags(Floor { ..room(), width_mm: 9000 })
+}
+
+test "and one with a span so short that some of its places are on a wall" {
+  expect_plain_sags(Floor { ..room(), spans_mm: [3, 4000, 1] })
+}
