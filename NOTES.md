@@ -39,6 +39,8 @@ None.
   sag's. That one governs, and ties to a millionth go in that order. The pace table, the troublesome
   pace and the worst seat go by the seats alone.
 - An empty `floor_limits` counts as none. Floor limits don't stand in for a seat's limit.
+- A first mode that rounds down to 0.000 Hz has no share, so with `min_first_mode_hz` the job is refused
+  as out of all range.
 - The floor as designed is an option that costs nothing. Between equal prices, the first listed wins.
 - The troublesome pace is the one at which a seat takes up the largest share of one of its limits.
 - If nothing passes, the report names the option whose largest share is smallest. Shares are compared

@@ -44,6 +44,13 @@ pub fn rounded_up(value: F64) -> Figure? {
   Figure.of(Thousandths.units(try (value * 1000.0).ceil().to_int()))
 }
 
+// Rounds down, for a figure whose limit is a minimum.
+pub fn rounded_down(value: F64) -> Amount? {
+  claim if result is some(amount) { F64(amount.units) == (value * 1000.0).floor() }
+
+  Amount.of(Thousandths.units(try (value * 1000.0).floor().to_int()))
+}
+
 pub fn Limits.is_empty(self) -> Bool { self == Limits {} }
 
 // Takes each limit that isn't set here from `general`.
@@ -101,7 +108,7 @@ pub spec fn takes_at_most(motion: Motion, limits: Limits, share: Int) -> Bool {
     and is_within_share(motion.kb_max, limits.kb_max, share)
 }
 
-fn share_of(amount: Figure, limit: Limit?) -> Usage {
+pub fn share_of(amount: Figure, limit: Limit?) -> Usage {
   claim every share: Usage { (result <= share) == is_within_share(amount, limit, share) }
   claim (result <= full_usage) == if limit is some(most) { amount <= most } else { true }
 

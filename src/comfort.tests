@@ -6,6 +6,14 @@ test rounded_up {
   F64.nan() => none
 }
 
+test rounded_down {
+  8.0       => 8
+  7.9999999 => 7.999
+  0.0009    => 0
+  1e10      => none
+  F64.nan() => none
+}
+
 fn percent_of(limits: Limits) -> Int {
   motion = Motion {
     peak_acceleration_m_s2: 0.5,

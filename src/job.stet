@@ -4,6 +4,7 @@ import json { Json }
 import unicode { name_key }
 import ./comfort { Limits, Thousandths }
 import ./floor { Bracing, Damping, Floor, Joists, Layer, Length, Opening }
+import ./floor_limits { FloorLimits }
 import ./gait { Pace, Walker }
 import ./layout { Position }
 import ./plan { Point }
@@ -65,6 +66,7 @@ pub data Job is Json {
   walks: Walks,
   paces_hz: Paces,
   limits: Limits = Limits {},
+  floor_limits: FloorLimits = FloorLimits {},
   improvements: List<Improvement> = [],
   modes_up_to_hz: Cutoff = 80,
   time_step_ms: TimeStep = 0.5,

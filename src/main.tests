@@ -168,6 +168,31 @@ test "a limit or a time step isn't rounded to something that wasn't asked for" w
   })
 }
 
+fn with_floor_limits(limits: Str) -> Text {
+  sample_job.replace(`"paces_hz"`, "\"floor_limits\": \{{limits}}, \"paces_hz\"")
+}
+
+test "floor limits take the same numbers as other limits" with scenarios {
+  with_tool(() => {
+    name = each("min_first_mode_hz", "max_sag_1kn_mm")
+    number = each("0", "-1", "0.2505", "1000000000.001")
+    usual = run_changed("0.7", number).stderr
+    expect run_command("-", input: with_floor_limits("\"{name}\": {number}")) == CommandResult {
+      exit_code: 2,
+      stderr: usual.replace("limits.peak_deflection_mm: line 10", "floor_limits.{name}: line 9"),
+    }
+  })
+}
+
+test "empty floor limits count as none, and others don't stand in for a seat's" with scenarios {
+  with_tool(() => {
+    args = each("-", "- --json")
+    expect run_command(args, input: with_floor_limits("")) == run_command(args, input: sample_job)
+    job = with_floor_limits(`"min_first_mode_hz": 8`).replace(`"peak_deflection_mm": 0.7`, "")
+    expect run_command(args, input: job) == refused(`seat "Küche" has no comfort limit`)
+  })
+}
+
 test "what a job leaves out is as the README says" {
   job = parse_job(sample_job.replace(`,` + "\n" + `"modes_up_to_hz": 30, "time_step_ms": 2`, ""))
   walker = job.walks[0].walkers[0]

@@ -4,10 +4,12 @@
 import parallel
 import ./comfort { Amount, Figure, Motion, full_usage, suits }
 import ./floor { Floor }
+import ./floor_limits { FloorChecks, FloorLimits }
 import ./gait { Pace, Spot }
 import ./job { Euros, Job, Refusal, Walk, unimproved_name }
 import ./modes { Modes, check_mode_count, check_time_step, resolves }
 import ./response
+import ./sag
 
 // The floor as designed, or with one improvement.
 pub data Option { name: Text, cost_eur: Euros, floor: Floor }
@@ -49,7 +51,13 @@ fn options_of(job: Job) -> List<Option> {
 // Indexed by pace, walk and seat, each in the job's order.
 pub type Motions = List<List<List<Motion>>>
 
-pub data Outcome { option: Option, modes_hz: List<Amount>, motions: Motions, passes: Bool }
+pub data Outcome {
+  option: Option,
+  modes_hz: List<Amount>,
+  motions: Motions,
+  floor_checks: FloorChecks? = none,
+  passes: Bool,
+}
 
 pub spec fn covers(job: Job, motions: Motions) -> Bool {
   motions.size == job.paces_hz.size and every at_pace in motions {
@@ -152,9 +160,26 @@ fn meets_limits(job: Job, on_walk: [Motion]) -> Bool {
   true
 }
 
+// Returns none if the job has no floor limits.
+fn measure_floor(job: Job, floor: Floor, modes: Modes) -> FloorChecks? {
+  limits = job.floor_limits
+  if limits == FloorLimits {} { return none }
+
+  first_mode_hz = comfort.rounded_down(modes.frequencies_hz()[0]) else fail out_of_range()
+  if first_mode_hz == 0 and limits.min_first_mode_hz is not none { fail out_of_range() }
+  largest = sag.largest(floor, modes) else fail out_of_range()
+  FloorChecks { limits, first_mode_hz, sag_1kn_mm: largest.mm, sag_at: largest.at }
+}
+
+spec fn meets_floor_limits(job: Job, outcome: Outcome) -> Bool {
+  job.floor_limits == FloorLimits {}
+    or (outcome.floor_checks is some(checks) and checks.meet(job.floor_limits))
+}
+
 pub spec fn is_sound(job: Job, outcome: Outcome) -> Bool {
   covers(job, outcome.motions)
-    and outcome.passes == is_always_comfortable(job, outcome.motions)
+    and outcome.passes
+      == (is_always_comfortable(job, outcome.motions) and meets_floor_limits(job, outcome))
     and every hz in outcome.modes_hz { resolves(job.time_step_ms, hz) }
 }
 
@@ -254,8 +279,10 @@ fn assess(job: Job, model: Model) -> Outcome {
   claim if succeeds { is_simulated(job, result) and result.modes_hz.size <= 500 }
 
   motions = measure_all(job, model.modes)
+  floor_checks = measure_floor(job, model.option.floor, model.modes)
   passes = motions.all(at_pace => at_pace.all(on_walk => meets_limits(job, on_walk)))
-  Outcome { option: model.option, modes_hz: model.modes_hz, motions, passes }
+    and (floor_checks?.pass() else true)
+  Outcome { option: model.option, modes_hz: model.modes_hz, motions, floor_checks, passes }
 }
 
 pub spec fn is_cheapest_pass(outcomes: [Outcome], choice: Size?) -> Bool {

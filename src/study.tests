@@ -288,8 +288,8 @@ test "it's the longest step that the whole job accepts" (depths: Depths, cutoff:
 }
 
 // Next to no stiffness or mass, as if the units were wrong.
-fn film() -> Floor {
-  Floor {
+fn film_job() -> Job {
+  floor = Floor {
     spans_mm: [300],
     width_mm: 1,
     sides: :free,
@@ -304,20 +304,88 @@ fn film() -> Floor {
     },
     decking: Layer { thickness_mm: 1, density_kg_m3: 1, e_n_mm2: 1 },
   }
-}
 
-test "a job whose other figures are in range isn't refused for its KB" {
-  var job = Job {
+  Job {
     ..small_job(),
-    floor: film(),
+    floor,
     seats: [Seat { name: "sofa", x_mm: 150, y_mm: 0 }],
     walks: [Walk { name: "a step", walkers: [walker_along([(150, 0), (151, 0)])] }],
     time_step_ms: 0.5,
   }
+}
 
-  expect run(job).outcomes[0].motions[0][0][0].kb_max > 1_000_000_000
-  job.walks[0].walkers[0].mass_kg = 150
+fn expect_out_of_range(job: Job) {
   expect run(job) fails Refusal {
     reason: `option "as designed": the results are out of all range, so check the units`,
   }
+}
+
+test "a job whose other figures are in range isn't refused for its KB" {
+  var job = film_job()
+  expect run(job).outcomes[0].motions[0][0][0].kb_max > 1_000_000_000
+  job.walks[0].walkers[0].mass_kg = 150
+  expect_out_of_range(job)
+}
+
+test "an option that misses any one limit is passed over, however cheap and calm it is otherwise" {
+  var job = Job {
+    ..small_job(),
+    limits: Limits { rms_velocity_mm_s: 999 },
+    floor_limits: FloorLimits { max_sag_1kn_mm: 999 },
+    improvements: [deeper("deeper", 500, 300)],
+    time_step_ms: 1,
+  }
+
+  designed = run(job).outcomes[0]
+  checks = designed.floor_checks else panic("it has a floor limit")
+  kb = designed.motions[0][0][0].kb_max
+  job.seats[0].limits.kb_max = kb
+  job.floor_limits = FloorLimits {
+    min_first_mode_hz: checks.first_mode_hz,
+    max_sag_1kn_mm: checks.sag_1kn_mm,
+  }
+
+  expect choice(job) == "as designed"
+
+  match each(0..3) {
+    0 => job.seats[0].limits.kb_max = kb - 0.001
+    1 => job.floor_limits.max_sag_1kn_mm = checks.sag_1kn_mm - 0.001
+    else => job.floor_limits.min_first_mode_hz = designed.modes_hz[0]  // which is rounded up
+  }
+
+  expect choice(job) == "deeper"
+}
+
+type Millimetres = Int where 0 <= it <= 2999
+
+test "the floor's figures don't depend on the seats and routes, and nor do theirs on its limits" (
+  seat: (Millimetres, Millimetres),
+  start: (Millimetres, Millimetres),
+) {
+  usual = Job {
+    ..small_job(),
+    floor_limits: FloorLimits { max_sag_1kn_mm: 1 },
+    modes_up_to_hz: 80,
+    time_step_ms: 1,
+  }
+
+  var job = Job { ..usual, seats: [Seat { name: "sofa", x_mm: seat.0, y_mm: seat.1 }] }
+  job.walks[0].walkers[0] = walker_along([(start.0, start.1), (3000, 3000)])
+  limited = run(job).outcomes[0]
+  expect limited.floor_checks == run(usual).outcomes[0].floor_checks
+
+  unlimited = run(Job { ..job, floor_limits: FloorLimits {} }).outcomes[0]
+  expect unlimited.floor_checks is none
+  expect unlimited.motions == limited.motions and unlimited.modes_hz == limited.modes_hz
+}
+
+test "a first mode that rounds down to nothing is refused only if it has to be judged" {
+  var job = Job { ..film_job(), floor_limits: FloorLimits { max_sag_1kn_mm: 1 }, modes_up_to_hz: 1 }
+
+  job.floor.spans_mm = [2000]
+  job.floor.extra_mass_kg_m2 = 100_000
+  job.floor.joists.e_n_mm2 = 3000
+  expect run(job).outcomes[0].floor_checks?.first_mode_hz == 0
+  job.floor_limits.min_first_mode_hz = 8
+  expect_out_of_range(job)
 }
