@@ -32,3 +32,22 @@ pub fn FloorChecks.pass(self) -> Bool {
 
   max(@first_mode_usage(), @sag_usage()) <= full_usage
 }
+
+pub table Criterion | title: Str {
+  walking           | "walking"
+  first_mode        | "first mode"
+  sag               | "sag"
+}
+
+pub Criterion is Json { first_mode as "first mode" }
+
+pub data Share { usage: Usage, governed_by: Criterion }
+
+// Returns an option's share, given the largest of its seats'. A tie goes to the earlier criterion.
+pub fn largest_share(walking: Usage, floor_checks: FloorChecks?) -> Share {
+  checks = floor_checks else return Share { usage: walking, governed_by: :walking }
+  first_mode = checks.first_mode_usage()
+  usage = max(walking, max(first_mode, checks.sag_usage()))
+  if usage == walking { return Share { usage, governed_by: :walking } }
+  Share { usage, governed_by: if usage == first_mode { :first_mode } else { :sag } }
+}

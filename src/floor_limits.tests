@@ -18,3 +18,18 @@ test passes {
   1, 0.399    => false
   none, 0.399 => false
 }
+
+fn governing(walking: Usage, hz: Limit?, mm: Limit?) -> (Int, Criterion) {
+  share = largest_share(walking, checks(hz, mm))
+  (share.usage, share.governed_by)
+}
+
+test governing {
+  0, 8, none        => (888_889, :first_mode)
+  0, none, 0.3      => (1_333_334, :sag)
+  500_000, 4.5, 0.8 => (500_000, :walking)
+  499_999, 4.5, 0.8 => (500_000, :first_mode)
+  499_999, 4.4, 0.8 => (500_000, :sag)
+  500_000, 4.4, 0.8 => (500_000, :walking)
+  0, 0.001, 3590    => (112, :first_mode)  // 111.1 and 111.4 millionths tie
+}

@@ -193,6 +193,30 @@ test "empty floor limits count as none, and others don't stand in for a seat's" 
   })
 }
 
+fn first_option(job: Str) -> json.Tree {
+  json.parse(run_command("- --json", input: job).stdout).at("options").item(0).tree()
+}
+
+test "the JSON has KB and what governs, and the floor's checks only if it has limits"
+    with scenarios {
+  with_tool(() => {
+    plain = first_option(sample_job)
+    expect not plain.root().json().contains("floor_checks")
+    expect plain.at("governed_by").text() == "walking"
+    expect plain.at("percent_of_limit").int() == plain.at("worst").at("percent_of_limit").int()
+    expect plain.at("worst").at("motion").at("kb_max").float() > 0.0
+
+    limited = first_option(with_floor_limits(`"min_first_mode_hz": 100`))
+    expect limited.at("governed_by").text() == "first mode"
+    expect limited.at("floor_checks").json()
+      == `{"limits":{"min_first_mode_hz":100.000},"first_mode_hz":22.759,"sag_1kn_mm":1.240,"sag_at":{"x_mm":2000,"y_mm":1200}}`
+    expect limited.at("percent_of_limit").int() == 440
+    for name in ["worst", "seats", "worst_by_pace", "modes_hz"] {
+      expect limited.at(name).equals(plain.at(name))
+    }
+  })
+}
+
 test "what a job leaves out is as the README says" {
   job = parse_job(sample_job.replace(`,` + "\n" + `"modes_up_to_hz": 30, "time_step_ms": 2`, ""))
   walker = job.walks[0].walkers[0]

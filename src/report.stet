@@ -35,6 +35,23 @@ fn against(amount: Figure, limit: Limit?) -> Text {
   "{amount} {if amount <= most { "≤" } else { ">" }} {most}"
 }
 
+fn against_minimum(amount: Amount, limit: Limit?) -> Text {
+  claim if limit is some(least) {
+    if amount < least { result == "{amount} < {least}" } else { result == "{amount} ≥ {least}" }
+  }
+
+  least = limit else return "{amount}"
+  "{amount} {if amount >= least { "≥" } else { "<" }} {least}"
+}
+
+fn floor_line(option: OptionSummary) -> Text {
+  checks = option.floor_checks else return ""
+  hz = against_minimum(checks.first_mode_hz, checks.limits.min_first_mode_hz)
+  mm = against(checks.sag_1kn_mm, checks.limits.max_sag_1kn_mm)
+  at = checks.sag_at
+  "First mode: {hz} Hz. Sag under 1 kN: {mm} mm, at x = {at.x_mm}, y = {at.y_mm} mm.\n"
+}
+
 fn seat_row(seat: SeatSummary) -> List<Text> {
   [
     seat.worst.seat,
@@ -64,7 +81,7 @@ fn details(option: OptionSummary) -> Text {
   """
     {printf.replace_control_chars(option.name)}: {verdict(option)}
     {option.joists_y_mm.size} joists, at most {option.widest_spacing_mm} mm apart. {modes.size.with_noun("mode", "modes")} retained, up to {hz_text(modes[modes.size - 1])}.
-    {table_of([heading] + option.seats.map(seat_row), 6)}{resonance_warning(option)}
+    {floor_line(option)}{table_of([heading] + option.seats.map(seat_row), 6)}{resonance_warning(option)}
     """
 }
 
@@ -78,18 +95,27 @@ fn pace_table(options: [OptionSummary]) -> Text {
 
 fn comparison(options: [OptionSummary]) -> Text {
   var rows: List<List<Text>> = [
-    ["Option", "Cost, €", "First mode", "Of limit", "Troublesome pace", "Worst seat", "Result"],
+    [
+      "Option", "Cost, €", "First mode", "Of limit", "Troublesome pace", "Worst seat",
+      "Governed by", "Result",
+    ],
   ]
   for option in options {
     rows.push([
       option.name,
       "{option.cost_eur}",
       hz_text(option.modes_hz[0]),
-      percent_text(option.worst),
+      "{option.percent_of_limit}%",
       "{pace_text(option.worst)} Hz",
       option.worst.seat,
+      option.governed_by.title,
       verdict(option),
     ])
+  }
+
+  // Without floor limits, walking always governs, so that column is left out.
+  if options.all(option => option.floor_checks is none) {
+    for edit row in rows { row.remove(row.size - 2) }
   }
 
   table_of(rows, 4)
@@ -111,7 +137,7 @@ fn conclusion(found: Summary) -> Text {
   if found.recommended is none {
     closest = found.options.min_by(option => option.usage())
       else panic("there's always the floor as designed")
-    return "Nothing passes. The closest is \"{closest.name}\", at {percent_text(closest.worst)} of a limit."
+    return "Nothing passes. The closest is \"{closest.name}\", at {closest.percent_of_limit}% of a limit."
   }
 
   best = found.options.first_where(option => found.recommended == option.name)

@@ -3,6 +3,7 @@
 import json { Json }
 import ./comfort { Amount, Limits, Motion, Usage, percent }
 import ./floor { Floor }
+import ./floor_limits { Criterion, FloorChecks, largest_share }
 import ./gait { Pace }
 import ./job { Euros, Job, Seat }
 import ./layout
@@ -24,19 +25,27 @@ pub data OptionSummary is Json {
   name: Text,
   cost_eur: Euros,
   passes: Bool,
+  percent_of_limit: Int,
+  governed_by: Criterion,
   joists_y_mm: List<Int>,
   widest_spacing_mm: Int,
   modes_hz: List<Amount>,
+  floor_checks: FloorChecks? = none,
   worst: Reading,
   seats: List<SeatSummary>,
   worst_by_pace: List<Reading>,
   untested_resonant_paces_hz: List<F64>,
 }
 
-// Returns the largest share of a limit that any seat takes up, which is finer than its percentage.
-pub fn OptionSummary.usage(self) -> Usage {
-  @seats.map(seat => comfort.usage(seat.worst.motion, seat.limits)).max()
+fn walking_usage(seats: [SeatSummary]) -> Usage {
+  seats.map(seat => comfort.usage(seat.worst.motion, seat.limits)).max()
     else panic("a job has a seat")
+}
+
+// Returns the largest share of a limit that the floor or any seat takes up, which is finer than its
+// percentage.
+pub fn OptionSummary.usage(self) -> Usage {
+  largest_share(walking_usage(@seats), @floor_checks).usage
 }
 
 pub data Summary { recommended: Text?, options: List<OptionSummary> }
@@ -154,6 +163,7 @@ pub spec fn describes(job: Job, outcome: Outcome, summary: OptionSummary) -> Boo
     and summary.cost_eur == outcome.option.cost_eur
     and summary.passes == outcome.passes
     and summary.modes_hz == outcome.modes_hz
+    and summary.floor_checks == outcome.floor_checks
     and is_worst(job, outcome.motions, summary.worst)
     and has_joists_of(outcome.option.floor, summary)
 }
@@ -178,15 +188,20 @@ fn summarize_option(job: Job, outcome: Outcome) -> OptionSummary {
 
   readings = readings_of(job, outcome)
   joists = outcome.option.floor.joist_lines()
+  seats = job.seats.map(seat => summarize_seat(job, seat, readings))
+  share = largest_share(walking_usage(seats), outcome.floor_checks)
   OptionSummary {
     name: outcome.option.name,
     cost_eur: outcome.option.cost_eur,
     passes: outcome.passes,
+    percent_of_limit: percent(share.usage),
+    governed_by: share.governed_by,
     joists_y_mm: joists.map(y => Int(y)),
     widest_spacing_mm: layout.gaps(joists).max() else panic("a floor has two joists"),
     modes_hz: outcome.modes_hz,
+    floor_checks: outcome.floor_checks,
     worst: worst_of(readings),
-    seats: job.seats.map(seat => summarize_seat(job, seat, readings)),
+    seats,
     worst_by_pace: job.paces_hz.map(
       pace => worst_of(readings.filter(ranked => ranked.reading.pace_hz == pace))
     ),
