@@ -1,7 +1,7 @@
 // Limits on a floor as a whole, which don't depend on who walks or sits on it.
 
 import json { Json }
-import ./comfort { Amount, Figure, Limit, Usage, full_usage, share_of }
+import ./comfort { Amount, Figure, Limit, Usage, full_usage, is_within_share, share_of }
 import ./plan { Point }
 
 pub data FloorLimits is Json { min_first_mode_hz: Limit? = none, max_sag_1kn_mm: Limit? = none }
@@ -43,8 +43,23 @@ pub Criterion is Json { first_mode as "first mode" }
 
 pub data Share { usage: Usage, governed_by: Criterion }
 
+// Returns the first criterion that takes up more than `share` of its limit.
+spec fn first_over(walking: Usage, floor_checks: FloorChecks?, share: Int) -> Criterion? {
+  if walking > share { return :walking }
+  checks = try floor_checks
+  if checks.limits.min_first_mode_hz is some(least)
+      and least.units * 1_000_000 > share * checks.first_mode_hz.units {
+    return :first_mode
+  }
+
+  if is_within_share(checks.sag_1kn_mm, checks.limits.max_sag_1kn_mm, share) { none } else { :sag }
+}
+
 // Returns an option's share, given the largest of its seats'. A tie goes to the earlier criterion.
 pub fn largest_share(walking: Usage, floor_checks: FloorChecks?) -> Share {
+  claim first_over(walking, floor_checks, result.usage) is none
+  claim first_over(walking, floor_checks, result.usage - 1) == result.governed_by
+
   checks = floor_checks else return Share { usage: walking, governed_by: :walking }
   first_mode = checks.first_mode_usage()
   usage = max(walking, max(first_mode, checks.sag_usage()))

@@ -36,6 +36,7 @@ fn parse_job(source: [u8]) -> Job {
 
 fn summarize(file: cli.FileOrDash) -> Summary {
   claim if succeeds { result.is_good_advice() }
+  claim if succeeds { result.passes_no_failed_floor() }
   claim if succeeds {
     any parse_job(_) returned parsed {
       any study.run(job) returned studied { identical(job, parsed) and result.tells(job, studied) }

@@ -129,9 +129,16 @@ pub fn Modes.shapes_at(self, spot: Spot) -> List<F64> {
   @retained.map(mode => @grid.sinking_at(spot, mode.shape))
 }
 
+pub spec fn Modes.flexibility_at(self, place: Point) -> F64 {
+  @grid.flexibility_at(Spot.at(place), @stiffness.inverse_band())
+}
+
 // Returns how many metres each of these places on the joists sinks under one newton on it alone.
 // That comes from the grid's whole stiffness, and not just the retained modes.
 pub fn Modes.flexibilities_at(self, places: [Point]) -> List<F64> {
+  claim result.size == places.size
+  claim every i, place in places { identical(result[i], @flexibility_at(place)) }
+
   inverse = @stiffness.inverse_band()
   places.map(place => @grid.flexibility_at(Spot.at(place), inverse))
 }

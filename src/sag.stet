@@ -1,29 +1,79 @@
 // Finds where a floor sinks most under a steady 1 kN on that place alone.
 
 import ./comfort { Figure, rounded_up }
-import ./floor { Floor }
+import ./floor { Floor, Span }
+import ./layout { Position }
 import ./modes { Modes }
 import ./plan { Point }
 
 const load_n = 1000.0
 
-fn places_on(floor: Floor) -> List<Point> {
-  joists = floor.joist_lines()
-  var places = List<Point>()
-  for span in floor.spans() {
-    for tenth in 1..10 {
-      x_mm = span.x_from + (span.x_to - span.x_from) * tenth / 10
-      places += joists.map(y_mm => Point { x_mm, y_mm })
-    }
+// Says that a place is on a joist, at an inner tenth point of a span, and not inside an opening.
+spec fn counts(floor: Floor, place: Point) -> Bool {
+  opaque
+  floor.joist_lines().has(place.y_mm)
+    and (any span in floor.spans() { is_tenth_point(span, place.x_mm) })
+    and not is_in_opening(floor, place)
+}
+
+spec fn is_tenth_point(span: Span, x: Int) -> Bool {
+  opaque
+  any tenth in 1..10 { x == span.x_from + (span.x_to - span.x_from) * tenth / 10 }
+}
+
+spec fn is_in_opening(floor: Floor, place: Point) -> Bool {
+  any opening in floor.openings {
+    0 < place.x_mm - opening.x_mm < opening.length_mm
+      and 0 < place.y_mm - opening.y_mm < opening.width_mm
+  }
+}
+
+fn tenth_points(span: Span) -> List<Position> {
+  claim every x: Position { result.has(x) == is_tenth_point(span, x) }
+
+  List.filled_by(9, i => span.x_from + (span.x_to - span.x_from) * (i + 1) / 10)
+}
+
+fn crossings(xs: [Position], ys: [Position]) -> List<Point> {
+  claim every place: Point {
+    result.has(place) == (xs.has(place.x_mm) and ys.has(place.y_mm))
   }
 
-  places.filter(place => not floor.openings.any(opening => opening.area().surrounds(place)))
+  xs.flat_map(x_mm => ys.map(y_mm => Point { x_mm, y_mm }))
+}
+
+fn places_on(floor: Floor) -> List<Point> {
+  claim every place: Point { result.has(place) == counts(floor, place) }
+
+  spans = floor.spans()
+  xs = spans.flat_map(tenth_points)
+  prove every x: Position {
+    xs.has(x) == any span in spans { is_tenth_point(span, x) }
+  }
+
+  crossings(xs, floor.joist_lines())
+    .filter(place => not floor.openings.any(opening => opening.area().surrounds(place)))
 }
 
 pub data Sag { mm: Figure, at: Point }
 
+// Says that `mm` is how far this place sinks under 1 kN, rounded up.
+spec fn is_sag_at(modes: Modes, place: Point, mm: Figure) -> Bool {
+  opaque
+  rounded_up(1_000_000.0 * modes.flexibility_at(place)) == mm
+}
+
 // Returns the sag at each place that counts, or none if any is out of all range.
 fn sags_of(floor: Floor, modes: Modes) -> List<Sag>? {
+  claim if result is some(sags) {
+    (every sag in sags { counts(floor, sag.at) and is_sag_at(modes, sag.at, sag.mm) })
+      and every place: Point {
+        if counts(floor, place) {
+          any sag in sags { sag.at == place }
+        }
+      }
+  }
+
   places = places_on(floor)
   var sags = List<Sag>()
   for i, metres_per_n in modes.flexibilities_at(places) {
@@ -33,8 +83,20 @@ fn sags_of(floor: Floor, modes: Modes) -> List<Sag>? {
   sags
 }
 
+// Says that `at` counts and sags by `mm`, and that no place that counts sags more.
+pub spec fn is_largest(floor: Floor, modes: Modes, mm: Figure, at: Point) -> Bool {
+  opaque
+  counts(floor, at) and is_sag_at(modes, at, mm) and every place: Point {
+    if counts(floor, place) {
+      any other: Figure { is_sag_at(modes, place, other) and other <= mm }
+    }
+  }
+}
+
 // A tie goes to the smallest x, and then y. `modes` have to be the floor's own.
 pub fn largest(floor: Floor, modes: Modes) -> Sag? {
+  claim if result is some(sag) { is_largest(floor, modes, sag.mm, sag.at) }
+
   sags = try sags_of(floor, modes)
   sags.min_by(sag => (-sag.mm.units, sag.at.x_mm, sag.at.y_mm))
     else panic("no opening cuts the outermost joists")

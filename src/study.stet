@@ -160,8 +160,27 @@ fn meets_limits(job: Job, on_walk: [Motion]) -> Bool {
   true
 }
 
+// Says that there are checks just if the job has floor limits, and that they have those limits, the
+// first mode rounded down and the largest sag.
+spec fn is_floor_measured(
+  job: Job,
+  floor: Floor,
+  modes: Modes,
+  floor_checks: FloorChecks?,
+) -> Bool {
+  opaque
+  checks = floor_checks else return job.floor_limits == FloorLimits {}
+  checks.limits == job.floor_limits
+    and checks.limits != FloorLimits {}
+    and modes.frequencies_hz().first() is some(hz)
+    and F64(checks.first_mode_hz.units) == (hz * 1000.0).floor()
+    and sag.is_largest(floor, modes, checks.sag_1kn_mm, checks.sag_at)
+}
+
 // Returns none if the job has no floor limits.
 fn measure_floor(job: Job, floor: Floor, modes: Modes) -> FloorChecks? {
+  claim if succeeds { is_floor_measured(job, floor, modes, result) }
+
   limits = job.floor_limits
   if limits == FloorLimits {} { return none }
 
@@ -184,12 +203,13 @@ pub spec fn is_sound(job: Job, outcome: Outcome) -> Bool {
 }
 
 // Says that an outcome lists just the modes that its floor has at the job's cutoff, and that each
-// of its motions was measured on those.
+// of its motions and floor checks was measured on those.
 pub spec fn is_simulated(job: Job, outcome: Outcome) -> Bool {
   opaque
   Modes.of(outcome.option.floor, job.modes_up_to_hz) returns modes
     and is_modelled(job, outcome.option.floor, modes, outcome.modes_hz)
     and are_all_measured(job, modes, outcome.motions)
+    and is_floor_measured(job, outcome.option.floor, modes, outcome.floor_checks)
 }
 
 spec fn reach_every_seat(job: Job, floor: Floor, modes: Modes) -> Bool {

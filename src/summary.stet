@@ -234,6 +234,13 @@ pub spec fn Summary.is_good_advice(self) -> Bool {
   }
 }
 
+// Nothing is said to pass beside a first mode or a sag that is shown to miss its limit.
+pub spec fn Summary.passes_no_failed_floor(self) -> Bool {
+  every option in @options {
+    if option.passes and option.floor_checks is some(checks) { checks.meet(checks.limits) }
+  }
+}
+
 pub fn Summary.of(job: Job, study: Study) -> Summary {
   proved require every outcome in study.outcomes { covers(job, outcome.motions) }
   claim result.tells(job, study)
