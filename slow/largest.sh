@@ -3,16 +3,17 @@
 set -eu
 
 example="$(dirname "$0")/../examples/living-room.json"
+floor_limits='s/"paces_hz"/"floor_limits": { "min_first_mode_hz": 6, "max_sag_1kn_mm": 0.5 }, &/'
 
 # The example's five options on 20 m by 30 m.
 sed 's/\[4600\]/[5000, 5000, 5000, 5000]/; s/5600/30000/' "$example" |
-  "$PROGRAM" - | grep '^The cheapest improvement that passes'
+  sed "$floor_limits" | "$PROGRAM" - | grep '^The cheapest improvement that passes'
 
 # With no stairs, this floor has exactly 500 modes below its cutoff.
 sed 's/\[4600\]/[5000, 5000, 5000, 5000]/; s/5600/36251/; s/"openings": .*/"openings": []/
   s/"paces_hz"/"modes_up_to_hz": 79.7, &/' "$example" |
-  "$PROGRAM" - | grep ' 500 modes retained'
+  sed "$floor_limits" | "$PROGRAM" - | grep ' 500 modes retained'
 
 # Exactly 1,000 m², with spans of exactly 15 m.
 sed 's/\[4600\]/[15000, 15000, 10000]/; s/5600/25000/; s/"paces_hz"/"modes_up_to_hz": 20, &/' "$example" |
-  "$PROGRAM" - | grep '^as designed: '
+  sed "$floor_limits" | "$PROGRAM" - | grep '^as designed: '
