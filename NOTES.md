@@ -1,7 +1,8 @@
 # Notes
 
 ## Open questions about the spec
-None.
+- How long after the last footfall does KB count? For now it's the same second as for the other measures.
+  On a floor 30 m wide with no damping, a far seat's KB went on rising after that. With 1% it didn't.
 
 ## Rules that must always hold
 1. An option passes only if every seat meets its limits on every walk at every tested pace.

@@ -2,7 +2,8 @@
 
 `footsteps` finds a joisted floor's vibration modes, walks simulated people across it at several
 paces, and measures the motion at each seat. It reports the troublesome pace, and the cheapest of
-your listed improvements that keeps every seat within your limits. It checks comfort, not strength.
+your listed improvements that keeps the floor and every seat within your limits. It checks comfort, not
+strength.
 
     stet build -o tmp/footsteps
     tmp/footsteps examples/living-room.json
@@ -44,10 +45,47 @@ joists and y across them. Fields in brackets are optional.
 | `seats` | For each, `name`, `x_mm`, `y_mm` and its own [`limits`] |
 | `walks` | For each, `name` and `walkers`, who cross together. A walker has `mass_kg`, a `route` of points, [`step_mm`, 750] of at most 1,500, and [`delay_steps`, 0] |
 | `paces_hz` | The paces to test, from 1 to 2.8 steps a second |
-| [`limits`] | Any of `peak_acceleration_m_s2`, `rms_velocity_mm_s` (over the worst second) and `peak_deflection_mm`. Every seat needs at least one |
+| [`limits`] | Any of `peak_acceleration_m_s2`, `rms_velocity_mm_s` (over the worst second), `peak_deflection_mm` and `kb_max`. Every seat needs at least one |
+| [`floor_limits`] | Either or both of `min_first_mode_hz` and `max_sag_1kn_mm` |
 | [`improvements`] | For each, `name`, `cost_eur` and any of `joist_depth_mm`, `bracing`, `topping` and `damping_percent`, which replace the floor's |
 | [`modes_up_to_hz`, 80] | Modes below this are retained, or below twice the first mode if that's higher |
 | [`time_step_ms`, 0.5] | It has to give the highest retained mode ten steps per cycle, and be at most 2.5 ms |
+
+## KB, the first mode and the sag under 1 kN
+This job limits all three. Its limits are made up too.
+
+```json
+{
+  "floor": {
+    "spans_mm": [4200], "width_mm": 5000, "sides": "supported", "damping_percent": 3,
+    "joists": { "width_mm": 100, "depth_mm": 240, "max_spacing_mm": 625,
+                "e_n_mm2": 11000, "g_n_mm2": 690, "density_kg_m3": 420 },
+    "decking": { "thickness_mm": 22, "density_kg_m3": 600, "e_n_mm2": 4900 },
+    "topping": { "thickness_mm": 60, "density_kg_m3": 2100, "e_n_mm2": 25000, "g_n_mm2": 10000 }
+  },
+  "seats": [{ "name": "Sofa", "x_mm": 2100, "y_mm": 3500 }],
+  "walks": [{ "name": "across", "walkers": [
+    { "mass_kg": 75, "route": [{ "x_mm": 2800, "y_mm": 500 }, { "x_mm": 2800, "y_mm": 4500 }] }
+  ] }],
+  "paces_hz": [1.8, 2.0, 2.2],
+  "limits": { "kb_max": 6 },
+  "floor_limits": { "min_first_mode_hz": 8, "max_sag_1kn_mm": 0.25 }
+}
+```
+
+Every seat's KB is always reported. With floor limits, each option also gets a line such as this:
+
+    First mode: 12.905 ≥ 8.000 Hz. Sag under 1 kN: 0.227 ≤ 0.250 mm, at x = 2100, y = 2500 mm.
+
+The sag is how far a place sinks under a steady 1 kN on it alone, without the floor's own weight. It's the
+largest on any joist, at the nine inner tenth points of each span. The last table's "Of limit" is then the
+largest share of any limit, and "Governed by" says whose that is: `walking`, `first mode` or `sag`.
+
+In the JSON, those two are each option's `percent_of_limit` and `governed_by`. With floor limits, it also
+has `floor_checks`, which holds `limits`, `first_mode_hz`, `sag_1kn_mm` and `sag_at`.
+
+KB has DIN 4150-2's weighting, without its band limits. The sag comes from the whole grid's stiffness, and
+isn't Eurocode 5's hand formula. **Neither certifies a floor.**
 
 ## Size limits
 A job beyond one of these is refused, and one exactly at a limit is accepted. They're checked in this order.
@@ -60,9 +98,8 @@ A floor near the limits can take a few minutes. `PROGRAM=tmp/footsteps slow/larg
 ## What the model leaves out
 The floor is a grid of beams on rigid walls. It has no composite action between layers, no shear
 deformation in the joists, and no bounce of the deck between two joists. Walkers add force, but no
-mass or damping. The figures come from the retained modes alone, with no frequency weighting, so they
-aren't the KB values of DIN 4150-2, and limits that were set in those terms don't carry over. They
-haven't been compared with measurements of a real floor.
+mass or damping. A seat's figures come from the retained modes alone, and only KB is weighted by
+frequency. No figure has been compared with measurements of a real floor.
 
 **Have an engineer check the footfall force** before you rely on a result. It's in src/gait.stet, and is
 fitted to Young's harmonics and Willford's impulse, which were quoted from memory.
@@ -80,8 +117,12 @@ These hold for every job that gets a result. None says that a job will get one.
 - **Options.** They are the floor as designed, for nothing, and that floor with each one improvement,
   under its listed name and price. No two share a name.
 - **Passing.** An option has figures for every seat, walk and pace, and passes exactly when all of
-  them meet the seat's limits. A seat's own limit counts before the general one, and every seat has
-  at least one.
+  them meet the seat's limits, KB's included, and its first mode and sag meet any floor limits. A seat's
+  own limit counts before the general one, and every seat has at least one.
+- **The floor's figures.** An option has them exactly when the job has floor limits. The first mode is
+  the first that was found, rounded down. The sag is the largest that the grid gives, rounded up, among
+  all the joists' inner tenth points that aren't inside an opening, and the place that's named has it.
+  How far the grid sinks at one place is only tested.
 - **The choice.** The recommended option passes, and none that passes has a lower listed price.
   Nothing is recommended only if nothing passes.
 - **The troublesome pace.** It's that of a seat and walk that take up the largest share of a limit,
@@ -107,6 +148,11 @@ These hold for every job that gets a result. None says that a job will get one.
 - The motion itself. Modes are compared with textbook beams of up to three spans and with plates.
   Headers, shared trimmers, bracing at openings and the lift of a neighbouring span are compared with
   hand calculations, footfall forces with design-guide values, and whole walks with a plain version.
+- KB, against the standard's weighting curve, and on whole walks against the plain version.
+- The sag at each place and which place wins a tie, against beam tables, and against a plain version on
+  generated floors.
+- An option's percentage and what governs it. Choosing among walking, the first mode and the sag is proved,
+  but finding the seats' share for that choice, and reporting its answer, are only tested.
 - That no mode of the grid is missed, against a plain version on generated floors.
 - That the retained modes are enough for a seat. Every seat of every option is proved to go through the
   check, but the check is a rule of thumb, which is tested against beam tables on generated spans.

@@ -5,3 +5,9 @@ set -eu
 examples="$(dirname "$0")/../examples"
 "$PROGRAM" "$examples/living-room.json" > report.txt
 diff "$examples/living-room.txt" report.txt
+
+# The README's job with floor limits passes, and gives the line that is shown below it.
+readme="$examples/../README.md"
+sed -n '/^{$/,/^}$/p' "$readme" | "$PROGRAM" - > report.txt
+line=$(grep '^First mode' report.txt)
+grep -qF "$line" "$readme"
