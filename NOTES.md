@@ -1,14 +1,15 @@
 # Notes
 
 ## Open questions about the spec
-- How long after the last footfall does KB count? For now it's the same second as for the other measures.
-  On a floor 30 m wide with no damping, a far seat's KB went on rising after that. With 1% it didn't.
+- May an improvement set its joists further apart than the design's `max_spacing_mm`, as with deeper joists
+  at wider centres? The spec and rule 3 say never, so for now that job is refused. To compare the two, enter
+  the wider floor as the design, and the closer one as an improvement.
 
 ## Rules that must always hold
 1. An option passes only if every seat meets its limits on every walk at every tested pace.
 2. The improvement that I'm told to buy passes, and no cheaper one on my list does.
 3. Joists come in whole numbers, reach from one side of the floor to the other, and are never
-   further apart than my maximum.
+   further apart than my maximum. That goes for every option, whatever its `joist_spacing_mm`.
 4. Nobody is walked across a stair opening.
 5. I never get a result from a time step that is too coarse for the retained modes, or for a seat
    whose own joists those modes leave out.
@@ -20,6 +21,8 @@
 10. No place that counts sags more than I'm told, wherever the seats and routes are.
 11. A job with no KB limit and no floor limits keeps the figures, verdicts and advice that it had
     before those existed.
+12. An improvement's spacing changes no other option's joists or figures.
+13. A job that doesn't use `joist_spacing_mm` gets the answer that it had before that existed.
 
 ## Other rules
 - The spec's "steps too coarse" are time steps. A walker's stride is limited only to 1.5 m, whatever
@@ -32,7 +35,7 @@
   mode is rounded down. A figure that equals its limit passes. `modes_hz` is rounded up.
 - KB is the largest √s over a walk. With v in mm/s, a time step of h seconds and a = 5.6·π·h, each step
   sets w = ((1 − a)·w + v − previous v) / (1 + a), and then s = s + (1 − e^(−h/0.125))·(w² − s). All
-  start at 0. Like the other measures, it's followed until a second after the last foot lifts.
+  start at 0.
 - Sag is taken on every joist, at the nine inner tenth points of every span, with x rounded down to a
   millimetre. A place inside an opening is left out, and one on its edge counts. Between places whose
   rounded sags tie, the smallest x wins, and then the smallest y.
@@ -50,6 +53,10 @@
 - An opening has a trimmer along each side, even against a wall. Between trimmers and the floor's
   sides, joists are as few as possible and evenly spaced. A trimmer counts as one joist, whatever its
   plies.
+- An improvement's `joist_spacing_mm` lays its joists out in that same way, and it gets the figures of a
+  design with that `max_spacing_mm`. If they would overlap, the refusal names the improvement.
+- A `joist_spacing_mm` over the design's maximum is refused just if some bay would be wider than that maximum.
+- A spacing that leaves every joist where the design has it doesn't count as a change.
 - A trimmer's extra plies run from wall to wall, through just the spans that its opening reaches into.
   Touching a wall isn't reaching beyond it. In other spans the trimmer is a single joist. Where openings
   share a trimmer, each span takes the most plies among those that reach into it.
