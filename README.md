@@ -104,6 +104,9 @@ frequency. No figure has been compared with measurements of a real floor.
 **Have an engineer check the footfall force** before you rely on a result. It's in src/gait.stet, and is
 fitted to Young's harmonics and Willford's impulse, which were quoted from memory.
 
+Every measure, KB included, is followed until one second after the last foot lifts. With no damping, a
+seat's motion can go on rising after that, and the figures leave it out.
+
 Peak acceleration depends on the cutoff: with 120 Hz in place of 80, none of the example's options
 passes. So set `modes_up_to_hz` to the range that your limit was made for. Close to a wall, the other
 figures can come out low too. The coarsest time step that's allowed can take about 7% off a peak
