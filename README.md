@@ -47,7 +47,7 @@ joists and y across them. Fields in brackets are optional.
 | `paces_hz` | The paces to test, from 1 to 2.8 steps a second |
 | [`limits`] | Any of `peak_acceleration_m_s2`, `rms_velocity_mm_s` (over the worst second), `peak_deflection_mm` and `kb_max`. Every seat needs at least one |
 | [`floor_limits`] | Either or both of `min_first_mode_hz` and `max_sag_1kn_mm` |
-| [`improvements`] | For each, `name`, `cost_eur` and any of `joist_depth_mm`, `bracing`, `topping` and `damping_percent`, which replace the floor's |
+| [`improvements`] | For each, `name`, `cost_eur` and any of `joist_depth_mm`, `joist_spacing_mm`, `bracing`, `topping` and `damping_percent`, which replace the floor's |
 | [`modes_up_to_hz`, 80] | Modes below this are retained, or below twice the first mode if that's higher |
 | [`time_step_ms`, 0.5] | It has to give the highest retained mode ten steps per cycle, and be at most 2.5 ms |
 

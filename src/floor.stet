@@ -132,6 +132,10 @@ pub fn Floor.joist_lines(self) -> List<Position> {
   layout.spread(@width_mm, trimmers, @joists.max_spacing_mm)
 }
 
+pub fn Floor.widest_spacing_mm(self) -> Int {
+  layout.gaps(@joist_lines()).max() else panic("a floor has two joists")
+}
+
 // Says that the joist at `y` is one of the opening's trimmers, and that some of the opening's
 // length is between the span's walls.
 spec fn Opening.has_trimmer_at(self, span: Span, y: Position) -> Bool {

@@ -29,6 +29,7 @@ pub data Improvement is Json {
   name: Name,
   cost_eur: Euros,
   joist_depth_mm: Length? = none,
+  joist_spacing_mm: Length? = none,
   bracing: Bracing? = none,
   topping: Layer? = none,
   damping_percent: Damping? = none,
@@ -37,7 +38,11 @@ pub data Improvement is Json {
 pub spec fn Improvement.turns(self, before: Floor, after: Floor) -> Bool {
   identical(after, Floor {
     ..before,
-    joists: Joists { ..before.joists, depth_mm: @joist_depth_mm else before.joists.depth_mm },
+    joists: Joists {
+      ..before.joists,
+      depth_mm: @joist_depth_mm else before.joists.depth_mm,
+      max_spacing_mm: @joist_spacing_mm else before.joists.max_spacing_mm,
+    },
     bracing: @bracing else before.bracing,
     topping: @topping else before.topping,
     damping_percent: @damping_percent else before.damping_percent,
@@ -49,6 +54,7 @@ pub fn Improvement.applied_to(self, floor: Floor) -> Floor {
 
   var improved = copy floor
   if @joist_depth_mm is some(depth) { improved.joists.depth_mm = depth }
+  if @joist_spacing_mm is some(spacing) { improved.joists.max_spacing_mm = spacing }
   if @bracing is some(bracing) { improved.bracing = bracing }
   if @topping is some(topping) { improved.topping = topping }
   if @damping_percent is some(damping) { improved.damping_percent = damping }
@@ -152,6 +158,12 @@ fn Job.check_improvement(self, improvement: Improvement) {
   improved = improvement.applied_to(@floor)
   if improved == @floor { fail refuse("{who} changes nothing") }
   improved.check() catch fault { fail refuse("{who}: {fault}") }
+
+  // The design's maximum holds for every option, whatever spacing it's laid out at.
+  (widest, most) = (improved.widest_spacing_mm(), @floor.joists.max_spacing_mm)
+  if widest > most {
+    fail refuse("{who}: joists would be {widest} mm apart, and max_spacing_mm is {most}")
+  }
 }
 
 pub spec fn are_distinct(names: [Text]) -> Bool {

@@ -87,6 +87,49 @@ test "an improvement has to change something, and fit the floor" {
     == `improvement "a": the bracing at x = 5000 mm lies outside the floor`
 }
 
+fn spaced_at(joist_spacing_mm: Int) -> Improvement {
+  Improvement { name: "a", cost_eur: 1, joist_spacing_mm }
+}
+
+test "a spacing moves the joists between the sides and the trimmers, and not those" {
+  floor = Floor { ..room(), openings: [stairs()] }
+  expect floor.joist_lines() == [0, 400, 900, 1400, 1933, 2466, 3000]
+  expect spaced_at(400).applied_to(floor).joist_lines()
+    == [0, 400, 733, 1066, 1400, 1800, 2200, 2600, 3000]
+}
+
+test "a spacing has to leave room for the joists' own width" {
+  expect outcome_of_improvement(spaced_at(84)) == "accepted"
+  expect outcome_of_improvement(spaced_at(83))
+    == `improvement "a": the joists at y = 400 and 476 mm would overlap`
+  expect outcome_of_improvement(spaced_at(1))
+    == `improvement "a": the joists at y = 0 and 1 mm would overlap`
+}
+
+// Beyond the stairs there are 1,600 mm, which take three bays until the spacing is 800 mm.
+test "no spacing may put joists further apart than the design's maximum" {
+  deeper = Improvement { ..spaced_at(799), joist_depth_mm: 300 }
+  expect outcome_of_improvement(deeper) == "accepted"
+  expect outcome_of_improvement(Improvement { ..deeper, joist_spacing_mm: 800 })
+    == `improvement "a": joists would be 800 mm apart, and max_spacing_mm is 625`
+  expect outcome_of_improvement(spaced_at(1_000_000))
+    == `improvement "a": joists would be 1600 mm apart, and max_spacing_mm is 625`
+}
+
+test "a bay may be exactly as wide as that maximum" {
+  var job = Job {
+    ..small_job(),
+    improvements: [Improvement { ..spaced_at(700), topping: screed() }],
+  }
+
+  job.floor.width_mm = 2500
+  expect job.check() succeeds
+  job.floor.width_mm = 2501
+  expect job.check() fails Refusal {
+    reason: `improvement "a": joists would be 626 mm apart, and max_spacing_mm is 625`,
+  }
+}
+
 test "names can't repeat" {
   expect outcome((edit job) => job.seats += job.seats) == `two seats are named "sofa"`
   expect outcome((edit job) => job.walks += job.walks) == `two walks are named "along"`
@@ -112,12 +155,14 @@ test "an improvement replaces just the parts that it gives" {
     name: "a",
     cost_eur: 1,
     joist_depth_mm: 240,
+    joist_spacing_mm: 500,
     topping: screed(),
     damping_percent: 3,
   }
 
   var after = Floor { ..before, topping: screed(), damping_percent: 3 }
   after.joists.depth_mm = 240
+  after.joists.max_spacing_mm = 500
   expect improvement.applied_to(before) == after
 }
 

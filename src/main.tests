@@ -225,3 +225,28 @@ test "what a job leaves out is as the README says" {
   expect job.floor.openings[0].plies == 1 and job.floor.decking.g_n_mm2 == 0.0
   expect job.floor.extra_mass_kg_m2 == 0.0
 }
+
+fn run_spaced_at(spacing: Str) -> CommandResult {
+  job = sample_job.replace(`"joist_depth_mm": 260`, `"joist_spacing_mm": ` + spacing)
+  run_command("- --json", input: job)
+}
+
+test "the JSON has each option's own joists" with scenarios {
+  with_tool(() => {
+    options = json.decode_strict<Summary>(run_spaced_at("400").stdout).options
+    expect options.map(option => option.joists_y_mm)
+      == [[0, 600, 1200, 1800], [0, 300, 600, 1000, 1400, 1800]]
+    expect options.map(option => option.widest_spacing_mm) == [600, 400]
+  })
+}
+
+test "a spacing is read like any other length" with scenarios {
+  with_tool(() => {
+    expect run_spaced_at("0")
+      == refused("improvements[0].joist_spacing_mm: line 11: must be at least 1 mm")
+    number = each("-1", "412.5", "1000001")
+    usual = run_changed("260", number).stderr
+    expect run_spaced_at(number)
+      == CommandResult { exit_code: 2, stderr: usual.replace("joist_depth_mm", "joist_spacing_mm") }
+  })
+}

@@ -6,7 +6,6 @@ import ./floor { Floor }
 import ./floor_limits { Criterion, FloorChecks, largest_share }
 import ./gait { Pace }
 import ./job { Euros, Job, Seat }
-import ./layout
 import ./study { Motions, Outcome, Study, covers }
 
 // One seat, on one walk, at one pace.
@@ -197,7 +196,7 @@ fn summarize_option(job: Job, outcome: Outcome) -> OptionSummary {
     percent_of_limit: percent(share.usage),
     governed_by: share.governed_by,
     joists_y_mm: joists.map(y => Int(y)),
-    widest_spacing_mm: layout.gaps(joists).max() else panic("a floor has two joists"),
+    widest_spacing_mm: outcome.option.floor.widest_spacing_mm(),
     modes_hz: outcome.modes_hz,
     floor_checks: outcome.floor_checks,
     worst: worst_of(readings),
