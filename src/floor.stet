@@ -136,6 +136,12 @@ pub fn Floor.widest_spacing_mm(self) -> Int {
   layout.gaps(@joist_lines()).max() else panic("a floor has two joists")
 }
 
+// Says whether two floors are the same, but for a spacing that moves no joist.
+pub fn Floor.is_built_like(self, other: Floor) -> Bool {
+  joists = Joists { ..@joists, max_spacing_mm: other.joists.max_spacing_mm }
+  Floor { ..self, joists } == other and @joist_lines() == other.joist_lines()
+}
+
 // Says that the joist at `y` is one of the opening's trimmers, and that some of the opening's
 // length is between the span's walls.
 spec fn Opening.has_trimmer_at(self, span: Span, y: Position) -> Bool {

@@ -98,6 +98,18 @@ test "a spacing moves the joists between the sides and the trimmers, and not tho
     == [0, 400, 733, 1066, 1400, 1800, 2200, 2600, 3000]
 }
 
+test "a spacing that moves no joist isn't a change, whether it's under or over the design's" {
+  same = spaced_at(each(534, 625, 799))
+  refusal = `improvement "a" changes nothing`
+  expect outcome_of_improvement(same) == refusal
+  expect outcome_of_improvement(Improvement { ..same, joist_depth_mm: 200 }) == refusal
+  expect outcome_of_improvement(Improvement { ..same, joist_depth_mm: 201 }) == "accepted"
+  expect outcome_of_improvement(Improvement { ..same, bracing: struts() }) == "accepted"
+  expect outcome_of_improvement(Improvement { ..same, topping: screed() }) == "accepted"
+  expect outcome_of_improvement(Improvement { ..same, damping_percent: 3 }) == "accepted"
+  expect outcome_of_improvement(spaced_at(533)) == "accepted"
+}
+
 test "a spacing has to leave room for the joists' own width" {
   expect outcome_of_improvement(spaced_at(84)) == "accepted"
   expect outcome_of_improvement(spaced_at(83))
