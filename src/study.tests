@@ -389,3 +389,38 @@ test "a first mode that rounds down to nothing is refused only if it has to be j
   job.floor_limits.min_first_mode_hz = 8
   expect_out_of_range(job)
 }
+
+// From 534 mm up, these leave the joists where the design has them.
+type Spacing = Int where 200 <= it <= 799
+
+test "a spacing gets the figures of that floor as a design, and changes no other option's" (
+  joist_spacing_mm: Spacing,
+  is_first: Bool,
+) {
+  plain = Job {
+    ..small_job(),
+    floor: Floor { ..room(), bracing: struts(), openings: [stairs()] },
+    floor_limits: FloorLimits { max_sag_1kn_mm: 1 },
+    improvements: [deeper("deeper", 1, 240)],
+    modes_up_to_hz: 80,
+    time_step_ms: 1,
+  }
+
+  at = if is_first { 0 } else { 1 }
+  var job = copy plain
+  job.improvements.insert(at, Improvement { ..deeper("spaced", 2, 220), joist_spacing_mm })
+  var outcomes = run(job).outcomes
+  spaced = outcomes.remove(at + 1)
+  expect outcomes == run(plain).outcomes
+
+  var redesigned = Job { ..plain, improvements: [] }
+  redesigned.floor.joists = Joists {
+    ..room().joists,
+    depth_mm: 220,
+    max_spacing_mm: joist_spacing_mm,
+  }
+
+  expected = run(redesigned).outcomes[0]
+  expect spaced
+    == Outcome { ..expected, option: Option { ..expected.option, name: "spaced", cost_eur: 2 } }
+}
