@@ -132,7 +132,13 @@ pub fn Floor.joist_lines(self) -> List<Position> {
   layout.spread(@width_mm, trimmers, @joists.max_spacing_mm)
 }
 
+pub spec fn Floor.has_no_bay_over(self, most_mm: Int) -> Bool {
+  layout.has_no_gap_over(@joist_lines(), most_mm)
+}
+
 pub fn Floor.widest_spacing_mm(self) -> Int {
+  claim @has_no_bay_over(result) and not @has_no_bay_over(result - 1)
+
   layout.gaps(@joist_lines()).max() else panic("a floor has two joists")
 }
 

@@ -153,7 +153,13 @@ fn Job.check_seat(self, seat: Seat) {
   if @limits_at(seat).is_empty() { fail refuse("{who} has no comfort limit") }
 }
 
+spec fn Job.allows_joists_of(self, improvement: Improvement) -> Bool {
+  improvement.applied_to(@floor).has_no_bay_over(@floor.joists.max_spacing_mm)
+}
+
 fn Job.check_improvement(self, improvement: Improvement) {
+  claim if succeeds { @allows_joists_of(improvement) }
+
   who = "improvement \"{improvement.name}\""
   improved = improvement.applied_to(@floor)
   if improved.is_built_like(@floor) { fail refuse("{who} changes nothing") }
@@ -202,6 +208,10 @@ pub fn Job.check(self) {
   claim if succeeds { @routes_avoid_openings() }
   claim if succeeds {
     every seat in @seats { @has_limit_at(seat) }
+  }
+
+  claim if succeeds {
+    every improvement in @improvements { @allows_joists_of(improvement) }
   }
 
   check_names("seats", @seats.map(seat => seat.name))

@@ -366,6 +366,12 @@ pub fn run(job: Job) -> Study {
     every outcome in result.outcomes { is_within_size_limits(outcome) }
   }
 
+  claim if succeeds {
+    every outcome in result.outcomes {
+      outcome.option.floor.has_no_bay_over(job.floor.joists.max_spacing_mm)
+    }
+  }
+
   claim if succeeds { is_cheapest_pass(result.outcomes, result.best) }
 
   job.check()

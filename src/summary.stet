@@ -240,6 +240,15 @@ pub spec fn Summary.passes_no_failed_floor(self) -> Bool {
   }
 }
 
+// The framer's view: no option's joists are shown further apart than this.
+pub spec fn Summary.has_no_bay_over(self, most_mm: Int) -> Bool {
+  every option in @options {
+    every i in 1..option.joists_y_mm.size {
+      option.joists_y_mm[i] - option.joists_y_mm[i - 1] <= most_mm
+    }
+  }
+}
+
 pub fn Summary.of(job: Job, study: Study) -> Summary {
   proved require every outcome in study.outcomes { covers(job, outcome.motions) }
   claim result.tells(job, study)
