@@ -14,6 +14,7 @@ sed 's/\[4600\]/[5000, 5000, 5000, 5000]/; s/5600/36251/; s/"openings": .*/"open
   s/"paces_hz"/"modes_up_to_hz": 79.7, &/' "$example" |
   sed "$floor_limits" | "$PROGRAM" - | grep ' 500 modes retained'
 
-# Exactly 1,000 m², with spans of exactly 15 m.
-sed 's/\[4600\]/[15000, 15000, 10000]/; s/5600/25000/; s/"paces_hz"/"modes_up_to_hz": 20, &/' "$example" |
+# Exactly 1,000 m², with spans of exactly 15 m, and the deeper joists at 300 mm centres.
+sed 's/\[4600\]/[15000, 15000, 10000]/; s/5600/25000/; s/"paces_hz"/"modes_up_to_hz": 20, &/
+  s/"joist_depth_mm": 260 }/"joist_spacing_mm": 300, &/' "$example" |
   sed "$floor_limits" | "$PROGRAM" - | grep '^as designed: '

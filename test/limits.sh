@@ -26,6 +26,9 @@ refused '"as designed".*500.*modes_up_to_hz' '5000, 5000, 5000, 5000, 5000' 3800
 # The floor as designed is within the limit, and would take far longer than this to solve.
 refused '"260 mm joists".*500' '5000, 5000, 5000, 5000' 35000 's/"joist_depth_mm": 260 }/"joist_depth_mm": 100 }/'
 
+# Closer joists have more modes, which are counted on the option's own grid.
+refused '"260 mm joists".*500' '5000, 5000, 5000, 5000' 30000 's/"joist_depth_mm": 260 }/"joist_spacing_mm": 400 }/'
+
 # Its first mode is above the cutoff, and over 500 lie below twice that.
 refused '"as designed".*500' "$(printf '2000, %.0s' $(seq 15))2000" 31000 "$(cutoff 1)"
 
