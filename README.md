@@ -51,6 +51,15 @@ joists and y across them. Fields in brackets are optional.
 | [`modes_up_to_hz`, 80] | Modes below this are retained, or below twice the first mode if that's higher |
 | [`time_step_ms`, 0.5] | It has to give the highest retained mode ten steps per cycle, and be at most 2.5 ms |
 
+## Trying another spacing
+An improvement's `joist_spacing_mm` lays that option's joists out again. The outermost joists and the
+trimmers stay where they are. Between them, joists are evenly spaced, and as few as leave no bay wider than
+the spacing. With `"joist_spacing_mm": 500`, the example's screed goes from 94% to 78%.
+
+The job is refused if those joists would overlap, or if none moves and the improvement changes nothing else.
+It's also refused if they would be further apart than the design's `max_spacing_mm`. So to compare two
+spacings, enter the wider one as the design.
+
 ## KB, the first mode and the sag under 1 kN
 This job limits all three. Its limits are made up too.
 
@@ -118,7 +127,7 @@ still. If someone sits there, the job is refused until you raise `modes_up_to_hz
 ## What's proved
 These hold for every job that gets a result. None says that a job will get one.
 - **Options.** They are the floor as designed, for nothing, and that floor with each one improvement,
-  under its listed name and price. No two share a name.
+  under its listed name and price. No two share a name. An improvement's spacing is in its own floor alone.
 - **Passing.** An option has figures for every seat, walk and pace, and passes exactly when all of
   them meet the seat's limits, KB's included, and its first mode and sag meet any floor limits. A seat's
   own limit counts before the general one, and every seat has at least one.
@@ -130,8 +139,9 @@ These hold for every job that gets a result. None says that a job will get one.
   Nothing is recommended only if nothing passes.
 - **The troublesome pace.** It's that of a seat and walk that take up the largest share of a limit,
   to a millionth. The percentage is that share, rounded up.
-- **Joists.** The reported positions run from one side to the other, and are never further apart than
-  the maximum. The grid has its joists at those positions, and a line on every wall.
+- **Joists.** Each option's reported positions run from one side to the other, and are never further apart
+  than its own spacing. The grid has its joists at those positions, and a line on every wall. Nor are they
+  further apart than the design's maximum, which is checked on every call for an improvement.
 - **Trimmers.** The plies that are counted for a joist in a span are the most of any opening that reaches
   into that span and has a trimmer there, or else one. Laying them in the grid is only tested.
 - **Size.** No option has a span over 15,000 mm, an area over 1,000 m² or over 500 retained modes. The
@@ -163,6 +173,8 @@ These hold for every job that gets a result. None says that a job will get one.
   overlap, against plain versions on generated floors.
 - That feet land on the route and carry the walker's whole weight, and that joists are as few as the
   spacing allows.
+- That an option with a spacing gets the figures of that floor as a design, and leaves the other options'
+  as they were, on generated spacings. Which spacings count as changing nothing, on examples.
 - That a job exactly at a size limit is accepted, and that one beyond it is refused in order and within
   seconds. The count of modes that does so is compared with a plain version on generated floors.
 - Reading the job, that a sound job is accepted, and the other refusals.
