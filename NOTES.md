@@ -53,15 +53,13 @@
 - An opening has a trimmer along each side, even against a wall. Between trimmers and the floor's
   sides, joists are as few as possible and evenly spaced. A trimmer counts as one joist, whatever its
   plies.
-- An improvement's `joist_spacing_mm` lays its joists out in that same way, and it gets the figures of a
-  design with that `max_spacing_mm`. If they would overlap, the refusal names the improvement.
-- A `joist_spacing_mm` over the design's maximum is refused just if some bay would be wider than that maximum.
-- A spacing that leaves every joist where the design has it doesn't count as a change.
 - A trimmer's extra plies run from wall to wall, through just the spans that its opening reaches into.
   Touching a wall isn't reaching beyond it. In other spans the trimmer is a single joist. Where openings
   share a trimmer, each span takes the most plies among those that reach into it.
 - Joists are refused as overlapping only if they overlap within a span. One that an opening cuts away
   from wall to wall overlaps nothing in that span.
+- An option with a `joist_spacing_mm` gets the figures of a design with that `max_spacing_mm`. The spacing
+  may be over the design's maximum, so long as no bay is.
 - A row of bracing stops at an opening, and goes on beyond it. A row along an opening's end is whole.
 - Bracing may have no rows, which is how an improvement takes the floor's bracing out.
 - Deflection counts whether it's up or down.
