@@ -125,37 +125,38 @@ A short span beside a long one may have all its own modes above the cutoff, and 
 still. If someone sits there, the job is refused until you raise `modes_up_to_hz`. Try doubling it.
 
 ## What's proved
-These hold for every job that gets a result. None says that a job will get one.
-- **Options.** They are the floor as designed, for nothing, and that floor with each one improvement,
-  under its listed name and price. No two share a name. An improvement's spacing is in its own floor alone.
+These hold for every job that gets a result. None says that a job will get one. The proofs cover how figures
+are judged and passed on. Reading the job, working out the modes, motion and sag, filling in the report's
+tables and laying out the JSON are only tested.
+- **Options.** They are the floor as designed, at no cost, and that floor with each improvement by itself,
+  under its listed name and price. No two share a name. An improvement's spacing moves no other option's joists.
 - **Passing.** An option has figures for every seat, walk and pace, and passes exactly when all of
   them meet the seat's limits, KB's included, and its first mode and sag meet any floor limits. A seat's
   own limit counts before the general one, and every seat has at least one.
-- **The floor's figures.** An option has them exactly when the job has floor limits. The first mode is
-  the first that was found, rounded down. The sag is the largest that the grid gives, rounded up, among
-  all the joists' inner tenth points that aren't inside an opening, and the place that's named has it.
-  How far the grid sinks at one place is only tested.
+- **First mode and sag.** An option is judged on them exactly when the job has floor limits. The first mode is
+  the first that was found, rounded down. The sag is the largest, rounded up, among all the joists' inner
+  tenth points that aren't inside an opening, and the place that's named has it.
 - **The choice.** The recommended option passes, and none that passes has a lower listed price.
   Nothing is recommended only if nothing passes.
-- **The troublesome pace.** It's that of a seat and walk that take up the largest share of a limit,
-  to a millionth. The percentage is that share, rounded up.
+- **The troublesome pace.** It's the tested pace at which a seat takes up the largest share of a limit, to a
+  millionth. The JSON's `worst.percent_of_limit` is that share, rounded up. The option's own percentage,
+  "Of limit" in the last table, is only tested.
 - **Joists.** Each option's reported positions run from one side to the other, and are never further apart
-  than its own spacing. The grid has its joists at those positions, and a line on every wall. Nor are they
-  further apart than the design's maximum, which is checked on every call for an improvement.
-- **Trimmers.** The plies that are counted for a joist in a span are the most of any opening that reaches
-  into that span and has a trimmer there, or else one. Laying them in the grid is only tested.
+  than its own spacing or the design's maximum. For an improvement, that maximum is checked on every call.
+  The grid has a line at each of those positions and on every wall.
+- **Trimmers.** In each span, a joist is counted with the most plies of any opening that reaches into that
+  span and has it as a trimmer, or else with one.
 - **Size.** No option has a span over 15,000 mm, an area over 1,000 m² or over 500 retained modes. The
   number of modes is checked on every call, once they're found.
 - **Routes.** No part of any route is in an opening or on its edge. The check accepts any route that
-  is clear of them, stays on the floor and has some length.
-- **The time step and the cutoff.** Each figure is the simulation's answer, rounded up, for that
-  option's floor, that walk, pace and seat, and the job's own cutoff and time step. All the modes that
-  were found are reported, and that time step gives each at least ten steps per cycle. The proof
-  stops at what the mode search and the simulation are given, and at what is done with their answers.
-- **What you get.** The command prints one summary, as the report or as JSON, which has those names,
-  prices, verdicts and that choice. It exits with 0 if an option is recommended and 1 if none is. The
-  report's last line says which, with an improvement's name and price. A refused job exits with 2, and
-  prints nothing on standard output. The proof stops at the report's tables and the JSON's layout.
+  is clear of openings, stays on the floor and has some length.
+- **The time step and the cutoff.** Each motion that's judged is the simulation's answer, rounded up, for that
+  option's floor, that walk, pace and seat, and the job's own cutoff and time step. The JSON lists every
+  retained mode, and that time step gives each at least ten steps per cycle.
+- **What you get.** The command prints one result, as the report or as JSON, made from those names, prices,
+  verdicts and that choice. It exits with 0 if an option is recommended and 1 if none is. The report's last
+  line says which, with an improvement's name and price. A refused job exits with 2, and prints nothing on
+  standard output.
 
 ## What's only tested
 - The motion itself. Modes are compared with textbook beams of up to three spans and with plates.
@@ -166,13 +167,14 @@ These hold for every job that gets a result. None says that a job will get one.
   generated floors.
 - An option's percentage and what governs it. Choosing among walking, the first mode and the sag is proved,
   but finding the seats' share for that choice, and reporting its answer, are only tested.
-- That no mode of the grid is missed, against a plain version on generated floors.
+- That no mode of the grid is missed and the first is the lowest, against a plain version on generated floors.
+- That the grid has the joists' timber and plies on its lines, and rests on the walls, against beam tables.
 - That the retained modes are enough for a seat. Every seat of every option is proved to go through the
   check, but the check is a rule of thumb, which is tested against beam tables on generated spans.
 - That each span of the grid has just its own openings' timber, and that joists are refused just if they
   overlap, against plain versions on generated floors.
-- That feet land on the route and carry the walker's whole weight, and that joists are as few as the
-  spacing allows.
+- That feet land on the route and carry the walker's whole weight, and that joists are evenly spaced and as
+  few as the spacing allows.
 - That an option with a spacing gets the figures of that floor as a design, and leaves the other options'
   as they were, on generated spacings. Which spacings count as changing nothing, on examples.
 - That a job exactly at a size limit is accepted, and that one beyond it is refused in order and within
