@@ -729,3 +729,27 @@ test "the example refuses a spacing that moves nothing, or is too close or too w
   job = Job { ..living_room(), improvements: [centres(spacing, 90)] }
   expect (report_on(job) catch refusal { refusal.reason }) == reason
 }
+
+fn refusal_of(job: Job) -> Text {
+  _ = study.run(job) catch refusal { return refusal.reason }
+  "accepted"
+}
+
+test "a slip that puts the sofa on a wall is refused" {
+  var job = living_room()
+  job.seats[0] = Seat { name: "Sofa", x_mm: 4600, y_mm: 3300 }
+  expect refusal_of(job) == `seat "Sofa" is on a wall, where the floor doesn't move`
+}
+
+test "a slip that puts a route along a wall is refused" {
+  var job = living_room()
+  job.walks[0].walkers[0] = walker_along([(4600, 500), (4600, 5300)])
+  expect refusal_of(job) == `walk "stairs to kitchen", walker 1: every heel lands on a wall`
+}
+
+test "a slip that makes a route shorter than a step is refused" {
+  var job = living_room()
+  job.walks[0].walkers[0] = walker_along([(3000, 500), (3000, 530)])
+  expect refusal_of(job)
+    == `walk "stairs to kitchen", walker 1: the route is shorter than one step of 750 mm`
+}
