@@ -5,7 +5,7 @@ import unicode { name_key }
 import ./comfort { Limits, Thousandths }
 import ./floor { Bracing, Damping, Floor, Joists, Layer, Length, Opening }
 import ./floor_limits { FloorLimits }
-import ./gait { Pace, Walker }
+import ./gait { Pace, Spot, Walker }
 import ./layout { Position }
 import ./plan { Point }
 
@@ -136,6 +136,28 @@ pub spec fn Job.routes_avoid_openings(self) -> Bool {
   }
 }
 
+spec fn is_off_walls(spot: Spot, floor: Floor) -> Bool {
+  (every wall in floor.walls() { spot.x_mm != F64(wall) })
+    and (floor.sides is :free or (spot.y_mm != 0.0 and spot.y_mm != F64(floor.width_mm)))
+}
+
+// Says that a walker gets as far as a second footfall, and that some heel lands off the walls.
+spec fn loads(walker: Walker, floor: Floor) -> Bool {
+  prints = walker.footprints()
+  prints.size >= 2 and any print in prints { is_off_walls(print.heel, floor) }
+}
+
+// Any floor would pass at a seat that can't move, or under walkers who hardly load it.
+pub spec fn Job.tries_the_floor(self) -> Bool {
+  (every seat in @seats { is_off_walls(Spot.at(seat.point()), @floor) }) and @walkers_load_floor()
+}
+
+spec fn Job.walkers_load_floor(self) -> Bool {
+  every walk in @walks {
+    every walker in walk.walkers { loads(walker, @floor) }
+  }
+}
+
 // A seat with no limit would pass however much it moved.
 pub spec fn Job.has_limit_at(self, seat: Seat) -> Bool {
   seat.limits != Limits {} or @limits != Limits {}
@@ -205,6 +227,7 @@ pub fn Job.check(self) {
   }
 
   claim if succeeds { @has_distinct_options() }
+  claim if succeeds { @tries_the_floor() }
   claim if succeeds { @routes_avoid_openings() }
   claim if succeeds {
     every seat in @seats { @has_limit_at(seat) }

@@ -1,3 +1,4 @@
+import ./floor { Sides }
 import ./samples { room, screed, small_job, stairs, struts, walker_along }
 
 // Returns why a job with stairs is refused after this change, or "accepted".
@@ -183,4 +184,42 @@ test "an improvement's bracing takes the place of the floor's" {
   improvement = Improvement { name: "a", cost_eur: 1, bracing }
   expect improvement.applied_to(Floor { ..room(), bracing: struts() })
     == Floor { ..room(), bracing }
+}
+
+// Coarse steps often put a seat or a heel on a wall.
+type HalfMetres = Int where 0 <= it <= 6
+type Stride = Int where 1 <= it <= 3
+
+// The walker goes along the joists, and then across them.
+test "a job is accepted just if its seat can move and its walker steps onto the floor" (
+  seat: (HalfMetres, HalfMetres),
+  from: (HalfMetres, HalfMetres),
+  to: (HalfMetres, HalfMetres),
+  stride: Stride,
+  sides: Sides,
+) {
+  var path: List<(Int, Int)> = [from], at: (Int, Int) = from
+  while at != to {
+    if at.0 != to.0 { at.0 += (to.0 - at.0).sign() } else { at.1 += (to.1 - at.1).sign() }
+    path.push(at)
+  }
+
+  var moving = List<(Int, Int)>()
+  for x in [1, 3, 4, 5] {
+    for y in 0..=6 {
+      if sides is :free or 0 < y < 6 { moving.push((x, y)) }
+    }
+  }
+
+  walker = walker_along([from, (to.0, from.1), to].map(((x, y)) => (500 * x, 500 * y)))
+  var job = Job { ..small_job(), floor: Floor { ..room(), spans_mm: [1000, 2000, 1000], sides } }
+  job.seats.push(Seat { name: "desk", x_mm: 500 * seat.0, y_mm: 500 * seat.1 })
+  job.walks[0].walkers.push(Walker { ..walker, step_mm: 500 * stride })
+  if moving.has(seat)
+      and path.size > stride
+      and path.chunks(stride).any(step => moving.has(step[0])) {
+    expect job.check() succeeds
+  } else {
+    expect job.check() fails Refusal { .. }
+  }
 }

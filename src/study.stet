@@ -348,6 +348,7 @@ pub data Study { outcomes: List<Outcome>, best: Size? }
 
 pub fn run(job: Job) -> Study {
   claim if succeeds { job.routes_avoid_openings() }
+  claim if succeeds { job.tries_the_floor() }
   claim if succeeds {
     every seat in job.seats { job.has_limit_at(seat) }
   }
