@@ -23,6 +23,8 @@
     before those existed.
 12. An improvement's spacing changes no other option's joists or figures.
 13. A job that doesn't use `joist_spacing_mm` gets the answer that it had before that existed.
+14. I never get a result for a seat on a wall, or for a walker whose heels touch only walls or whose whole
+    route is shorter than their step.
 
 ## Other rules
 - The spec's "steps too coarse" are time steps. A walker's stride is limited only to 1.5 m, whatever

@@ -51,6 +51,11 @@ joists and y across them. Fields in brackets are optional.
 | [`modes_up_to_hz`, 80] | Modes below this are retained, or below twice the first mode if that's higher |
 | [`time_step_ms`, 0.5] | It has to give the highest retained mode ten steps per cycle, and be at most 2.5 ms |
 
+Any floor would pass at a seat that can't move, or under a walker who hardly loads it. So a job is refused if
+a seat is exactly on a wall, if a walker's heels all land exactly on walls, or if a walker's whole route is
+shorter than their step. Exactly one step is enough. Inner walls and supported sides count as walls, and free
+sides don't. A route may touch or cross a wall.
+
 ## Trying another spacing
 An improvement's `joist_spacing_mm` lays that option's joists out again. The outermost joists and the
 trimmers stay where they are. Between them, joists are evenly spaced, and as few as leave no bay wider than

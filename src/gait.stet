@@ -6,7 +6,7 @@
 
 import json { Json }
 import math { pi }
-import ./floor { Length }
+import ./floor { Floor, Length }
 import ./plan { Point }
 
 // In steps per second. Anything quicker is running, which loads a floor in another way.
@@ -40,6 +40,12 @@ pub fn Walker.weight_n(self) -> F64 { @mass_kg * gravity }
 pub data Spot { x_mm: F64, y_mm: F64 }
 
 pub fn Spot.at(point: Point) -> Spot { Spot { x_mm: F64(point.x_mm), y_mm: F64(point.y_mm) } }
+
+// Inner walls and supported sides count, and free sides don't.
+pub fn Spot.is_on_wall(self, floor: Floor) -> Bool {
+  floor.walls().any(wall => @x_mm == F64(wall))
+    or (floor.sides is :supported and (@y_mm == 0.0 or @y_mm == F64(floor.width_mm)))
+}
 
 fn distance(from: Point, to: Point) -> F64 {
   F64((to.x_mm - from.x_mm).pow(2) + (to.y_mm - from.y_mm).pow(2)).sqrt()

@@ -120,12 +120,28 @@ fn check_route(route: [Point], floor: Floor, who: Str) {
   if route.all(point => point == route[0]) { fail refuse("{who}: the route has no length") }
 }
 
+fn check_steps(walker: Walker, floor: Floor, who: Str) {
+  claim succeeds == loads(walker, floor)
+
+  // The first heel lands at the route's start, and the second a whole step along it.
+  prints = walker.footprints()
+  if prints.size < 2 {
+    fail refuse("{who}: the route is shorter than one step of {walker.step_mm} mm")
+  }
+
+  if prints.all(print => print.heel.is_on_wall(floor)) {
+    fail refuse("{who}: every heel lands on a wall")
+  }
+}
+
 fn Job.check_walks(self) {
-  claim if succeeds { @routes_avoid_openings() }
+  claim if succeeds { @routes_avoid_openings() and @walkers_load_floor() }
 
   for walk in @walks {
     for i, walker in walk.walkers {
-      check_route(walker.route, @floor, "walk \"{walk.name}\", walker {i + 1}")
+      who = "walk \"{walk.name}\", walker {i + 1}"
+      check_route(walker.route, @floor, who)
+      check_steps(walker, @floor, who)
     }
   }
 }
@@ -164,7 +180,9 @@ pub spec fn Job.has_limit_at(self, seat: Seat) -> Bool {
 }
 
 fn Job.check_seat(self, seat: Seat) {
-  claim if succeeds { @has_limit_at(seat) }
+  claim if succeeds {
+    @has_limit_at(seat) and is_off_walls(Spot.at(seat.point()), @floor)
+  }
 
   who = "seat \"{seat.name}\""
   if not @floor.has(seat.point()) { fail refuse("{who} is outside the floor") }
@@ -173,6 +191,9 @@ fn Job.check_seat(self, seat: Seat) {
   }
 
   if @limits_at(seat).is_empty() { fail refuse("{who} has no comfort limit") }
+  if Spot.at(seat.point()).is_on_wall(@floor) {
+    fail refuse("{who} is on a wall, where the floor doesn't move")
+  }
 }
 
 spec fn Job.allows_joists_of(self, improvement: Improvement) -> Bool {

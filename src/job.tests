@@ -38,10 +38,33 @@ test "a route may pass a millimetre from each edge of an opening, but not along 
 }
 
 test "a route has to be on the floor, and lead somewhere" {
-  expect outcome_of_route([(0, 3000), (4000, 3000)]) == "accepted"
+  expect outcome_of_route([(0, 3000), (4000, 3000), (3000, 2000)]) == "accepted"
+  expect outcome_of_route([(0, 3000), (4000, 3000)])
+    == `walk "b", walker 2: every heel lands on a wall`
   expect outcome_of_route([(0, 3000), (4001, 3000)])
     == `walk "b", walker 2: point 2 of the route is outside the floor`
   expect outcome_of_route([(9, 9), (9, 9)]) == `walk "b", walker 2: the route has no length`
+}
+
+test "a route may be exactly one step long, whether it's straight, slanting or there and back" {
+  refusal = `walk "b", walker 2: the route is shorter than one step of 750 mm`
+  for (short, expected) in [(0, "accepted"), (1, refusal)] {
+    expect outcome_of_route([(3000, 500), (3000, 1250 - short)]) == expected
+    expect outcome_of_route([(3000, 500), (3450, 1100 - short)]) == expected
+    expect outcome_of_route([(3000, 500), (3375, 500), (3000 + short, 500)]) == expected
+  }
+}
+
+test "a walker who strides from wall to wall is refused, though a toe lands between them" {
+  expect outcome_of_route([(3550, 3000), (4000, 2400)])
+    == `walk "b", walker 2: every heel lands on a wall`
+  expect outcome_of_route([(3550, 3000), (4000, 2399)]) == "accepted"
+}
+
+test "a seat or a route may be a millimetre from a wall" {
+  expect outcome((edit job) => job.seats[0].x_mm = 3999) == "accepted"
+  expect outcome((edit job) => job.seats[0].y_mm = 1) == "accepted"
+  expect outcome_of_route([(0, 2999), (4000, 2999)]) == "accepted"
 }
 
 test "a seat needs floor under it, and a limit" {

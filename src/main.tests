@@ -109,7 +109,7 @@ test "a route across the stairs, and a coarse time step, are refused" with scena
 
 test "a step that nobody could take is refused" with scenarios {
   with_tool(() => {
-    expect run_changed(`"mass_kg": 75`, `"mass_kg": 75, "step_mm": 1500`).stderr == ""
+    expect run_changed(`2500, "y_mm": 900}]`, `3000, "y_mm": 900}], "step_mm": 1500`).stderr == ""
     expect run_changed(`"mass_kg": 75`, `"mass_kg": 75, "step_mm": ` + each("7500", "1501"))
       == refused("walks[0].walkers[0].step_mm: line 7: must be a walking step, of at most 1,500 mm")
   })

@@ -1,6 +1,7 @@
 import math { pi, tau }
 import ./comfort { Limits }
 import ./floor { Joists, Layer }
+import ./gait { Walker }
 import ./job { Improvement, Seat, TimeStep }
 import ./samples { room, screed, small_job, stairs, struts, walker_along }
 
@@ -219,10 +220,15 @@ test "joists that only lift a span's modes over the cutoff aren't sold as a cure
   }
 }
 
+// Two footfalls, a millimetre apart.
+fn treading_at(x_mm: Int, y_mm: Int) -> Walker {
+  Walker { ..walker_along([(x_mm, y_mm), (x_mm + 1, y_mm)]), step_mm: 1 }
+}
+
 type Decimetres = Int where 12 <= it <= 60
 type Hertz = Int where 1 <= it <= 300
 
-// One slow footfall on a well-damped beam bends it as a standing load would. By the three-moment
+// Slow treading on a well-damped beam bends it as a standing load would. By the three-moment
 // equation, a load P in the middle of span a, beside span b, sinks it by
 // P a³ (1/48 - 3a / 256 (a + b)) / EI.
 test "a seat that is given figures sinks about as the beam tables say, whatever is beside it" (
@@ -235,7 +241,7 @@ test "a seat that is given figures sinks about as the beam tables say, whatever 
   var job = Job {
     ..beam_job(),
     seats: [Seat { name: "sofa", x_mm, y_mm: 300 }],
-    walks: [Walk { name: "a step", walkers: [walker_along([(x_mm, 300), (x_mm + 1, 300)])] }],
+    walks: [Walk { name: "a step", walkers: [treading_at(x_mm, 300)] }],
     paces_hz: [1.0],
     modes_up_to_hz: F64(cutoff),
     time_step_ms: 0.25,
@@ -309,7 +315,7 @@ fn film_job() -> Job {
     ..small_job(),
     floor,
     seats: [Seat { name: "sofa", x_mm: 150, y_mm: 0 }],
-    walks: [Walk { name: "a step", walkers: [walker_along([(150, 0), (151, 0)])] }],
+    walks: [Walk { name: "a step", walkers: [treading_at(150, 0)] }],
     time_step_ms: 0.5,
   }
 }
@@ -371,6 +377,14 @@ test "the floor's figures don't depend on the seats and routes, and nor do their
 
   var job = Job { ..usual, seats: [Seat { name: "sofa", x_mm: seat.0, y_mm: seat.1 }] }
   job.walks[0].walkers[0] = walker_along([(start.0, start.1), (3000, 3000)])
+
+  // A seat on a wall gets no figures, and nor does a route that's shorter than a step.
+  squared = (3000 - start.0).pow(2) + (3000 - start.1).pow(2)
+  if seat.0 == 0 or seat.1 == 0 or squared < 750 * 750 {
+    expect run(job) fails Refusal { .. }
+    return
+  }
+
   limited = run(job).outcomes[0]
   expect limited.floor_checks == run(usual).outcomes[0].floor_checks
 
