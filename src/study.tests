@@ -1,6 +1,6 @@
 import math { pi, tau }
 import ./comfort { Limits }
-import ./floor { Joists, Layer }
+import ./floor { Joists, Layer, Opening, Sides }
 import ./gait { Walker }
 import ./job { Improvement, Seat, TimeStep }
 import ./samples { room, screed, small_job, stairs, struts, walker_along }
@@ -262,6 +262,63 @@ test "a seat that is given figures sinks about as the beam tables say, whatever 
     1000.0 * 75.0 * 9.81 * a.powi(3) * (1.0 / 48.0 - 3.0 * a / (256.0 * (a + b))) / beam_bending
   found_mm = F64(study.outcomes[0].motions[0][0][0].peak_deflection_mm.units) / 1000.0
   expect (found_mm / expected_mm).is_near(1, 0.25)
+}
+
+type ShortSpan = Int where 2 <= it <= 1200
+
+test "however short a seat's span is, it gets no figures from modes that are all below its own" (
+  own_mm: ShortSpan,
+  other: Decimetres,
+  is_first: Bool,
+  cutoff: Hertz,
+) {
+  var job = Job { ..beam_job(), modes_up_to_hz: F64(cutoff) }
+  job.floor.spans_mm = if is_first { [own_mm, 200 * other] } else { [200 * other, own_mm] }
+  job.seats[0].x_mm = own_mm / 2 + if is_first { 0 } else { 200 * other }
+  model = model_of(job, options_of(job)[0]) catch refusal {
+    expect refusal.reason.ends_with("raise modes_up_to_hz")
+    expect F64(cutoff) < 2.0 * beam_hz(F64(own_mm) / 1000.0)
+    return
+  }
+
+  expect model.modes.frequencies_hz().any(hz => hz >= beam_hz(F64(own_mm) / 1000.0))
+}
+
+type Landing = Int where 2 <= it <= 16
+type Across = Int where 1 <= it <= 9
+
+// The retained modes leave out the rest of the motion, so they can't be asked for all of it.
+test "a seat on a landing that is given figures gets half the KB of a far higher cutoff, or more" (
+  landing: Landing,
+  across: Across,
+  is_first: Bool,
+  sides: Sides,
+) {
+  (x_mm, y_mm) = (if is_first { 50 * landing } else { 5000 - 50 * landing }, 200 * across)
+  well = Opening {
+    x_mm: if is_first { 100 * landing } else { 4000 - 100 * landing },
+    y_mm: 0,
+    length_mm: 1000,
+    width_mm: 2000,
+    plies: 2,
+  }
+
+  job = Job {
+    ..small_job(),
+    floor: Floor { ..room(), spans_mm: [5000], width_mm: 2000, sides, openings: [well] },
+    seats: [Seat { name: "bench", x_mm, y_mm }],
+    walks: [Walk { name: "a step", walkers: [treading_at(x_mm, y_mm)] }],
+    modes_up_to_hz: 80,
+    time_step_ms: 1,
+  }
+
+  study = run(job) catch refusal {
+    expect refusal.reason.ends_with("raise modes_up_to_hz")
+    return
+  }
+
+  fuller = measure(job, Modes.of(job.floor, 250), job.walks[0], 2)[0]
+  expect 2 * study.outcomes[0].motions[0][0][0].kb_max.units >= fuller.kb_max.units
 }
 
 // Returns the time step that a job's refusal asks for.
