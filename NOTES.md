@@ -12,7 +12,7 @@
    further apart than my maximum. That goes for every option, whatever its `joist_spacing_mm`.
 4. Nobody is walked across a stair opening.
 5. I never get a result from a time step that is too coarse for the retained modes, or for a seat
-   whose own joists those modes leave out.
+   whose own piece of floor those modes leave out.
 6. The figures are those of the floor that I described: no mode of its grid below the cutoff is
    missed, and each walker puts their whole weight on it.
 7. No span is given timber for an opening that doesn't reach into it.
@@ -69,8 +69,8 @@
   So is an unknown field. Names count as repeated if they differ only in case, in spaces at either end,
   or in how an accent was typed.
 - A seat is refused if the retained modes give less than 80% of the sag of the joists under it,
-  when just those carry their own weight over its span. That includes some seats on short cut joists
-  beside an opening.
+  when just those carry their own weight, as far as the nearest wall or opening each way. That includes some
+  seats on short cut joists beside an opening, and any on a span that's too short for the grid to have a node.
 - If any option can't be simulated, as with too coarse a time step, the whole job is refused. The
   step that the refusal asks for suits every option.
 - The report warns if one of the first eight harmonics meets any retained mode at a pace between the

@@ -126,8 +126,9 @@ passes. So set `modes_up_to_hz` to the range that your limit was made for. Close
 figures can come out low too. The coarsest time step that's allowed can take about 7% off a peak
 acceleration, and the default about 2%.
 
-A short span beside a long one may have all its own modes above the cutoff, and would then seem almost
-still. If someone sits there, the job is refused until you raise `modes_up_to_hz`. Try doubling it.
+A landing, or a short span beside a long one, may have all its own modes above the cutoff, and would then seem
+almost still. If someone sits there, the job is refused until you raise `modes_up_to_hz`. Try doubling it. Each
+seat is judged by its own piece of floor, which runs along the joists to the nearest wall or opening each way.
 
 ## What's proved
 These hold for every job that gets a result. None says that a job will get one. The proofs cover how figures

@@ -108,12 +108,21 @@ pub fn Floor.spans(self) -> List<Span> {
   List.filled_by(@spans_mm.size, i => Span { x_from: walls[i], x_to: walls[i + 1] })
 }
 
-// Returns the walls on either side of `x`, or none if it's on a wall or beyond the last.
-pub fn Floor.span_around(self, x: Position) -> (Position, Position)? {
+// Returns the x of the nearest wall or opening on either side of a point, along the joists. Returns
+// none if the point is on a wall that carries them, or beyond the last.
+pub fn Floor.piece_around(self, point: Point) -> (Position, Position)? {
   walls = @walls()
-  if walls.has(x) { return none }
-  next = try walls.find_where(wall => wall > x)
-  (walls[next - 1], walls[next])
+  if walls.has(point.x_mm) { return none }
+  next = try walls.find_where(wall => wall > point.x_mm)
+  var from = walls[next - 1], to = walls[next]
+  for opening in @openings {
+    area = opening.area()
+    if not (area.y_from < point.y_mm < area.y_to) { continue }
+    if area.x_to <= point.x_mm { from = max(from, area.x_to) }
+    if area.x_from >= point.x_mm { to = min(to, area.x_from) }
+  }
+
+  (from, to)
 }
 
 // Returns the y of each joist.

@@ -286,8 +286,8 @@ pub fn Grid.flexibility_at(self, spot: Spot, inverse: Band) -> F64 {
   total
 }
 
-// Returns the masses along the two joists beside `y_mm`, from one wall to the next, with 0 in place
-// of all the others. The nearer joist counts for more.
+// Returns the masses along the two joists beside `y_mm`, from one x to another, with 0 in place of
+// all the others. The nearer joist counts for more, and an end that hangs on a header counts too.
 pub fn Grid.masses_along(
   self,
   y_mm: F64,
@@ -297,7 +297,7 @@ pub fn Grid.masses_along(
 ) -> List<F64> {
   var strip = List.filled(@unknowns, 0.0)
   for i, x in @xs {
-    if not (from < x < to) { continue }
+    if not (from <= x <= to) { continue }
     for y in end_weights(@ys, y_mm) {
       if @nodes[i][y.line].sink is some(unknown) { strip[unknown] = y.sink * masses[unknown] }
     }

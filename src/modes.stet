@@ -147,15 +147,18 @@ pub fn Modes.flexibilities_at(self, places: [Point]) -> List<F64> {
 const least_share_of_sag = 0.8
 
 // Says whether the retained modes account for most of the sag of the joists under a point, when
-// just those carry their own weight over that span. They don't on a stiff part of the floor whose
-// own modes are above the cutoff, such as a short span beside a long one, which would seem not to
-// move.
+// just those carry their own weight as far as the nearest wall or opening each way. They don't on a
+// stiff piece of floor whose own modes are above the cutoff, such as a landing or a short span
+// beside a long one, which would seem not to move.
 pub fn Modes.are_enough_at(self, point: Point, floor: Floor) -> Bool {
-  (from, to) = floor.span_around(point.x_mm) else return true  // nothing moves on a wall
+  if Spot.at(point).is_on_wall(floor) { return true }  // nothing moves there
+  (from, to) = floor.piece_around(point) else panic("the point is on the floor")
   load = @grid.masses_along(F64(point.y_mm), from, to, @masses)
   whole = math.dot(load, @stiffness.solve(load))
   retained = @retained.sum(mode => (math.dot(load, mode.shape) / (tau * mode.hz)).powi(2))
-  retained >= least_share_of_sag * whole
+
+  // A span that's too short to have a node has no mass on this grid, and so no modes of its own.
+  whole > 0.0 and retained >= least_share_of_sag * whole
 }
 
 const steps_per_cycle = 10
