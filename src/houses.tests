@@ -812,3 +812,33 @@ test "a seat on a span of 380 mm, beside one of 4,600, is refused" {
   expect refusal_of(job)
     == `option "as designed": the retained modes miss how the floor moves under seat "Ledge", so raise modes_up_to_hz`
 }
+
+test "a header's sag counts, though it's at no tenth point" {
+  whole = living_room()
+  stairs = Opening { x_mm: 1310, y_mm: 1300, length_mm: 1000, width_mm: 3000 }
+  job = Job {
+    floor: Floor { ..whole.floor, openings: [stairs] },
+    seats: [whole.seats[2]],
+    walks: [whole.walks[0]],
+    paces_hz: [2.0],
+    limits: Limits { kb_max: 15 },
+    floor_limits: FloorLimits { max_sag_1kn_mm: 1.1 },
+  }
+
+  expect report_on(job) == """
+    as designed: fails
+    12 joists, at most 600 mm apart. 18 modes retained, up to 67.8 Hz.
+    First mode: 8.647 Hz. Sag under 1 kN: 1.139 > 1.100 mm, at x = 2310, y = 2500 mm.
+    Seat     Peak m/s²  RMS mm/s  Peak mm          KB max  Of limit  Worst pace  Worst walk
+    Teacups      1.219     2.838    0.377  2.881 ≤ 15.000       20%      2.0 Hz  stairs to kitchen
+
+    The worst seat's share of its limit, at each pace
+    Pace, Hz     2.0
+    as designed  20%
+
+    Option       Cost, €  First mode  Of limit  Troublesome pace  Worst seat  Governed by  Result
+    as designed     0.00      8.6 Hz      104%            2.0 Hz  Teacups     sag          fails
+
+    Nothing passes. The closest is "as designed", at 104% of a limit.
+    """
+}
