@@ -1,24 +1,31 @@
 // Finds where a floor sinks most under a steady 1 kN on that place alone.
 
 import ./comfort { Figure, rounded_up }
-import ./floor { Floor, Span }
+import ./floor { Floor, Opening, Span }
 import ./layout { Position }
 import ./modes { Modes }
 import ./plan { Point }
 
 const load_n = 1000.0
 
-// Says that a place is on a joist, at an inner tenth point of a span, and not inside an opening.
+// Says that a place is on a joist, at an inner tenth point of a span or on a header, and not inside
+// an opening.
 spec fn counts(floor: Floor, place: Point) -> Bool {
   opaque
   floor.joist_lines().has(place.y_mm)
-    and (any span in floor.spans() { is_tenth_point(span, place.x_mm) })
+    and ((any span in floor.spans() { is_tenth_point(span, place.x_mm) })
+      or any opening in floor.openings { is_on_header(opening, place) })
     and not is_in_opening(floor, place)
 }
 
 spec fn is_tenth_point(span: Span, x: Int) -> Bool {
   opaque
   any tenth in 1..10 { x == span.x_from + (span.x_to - span.x_from) * tenth / 10 }
+}
+
+spec fn is_on_header(opening: Opening, place: Point) -> Bool {
+  (place.x_mm == opening.x_mm or place.x_mm == opening.x_mm + opening.length_mm)
+    and 0 <= place.y_mm - opening.y_mm <= opening.width_mm
 }
 
 spec fn is_in_opening(floor: Floor, place: Point) -> Bool {

@@ -1,4 +1,4 @@
-import ./floor { Bracing, Opening, Sides }
+import ./floor { Bracing, Sides }
 import ./gait { Spot }
 import ./grid { Grid }
 import ./samples { Sketches, room, sketched_floor, struts }
@@ -41,6 +41,30 @@ test "places are at the tenth points, rounded down, and on an opening's edge but
   }
 }
 
+// Goes along the floor a millimetre at a time, so the places are in order of x and then y.
+fn plain_places(floor: Floor) -> List<Point> {
+  var tenths = List<Int>(), wall = 0, places = List<Point>()
+  for span in floor.spans_mm {
+    for tenth in 1..=9 { tenths.push((10 * wall + tenth * span) / 10) }
+    wall += span
+  }
+
+  lines = floor.joist_lines()
+  for x_mm in 0..=wall {
+    ending = floor.openings.filter(opening => x_mm == opening.x_mm or x_mm == opening.area().x_to)
+    if ending.is_empty() and not tenths.has(x_mm) { continue }
+    cut = floor.openings.filter(opening => 0 < x_mm - opening.x_mm < opening.length_mm)
+    for y_mm in lines {
+      if cut.any(opening => 0 < y_mm - opening.y_mm < opening.width_mm) { continue }
+      if tenths.has(x_mm) or ending.any(opening => 0 <= y_mm - opening.y_mm <= opening.width_mm) {
+        places.push(Point { x_mm, y_mm })
+      }
+    }
+  }
+
+  places
+}
+
 // A plain version, which loads each place in turn, solves the whole grid and reads it as a seat.
 fn expect_plain_sags(floor: Floor) {
   grid = Grid(floor, 30)
@@ -52,29 +76,17 @@ fn expect_plain_sags(floor: Floor) {
 
   modes = Modes.of(floor, 30)
   sags = sags_of(floor, modes) else panic("they're in range")
-  var wall = 0, count = 0, worst = copy sags[0]
-  for span in floor.spans_mm {
-    for tenth in 1..=9 {
-      x_mm = (10 * wall + tenth * span) / 10
-      cut = floor.openings.filter(opening => 0 < x_mm - opening.x_mm < opening.length_mm)
-      for y_mm in floor.joist_lines() {
-        if cut.any(opening => 0 < y_mm - opening.y_mm < opening.width_mm) { continue }
-        spot = Spot { x_mm: F64(x_mm), y_mm: F64(y_mm) }
-        load = units.map(unit => 1000.0 * grid.sinking_at(spot, unit))
-        microns = 1e6 * grid.sinking_at(spot, stiffness.solve(load))
-
-        found = sags[count]
-        expect found.at == Point { x_mm, y_mm }
-        expect F64(found.mm.units) == microns.ceil()
-        if found.mm > worst.mm { worst = found }
-        count += 1
-      }
-    }
-
-    wall += span
+  places = plain_places(floor)
+  var worst = Sag { mm: 0, at: places[0] }
+  for at in places {
+    load = units.map(unit => 1000.0 * grid.sinking_at(Spot.at(at), unit))
+    microns = 1e6 * grid.sinking_at(Spot.at(at), stiffness.solve(load))
+    found = sags.first_where(sag => sag.at == at) else panic("a place is missed")
+    expect F64(found.mm.units) == microns.ceil()
+    if found.mm > worst.mm { worst = found }
   }
 
-  expect count == sags.size and largest(floor, modes) == worst
+  expect sags.all(sag => places.has(sag.at)) and largest(floor, modes) == worst
 }
 
 type Row = Int where 0 <= it <= 4500
