@@ -39,8 +39,9 @@
   sets w = ((1 − a)·w + v − previous v) / (1 + a), and then s = s + (1 − e^(−h/0.125))·(w² − s). All
   start at 0.
 - Sag is taken on every joist, at the nine inner tenth points of every span, with x rounded down to a
-  millimetre. A place inside an opening is left out, and one on its edge counts. Between places whose
-  rounded sags tie, the smallest x wins, and then the smallest y.
+  millimetre. It's also taken at both ends of every opening, on its trimmers and each joist that it cuts.
+  A place inside an opening is left out, and one on its edge counts. Between places whose rounded sags tie,
+  the smallest x wins, and then the smallest y.
 - An option's share is the largest of its seats', its first mode's (the limit over the mode) and its
   sag's. That one governs, and ties to a millionth go in that order. The pace table, the troublesome
   pace and the worst seat go by the seats alone.

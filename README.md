@@ -92,8 +92,9 @@ Every seat's KB is always reported. With floor limits, each option also gets a l
     First mode: 12.905 ≥ 8.000 Hz. Sag under 1 kN: 0.227 ≤ 0.250 mm, at x = 2100, y = 2500 mm.
 
 The sag is how far a place sinks under a steady 1 kN on it alone, without the floor's own weight. It's the
-largest on any joist, at the nine inner tenth points of each span. The last table's "Of limit" is then the
-largest share of any limit, and "Governed by" says whose that is: `walking`, `first mode` or `sag`.
+largest on any joist, at the nine inner tenth points of each span, and at both ends of every opening, on its
+trimmers and each joist that it cuts. The last table's "Of limit" is then the largest share of any limit, and
+"Governed by" says whose that is: `walking`, `first mode` or `sag`.
 
 In the JSON, those two are each option's `percent_of_limit` and `governed_by`. With floor limits, it also
 has `floor_checks`, which holds `limits`, `first_mode_hz`, `sag_1kn_mm` and `sag_at`.
@@ -141,7 +142,8 @@ tables and laying out the JSON are only tested.
   own limit counts before the general one, and every seat has at least one.
 - **First mode and sag.** An option is judged on them exactly when the job has floor limits. The first mode is
   the first that was found, rounded down. The sag is the largest, rounded up, among all the joists' inner
-  tenth points that aren't inside an opening, and the place that's named has it.
+  tenth points that aren't inside an opening, and wherever a joist meets an opening's end. The place that's
+  named has it.
 - **The choice.** The recommended option passes, and none that passes has a lower listed price.
   Nothing is recommended only if nothing passes.
 - **The troublesome pace.** It's the tested pace at which a seat takes up the largest share of a limit, to a

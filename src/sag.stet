@@ -24,6 +24,7 @@ spec fn is_tenth_point(span: Span, x: Int) -> Bool {
 }
 
 spec fn is_on_header(opening: Opening, place: Point) -> Bool {
+  opaque
   (place.x_mm == opening.x_mm or place.x_mm == opening.x_mm + opening.length_mm)
     and 0 <= place.y_mm - opening.y_mm <= opening.width_mm
 }
@@ -49,6 +50,16 @@ fn crossings(xs: [Position], ys: [Position]) -> List<Point> {
   xs.flat_map(x_mm => ys.map(y_mm => Point { x_mm, y_mm }))
 }
 
+fn header_points(opening: Opening, joists: [Position]) -> List<Point> {
+  claim every place: Point {
+    result.has(place) == (joists.has(place.y_mm) and is_on_header(opening, place))
+  }
+
+  area = opening.area()
+  crossings([area.x_from, area.x_to], joists.filter(y => area.y_from <= y <= area.y_to))
+}
+
+// A place comes twice if a header is at a tenth point.
 fn places_on(floor: Floor) -> List<Point> {
   claim every place: Point { result.has(place) == counts(floor, place) }
 
@@ -58,8 +69,16 @@ fn places_on(floor: Floor) -> List<Point> {
     xs.has(x) == any span in spans { is_tenth_point(span, x) }
   }
 
-  crossings(xs, floor.joist_lines())
-    .filter(place => not floor.openings.any(opening => opening.area().surrounds(place)))
+  joists = floor.joist_lines()
+  on_headers = floor.openings.flat_map(opening => header_points(opening, joists))
+  prove every place: Point {
+    on_headers.has(place)
+      == (joists.has(place.y_mm) and any opening in floor.openings { is_on_header(opening, place) })
+  }
+
+  (crossings(xs, joists) + on_headers).filter(
+    place => not floor.openings.any(opening => opening.area().surrounds(place))
+  )
 }
 
 pub data Sag { mm: Figure, at: Point }

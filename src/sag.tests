@@ -37,7 +37,8 @@ test "places are at the tenth points, rounded down, and on an opening's edge but
   places = places_on(Floor { ..room(), spans_mm: [1009], width_mm: 1200, openings: [opening] })
   whole: List<Int> = [100, 201, 302, 403, 504, 605, 706, 807, 908]
   for (y, xs) in [(0, whole), (600, whole[..2] + whole[4..]), (1200, whole)] {
-    expect places.filter(place => place.y_mm == y).map(place => Int(place.x_mm)) == xs
+    expect Set.of(places.filter(place => place.y_mm == y).map(place => Int(place.x_mm)))
+      == Set.of(xs)
   }
 }
 
