@@ -842,3 +842,43 @@ test "a header's sag counts, though it's at no tenth point" {
     Nothing passes. The closest is "as designed", at 104% of a limit.
     """
 }
+
+test "joists that a stairwell cuts away from wall to wall aren't counted or compared" {
+  whole = living_room()
+  well = Opening { x_mm: 0, y_mm: 0, length_mm: 4600, width_mm: 1250, plies: 2 }
+  job = Job {
+    floor: Floor { ..whole.floor, width_mm: 5850, openings: [well] },
+    seats: whole.seats[..2],
+    walks: [whole.walks[1]],
+    paces_hz: [2.0],
+    limits: Limits { rms_velocity_mm_s: 6, peak_acceleration_m_s2: 1.5 },
+    improvements: [centres(460, 190)],
+  }
+
+  expect report_on(job) == """
+    as designed: fails
+    10 joists, at most 575 mm apart. 16 modes retained, up to 68.6 Hz.
+    Seat              Peak m/s²       RMS mm/s  Peak mm  KB max  Of limit  Worst pace  Worst walk
+    Sofa          1.380 ≤ 1.500  7.113 > 6.000    0.423   7.303      119%      2.0 Hz  two to the balcony
+    Dining table  1.573 > 1.500  8.263 > 6.000    0.673   9.018      138%      2.0 Hz  two to the balcony
+
+    460 mm centres: fails
+    12 joists, at most 460 mm apart. 20 modes retained, up to 74.8 Hz.
+    Seat              Peak m/s²       RMS mm/s  Peak mm  KB max  Of limit  Worst pace  Worst walk
+    Sofa          1.528 > 1.500  8.634 > 6.000    0.385   8.493      144%      2.0 Hz  two to the balcony
+    Dining table  1.728 > 1.500  6.884 > 6.000    0.533   7.419      116%      2.0 Hz  two to the balcony
+
+    The worst seat's share of its limit, at each pace
+    Pace, Hz         2.0
+    as designed     138%
+    460 mm centres  144%
+
+    Option          Cost, €  First mode  Of limit  Troublesome pace  Worst seat    Result
+    as designed        0.00     10.6 Hz      138%            2.0 Hz  Dining table  fails
+    460 mm centres   190.00     11.5 Hz      144%            2.0 Hz  Sofa          fails
+
+    Nothing passes. The closest is "as designed", at 138% of a limit.
+    """
+  expect refusal_of(Job { ..job, improvements: [centres(600, 90)] })
+    == `improvement "600 mm centres" changes nothing`
+}
