@@ -141,6 +141,13 @@ pub fn Floor.joist_lines(self) -> List<Position> {
   layout.spread(@width_mm, trimmers, @joists.max_spacing_mm)
 }
 
+// Says that no opening cuts away a joist at `y` over the floor's whole length.
+pub spec fn Floor.has_timber_at(self, y: Int) -> Bool {
+  every opening in @openings {
+    if 0 < y - opening.y_mm < opening.width_mm { opening.length_mm != @spans_mm.sum() }
+  }
+}
+
 pub spec fn Floor.has_no_bay_over(self, most_mm: Int) -> Bool {
   layout.has_no_gap_over(@joist_lines(), most_mm)
 }

@@ -167,13 +167,14 @@ pub spec fn describes(job: Job, outcome: Outcome, summary: OptionSummary) -> Boo
     and has_joists_of(outcome.option.floor, summary)
 }
 
-// The joists that are reported are the floor's own, reach across it, and keep to its maximum
-// spacing.
+// The joists that are reported are the floor's own, have timber, reach across it, and keep to its
+// maximum spacing.
 spec fn has_joists_of(floor: Floor, summary: OptionSummary) -> Bool {
   ys = summary.joists_y_mm
   lines = floor.joist_lines()
   ys.size == lines.size
     and (every i, y in lines { ys[i] == y })
+    and (every y in ys { floor.has_timber_at(y) })
     and ys.size >= 2
     and ys[0] == 0
     and ys[ys.size - 1] == floor.width_mm

@@ -1,5 +1,6 @@
 import ./job { Walk }
-import ./samples { small_job }
+import ./plan { Point }
+import ./samples { Sketches, sketched_floor, small_job }
 import ./study { Option }
 
 fn motion(acceleration: Amount, velocity: Amount) -> Motion {
@@ -48,6 +49,39 @@ test "each pace has its own worst reading" {
 }
 
 expect sample().joists_y_mm.size == 6 and sample().widest_spacing_mm == 600
+
+type Spacing = Int where 100 <= it <= 700
+type Few = Int where 0 <= it <= 2
+
+// A plain version, which saws across the floor every half metre and looks for timber and for deck.
+test "the joists that are reported are those with timber, and the widest bay has floor on it" (
+  sketches: Sketches,
+  wells: Few,
+  spacing: Spacing,
+) {
+  var drawn = copy sketches
+  for i in 0..min(wells, drawn.size) { drawn[i].xs = (0, 8) }
+  var floor = Floor { ..sketched_floor(drawn), width_mm: 2000 }
+  floor.joists.max_spacing_mm = spacing
+
+  var joists = List<Int>(), widest = 0
+  for x_mm in 250..4500 by 500 {
+    ends = floor.joist_lines().filter(y_mm => is_floor(floor, Point { x_mm, y_mm }))
+    for i, y in ends {
+      joists.push_unique(y)
+      if i > 0 and is_floor(floor, Point { x_mm, y_mm: y - 1 }) {
+        widest = max(widest, y - ends[i - 1])
+      }
+    }
+  }
+
+  found = summarized(Job { ..small_job(), floor }, [[[motion(1, 1)]]])
+  expect found.joists_y_mm == joists.sorted() and found.widest_spacing_mm == widest
+}
+
+fn is_floor(floor: Floor, point: Point) -> Bool {
+  not floor.openings.any(opening => opening.area().surrounds(point))
+}
 
 test "a resonance between the tested paces is pointed out" {
   expect untested_resonances([5.7, 7.6, 8.4, 30], [2.2, 1.8, 2.0]) == [1.9, 2.1]
