@@ -8,8 +8,9 @@
 ## Rules that must always hold
 1. An option passes only if every seat meets its limits on every walk at every tested pace.
 2. The improvement that I'm told to buy passes, and no cheaper one on my list does.
-3. Joists come in whole numbers, reach from one side of the floor to the other, and are never
-   further apart than my maximum. That goes for every option, whatever its `joist_spacing_mm`.
+3. Joists come in whole numbers and reach from one side of the floor to the other. Every joist that I'm told
+   of has timber in it, and no bay is wider than my maximum, whatever an option's `joist_spacing_mm`. The gap
+   between the trimmers of an opening that runs the floor's whole length isn't a bay.
 4. Nobody is walked across a stair opening.
 5. I never get a result from a time step that is too coarse for the retained modes, or for a seat
    whose own piece of floor those modes leave out.

@@ -56,6 +56,9 @@ a seat is exactly on a wall, if a walker's heels all land exactly on walls, or i
 shorter than their step. Exactly one step is enough. Inner walls and supported sides count as walls, and free
 sides don't. A route may touch or cross a wall.
 
+A joist that an opening cuts away over the floor's whole length isn't counted, listed in the JSON, or compared
+between spacings. The gap between the trimmers of so long an opening isn't a bay, however narrow it is.
+
 ## Trying another spacing
 An improvement's `joist_spacing_mm` lays that option's joists out again. The outermost joists and the
 trimmers stay where they are. Between them, joists are evenly spaced, and as few as leave no bay wider than

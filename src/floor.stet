@@ -125,7 +125,7 @@ pub fn Floor.piece_around(self, point: Point) -> (Position, Position)? {
   (from, to)
 }
 
-// Returns the y of each joist.
+// Returns the y of each line that a joist is set out on, even if an opening leaves no timber there.
 pub fn Floor.joist_lines(self) -> List<Position> {
   claim result.size >= 2 and result[0] == 0 and result[result.size - 1] == @width_mm
   claim every i in 1..result.size { 0 < result[i] - result[i - 1] <= @joists.max_spacing_mm }
@@ -148,20 +148,89 @@ pub spec fn Floor.has_timber_at(self, y: Int) -> Bool {
   }
 }
 
+fn Floor.runs_whole_length(self, opening: Opening) -> Bool { opening.length_mm == @length_mm() }
+
+// Says that `y` is the first trimmer of an opening that runs the floor's whole length, so that the
+// gap after it isn't a bay.
+pub spec fn Floor.is_open_after(self, y: Int) -> Bool {
+  opaque
+  any opening in @openings { opening.y_mm == y and opening.length_mm == @spans_mm.sum() }
+}
+
+fn Floor.has_bay_after(self, y: Position) -> Bool {
+  claim result == not @is_open_after(y)
+
+  not @openings.any(opening => opening.y_mm == y and @runs_whole_length(opening))
+}
+
+// Returns the y of each joist that has any timber in it.
+pub fn Floor.joists_y_mm(self) -> List<Position> {
+  claim every y: Position {
+    result.has(y) == (@joist_lines().has(y) and @has_timber_at(y))
+  }
+
+  claim result.size >= 2 and result[0] == 0 and result[result.size - 1] == @width_mm
+  claim layout.is_rising(result) and @are_bays_within(result, @joists.max_spacing_mm)
+
+  lines = @joist_lines()
+  prove lines.is_sorted()
+  prove every opening in @openings { opening.y_mm + opening.width_mm <= @width_mm }
+  prove @has_timber_at(@width_mm)
+  var ys = List<Position>()
+  for at, y in lines {
+    invariant every other: Position {
+      ys.has(other) == (lines[..at].has(other) and @has_timber_at(other))
+    }
+
+    invariant layout.is_rising(ys) and @are_bays_within(ys, @joists.max_spacing_mm)
+    invariant if at == 0 {
+      ys.is_empty()
+    } else {
+      ys.size > 0
+        and ys[0] == 0
+        and ys[ys.size - 1] <= lines[at - 1]
+        and (ys[ys.size - 1] == lines[at - 1] or @is_open_after(ys[ys.size - 1]))
+    }
+
+    if not @openings.any(
+      opening => opening.y_mm < y < opening.area().y_to and @runs_whole_length(opening)
+    ) {
+      ys.push(y)
+    }
+  }
+
+  prove ys.has(@width_mm) and ys.is_sorted()
+  ys
+}
+
+spec fn Floor.are_bays_within(self, ys: [Position], most_mm: Int) -> Bool {
+  every i in 1..ys.size { ys[i] - ys[i - 1] <= most_mm or @is_open_after(ys[i - 1]) }
+}
+
 pub spec fn Floor.has_no_bay_over(self, most_mm: Int) -> Bool {
-  layout.has_no_gap_over(@joist_lines(), most_mm)
+  @are_bays_within(@joists_y_mm(), most_mm)
 }
 
 pub fn Floor.widest_spacing_mm(self) -> Int {
   claim @has_no_bay_over(result) and not @has_no_bay_over(result - 1)
 
-  layout.gaps(@joist_lines()).max() else panic("a floor has two joists")
+  ys = @joists_y_mm()
+  var bays = List<Int>()
+  for i, gap in layout.gaps(ys) {
+    invariant every k in 1..i + 1 { bays.has(ys[k] - ys[k - 1]) or @is_open_after(ys[k - 1]) }
+    invariant every bay in bays { not @are_bays_within(ys, bay - 1) }
+
+    prove gap == ys[i + 1] - ys[i]
+    if @has_bay_after(ys[i]) { bays.push(gap) }
+  }
+
+  bays.max() else panic("a floor with a seat on it has a bay")
 }
 
 // Says whether two floors are the same, but for a spacing that moves no joist.
 pub fn Floor.is_built_like(self, other: Floor) -> Bool {
   joists = Joists { ..@joists, max_spacing_mm: other.joists.max_spacing_mm }
-  Floor { ..self, joists } == other and @joist_lines() == other.joist_lines()
+  Floor { ..self, joists } == other and @joists_y_mm() == other.joists_y_mm()
 }
 
 // Says that the joist at `y` is one of the opening's trimmers, and that some of the opening's

@@ -166,6 +166,28 @@ test "a bay may be exactly as wide as that maximum" {
   }
 }
 
+test "the gap across an opening isn't held to that maximum if it runs the floor's whole length" {
+  well = Opening { x_mm: 0, y_mm: 600, length_mm: 6000, width_mm: each(650, 1300) }
+  var job = Job {
+    ..small_job(),
+    floor: Floor {
+      ..room(),
+      spans_mm: [4000, 2000],
+      width_mm: well.width_mm + 1800,
+      openings: [well],
+    },
+    improvements: [Improvement { ..spaced_at(700), topping: screed() }],
+  }
+
+  job.seats[0].y_mm = 300
+  job.walks[0].walkers[0] = walker_along([(500, 300), (3500, 300)])
+  expect job.check() succeeds
+  job.floor.openings[0].length_mm = each(4000, 5999)
+  expect job.check() fails Refusal {
+    reason: `improvement "a": joists would be 650 mm apart, and max_spacing_mm is 625`,
+  }
+}
+
 test "names can't repeat" {
   expect outcome((edit job) => job.seats += job.seats) == `two seats are named "sofa"`
   expect outcome((edit job) => job.walks += job.walks) == `two walks are named "along"`

@@ -38,7 +38,7 @@ fn summarize(file: cli.FileOrDash) -> Summary {
   claim if succeeds { result.is_good_advice() }
   claim if succeeds { result.passes_no_failed_floor() }
   claim if succeeds {
-    any parse_job(_) returned parsed { result.has_no_bay_over(parsed.floor.joists.max_spacing_mm) }
+    any parse_job(_) returned parsed { result.keeps_to_spacing_of(parsed.floor) }
   }
 
   claim if succeeds {

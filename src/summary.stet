@@ -171,7 +171,7 @@ pub spec fn describes(job: Job, outcome: Outcome, summary: OptionSummary) -> Boo
 // maximum spacing.
 spec fn has_joists_of(floor: Floor, summary: OptionSummary) -> Bool {
   ys = summary.joists_y_mm
-  lines = floor.joist_lines()
+  lines = floor.joists_y_mm()
   ys.size == lines.size
     and (every i, y in lines { ys[i] == y })
     and (every y in ys { floor.has_timber_at(y) })
@@ -179,7 +179,10 @@ spec fn has_joists_of(floor: Floor, summary: OptionSummary) -> Bool {
     and ys[0] == 0
     and ys[ys.size - 1] == floor.width_mm
     and summary.widest_spacing_mm <= floor.joists.max_spacing_mm
-    and every i in 1..ys.size { 0 < ys[i] - ys[i - 1] <= summary.widest_spacing_mm }
+    and every i in 1..ys.size {
+      ys[i - 1] < ys[i]
+        and (ys[i] - ys[i - 1] <= summary.widest_spacing_mm or floor.is_open_after(ys[i - 1]))
+    }
 }
 
 fn summarize_option(job: Job, outcome: Outcome) -> OptionSummary {
@@ -187,7 +190,7 @@ fn summarize_option(job: Job, outcome: Outcome) -> OptionSummary {
   claim describes(job, outcome, result)
 
   readings = readings_of(job, outcome)
-  joists = outcome.option.floor.joist_lines()
+  joists = outcome.option.floor.joists_y_mm()
   seats = job.seats.map(seat => summarize_seat(job, seat, readings))
   share = largest_share(walking_usage(seats), outcome.floor_checks)
   OptionSummary {
@@ -241,11 +244,13 @@ pub spec fn Summary.passes_no_failed_floor(self) -> Bool {
   }
 }
 
-// The framer's view: no option's joists are shown further apart than this.
-pub spec fn Summary.has_no_bay_over(self, most_mm: Int) -> Bool {
+// The framer's view: no option's joists are shown further apart than the design allows, unless
+// there's no floor between them.
+pub spec fn Summary.keeps_to_spacing_of(self, design: Floor) -> Bool {
   every option in @options {
     every i in 1..option.joists_y_mm.size {
-      option.joists_y_mm[i] - option.joists_y_mm[i - 1] <= most_mm
+      option.joists_y_mm[i] - option.joists_y_mm[i - 1] <= design.joists.max_spacing_mm
+        or design.is_open_after(option.joists_y_mm[i - 1])
     }
   }
 }
