@@ -882,3 +882,45 @@ test "joists that a stairwell cuts away from wall to wall aren't counted or comp
   expect refusal_of(Job { ..job, improvements: [centres(600, 90)] })
     == `improvement "600 mm centres" changes nothing`
 }
+
+test "a screed doesn't pass by way of a spacing that moves no joist" {
+  whole = living_room()
+  at_600 = Improvement { ..screed(), name: "screed at 600", cost_eur: 870, joist_spacing_mm: 600 }
+  job = Job {
+    ..whole,
+    seats: [Seat { ..whole.seats[1], limits: Limits { peak_acceleration_m_s2: 0.664 } }],
+    paces_hz: [1.9],
+    limits: Limits { rms_velocity_mm_s: 6, peak_acceleration_m_s2: 1.5 },
+    improvements: [screed(), at_600],
+  }
+
+  expect report_on(job) == """
+    as designed: fails
+    11 joists, at most 575 mm apart. 16 modes retained, up to 62.0 Hz.
+    Seat              Peak m/s²       RMS mm/s  Peak mm  KB max  Of limit  Worst pace  Worst walk
+    Dining table  1.963 > 0.664  7.863 > 6.000    0.912   8.965      296%      1.9 Hz  stairs to kitchen
+
+    60 mm screed: fails
+    11 joists, at most 575 mm apart. 11 modes retained, up to 78.3 Hz.
+    Seat              Peak m/s²       RMS mm/s  Peak mm  KB max  Of limit  Worst pace  Worst walk
+    Dining table  0.665 > 0.664  4.245 ≤ 6.000    0.444   4.642      101%      1.9 Hz  two to the balcony
+
+    screed at 600: fails
+    11 joists, at most 575 mm apart. 11 modes retained, up to 78.3 Hz.
+    Seat              Peak m/s²       RMS mm/s  Peak mm  KB max  Of limit  Worst pace  Worst walk
+    Dining table  0.665 > 0.664  4.245 ≤ 6.000    0.444   4.642      101%      1.9 Hz  two to the balcony
+
+    The worst seat's share of its limit, at each pace
+    Pace, Hz        1.9
+    as designed    296%
+    60 mm screed   101%
+    screed at 600  101%
+
+    Option         Cost, €  First mode  Of limit  Troublesome pace  Worst seat    Result
+    as designed       0.00     10.6 Hz      296%            1.9 Hz  Dining table  fails
+    60 mm screed    780.00      9.4 Hz      101%            1.9 Hz  Dining table  fails
+    screed at 600   870.00      9.4 Hz      101%            1.9 Hz  Dining table  fails
+
+    Nothing passes. The closest is "60 mm screed", at 101% of a limit.
+    """
+}
