@@ -227,6 +227,10 @@ pub fn Floor.widest_spacing_mm(self) -> Int {
   bays.max() else panic("a floor with a seat on it has a bay")
 }
 
+pub fn Floor.spaced_at(self, max_spacing_mm: Length) -> Floor {
+  Floor { ..self, joists: Joists { ..@joists, max_spacing_mm } }
+}
+
 // Says whether two floors are the same, but for a spacing that moves no joist.
 pub fn Floor.is_built_like(self, other: Floor) -> Bool {
   joists = Joists { ..@joists, max_spacing_mm: other.joists.max_spacing_mm }

@@ -61,6 +61,17 @@ pub fn Improvement.applied_to(self, floor: Floor) -> Floor {
   improved
 }
 
+// Two improvements that differ only in their spacings, and put the joists in the same places, give
+// the very same floor to simulate.
+pub proof fn same_joists_give_same_floor(design: Floor, first: Improvement, spacing: Length?) {
+  require design.spaced_at(first.joist_spacing_mm else design.joists.max_spacing_mm).joists_y_mm()
+    == design.spaced_at(spacing else design.joists.max_spacing_mm).joists_y_mm()
+  claim identical(
+    first.applied_to(design),
+    Improvement { ..first, joist_spacing_mm: spacing }.applied_to(design),
+  )
+}
+
 // With no seats, walks or paces, any floor would pass.
 pub type Seats = List<Seat> where not it.is_empty(), "needs at least one seat"
 pub type Walks = List<Walk> where not it.is_empty(), "needs at least one walk"
