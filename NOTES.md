@@ -26,6 +26,7 @@
 13. A job that doesn't use `joist_spacing_mm` gets the answer that it had before that existed.
 14. I never get a result for a seat on a wall, or for a walker whose heels touch only walls or whose whole
     route is shorter than their step.
+15. Two options in a job that are the same floor get the same figures.
 
 ## Other rules
 - The spec's "steps too coarse" are time steps. A walker's stride is limited only to 1.5 m, whatever
@@ -62,8 +63,7 @@
   share a trimmer, each span takes the most plies among those that reach into it.
 - Joists are refused as overlapping only if they overlap within a span. One that an opening cuts away
   from wall to wall overlaps nothing in that span.
-- An option with a `joist_spacing_mm` gets the figures of a design with that `max_spacing_mm`. The spacing
-  may be over the design's maximum, so long as no bay is.
+- A `joist_spacing_mm` may be over the design's maximum, so long as no bay is.
 - A row of bracing stops at an opening, and goes on beyond it. A row along an opening's end is whole.
 - Bracing may have no rows, which is how an improvement takes the floor's bracing out.
 - Deflection counts whether it's up or down.

@@ -64,6 +64,9 @@ An improvement's `joist_spacing_mm` lays that option's joists out again. The out
 trimmers stay where they are. Between them, joists are evenly spaced, and as few as leave no bay wider than
 the spacing. With `"joist_spacing_mm": 500`, the example's screed goes from 94% to 78%.
 
+A spacing that moves no joist counts for nothing. Any other gives the figures of a design whose `max_spacing_mm`
+is that option's widest bay.
+
 The job is refused if those joists would overlap, or if none moves and the improvement changes nothing else.
 It's also refused if they would be further apart than the design's `max_spacing_mm`. So to compare two
 spacings, enter the wider one as the design.

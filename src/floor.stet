@@ -231,10 +231,14 @@ pub fn Floor.spaced_at(self, max_spacing_mm: Length) -> Floor {
   Floor { ..self, joists: Joists { ..@joists, max_spacing_mm } }
 }
 
-// Says whether two floors are the same, but for a spacing that moves no joist.
-pub fn Floor.is_built_like(self, other: Floor) -> Bool {
-  joists = Joists { ..@joists, max_spacing_mm: other.joists.max_spacing_mm }
-  Floor { ..self, joists } == other and @joists_y_mm() == other.joists_y_mm()
+// Returns the maximum that stands for every spacing which sets the joists out as this one does. The
+// grid's step goes by the maximum, so the same joists would otherwise get different figures.
+pub fn Floor.spacing_as_built(self, spacing_mm: Length) -> Length {
+  claim @spaced_at(result).has_no_bay_over(spacing_mm)
+
+  spaced = @spaced_at(spacing_mm)
+  if spaced.joists_y_mm() == @joists_y_mm() { return @joists.max_spacing_mm }
+  spaced.widest_spacing_mm()
 }
 
 // Says that the joist at `y` is one of the opening's trimmers, and that some of the opening's

@@ -41,7 +41,11 @@ pub spec fn Improvement.turns(self, before: Floor, after: Floor) -> Bool {
     joists: Joists {
       ..before.joists,
       depth_mm: @joist_depth_mm else before.joists.depth_mm,
-      max_spacing_mm: @joist_spacing_mm else before.joists.max_spacing_mm,
+      max_spacing_mm: if @joist_spacing_mm is some(spacing) {
+        before.spacing_as_built(spacing)
+      } else {
+        before.joists.max_spacing_mm
+      },
     },
     bracing: @bracing else before.bracing,
     topping: @topping else before.topping,
@@ -51,25 +55,48 @@ pub spec fn Improvement.turns(self, before: Floor, after: Floor) -> Bool {
 
 pub fn Improvement.applied_to(self, floor: Floor) -> Floor {
   claim @turns(floor, result)
+  claim if @joist_spacing_mm is some(spacing) { result.has_no_bay_over(spacing) }
 
   var improved = copy floor
   if @joist_depth_mm is some(depth) { improved.joists.depth_mm = depth }
-  if @joist_spacing_mm is some(spacing) { improved.joists.max_spacing_mm = spacing }
+  if @joist_spacing_mm is some(spacing) {
+    improved.joists.max_spacing_mm = floor.spacing_as_built(spacing)
+  }
+
   if @bracing is some(bracing) { improved.bracing = bracing }
   if @topping is some(topping) { improved.topping = topping }
   if @damping_percent is some(damping) { improved.damping_percent = damping }
   improved
 }
 
-// Two improvements that differ only in their spacings, and put the joists in the same places, give
-// the very same floor to simulate.
-pub proof fn same_joists_give_same_floor(design: Floor, first: Improvement, spacing: Length?) {
-  require design.spaced_at(first.joist_spacing_mm else design.joists.max_spacing_mm).joists_y_mm()
-    == design.spaced_at(spacing else design.joists.max_spacing_mm).joists_y_mm()
-  claim identical(
-    first.applied_to(design),
-    Improvement { ..first, joist_spacing_mm: spacing }.applied_to(design),
-  )
+spec fn Improvement.set_out_on(self, design: Floor) -> Floor {
+  design.spaced_at(@joist_spacing_mm else design.joists.max_spacing_mm)
+}
+
+// Two improvements that differ only in name, price and spacing, and put the joists in the same
+// places, give the very same floor to simulate.
+pub proof fn same_joists_give_same_floor(design: Floor, first: Improvement, second: Improvement) {
+  require identical(second, Improvement {
+    ..first,
+    name: second.name,
+    cost_eur: second.cost_eur,
+    joist_spacing_mm: second.joist_spacing_mm,
+  })
+
+  require first.set_out_on(design).joists_y_mm() == second.set_out_on(design).joists_y_mm()
+  claim if first.applied_to(design) returns a and second.applied_to(design) returns b {
+    identical(a, b)
+  }
+
+  (one, other) = (first.set_out_on(design), second.set_out_on(design))
+  prove identical(design.spaced_at(design.joists.max_spacing_mm), design)
+  prove every y: Int { one.is_open_after(y) == other.is_open_after(y) } by {
+    unfold one.is_open_after(y)
+    unfold other.is_open_after(y)
+  }
+
+  prove every most: Int { one.has_no_bay_over(most) == other.has_no_bay_over(most) }
+  prove if one.widest_spacing_mm() returns a and other.widest_spacing_mm() returns b { a == b }
 }
 
 // With no seats, walks or paces, any floor would pass.
@@ -216,7 +243,7 @@ fn Job.check_improvement(self, improvement: Improvement) {
 
   who = "improvement \"{improvement.name}\""
   improved = improvement.applied_to(@floor)
-  if improved.is_built_like(@floor) { fail refuse("{who} changes nothing") }
+  if improved == @floor { fail refuse("{who} changes nothing") }
   improved.check() catch fault { fail refuse("{who}: {fault}") }
 
   // The design's maximum holds for every option, whatever spacing it's laid out at.

@@ -464,7 +464,7 @@ test "a first mode that rounds down to nothing is refused only if it has to be j
 // From 534 mm up, these leave the joists where the design has them.
 type Spacing = Int where 200 <= it <= 799
 
-test "a spacing gets the figures of that floor as a design, and changes no other option's" (
+test "a spacing gets the figures of a design with its widest bay, and changes no other option's" (
   joist_spacing_mm: Spacing,
   is_first: Bool,
 ) {
@@ -484,11 +484,14 @@ test "a spacing gets the figures of that floor as a design, and changes no other
   spaced = outcomes.remove(at + 1)
   expect outcomes == run(plain).outcomes
 
+  // These are the distances between the sides and the trimmers.
+  widest = [400, 1000, 1600].map(mm => mm.ceil_div(mm.ceil_div(joist_spacing_mm))).max()
+    else panic("there are three")
   var redesigned = Job { ..plain, improvements: [] }
   redesigned.floor.joists = Joists {
     ..room().joists,
     depth_mm: 220,
-    max_spacing_mm: joist_spacing_mm,
+    max_spacing_mm: if joist_spacing_mm >= 534 { 625 } else { widest },
   }
 
   expected = run(redesigned).outcomes[0]
