@@ -924,3 +924,13 @@ test "a screed doesn't pass by way of a spacing that moves no joist" {
     Nothing passes. The closest is "60 mm screed", at 101% of a limit.
     """
 }
+
+test "bracing with no rows isn't an improvement on no bracing" {
+  bracing = Bracing { ..struts(), rows_x_mm: [] }
+  job = Job {
+    ..living_room(),
+    improvements: [Improvement { ..centres(600, 90), name: "no rows", bracing }],
+  }
+
+  expect refusal_of(job) == `improvement "no rows" changes nothing`
+}
