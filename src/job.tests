@@ -111,6 +111,39 @@ test "an improvement has to change something, and fit the floor" {
     == `improvement "a": the bracing at x = 5000 mm lies outside the floor`
 }
 
+type Row = Int where 1 <= it <= 3
+type Rows = List<Row> where it.size <= 4
+
+test "bracing is a change just if it has other rows, or other struts in some row" (
+  designed: Rows?,
+  listed: Rows,
+  is_thicker: Bool,
+) {
+  (before, after) = (Set.of(designed else []), Set.of(listed))
+  found = outcome((edit job) => {
+    if designed is not none { job.floor.bracing = struts_at(before) }
+    bracing = Bracing { ..struts_at(after), width_mm: if is_thicker { 50 } else { 40 } }
+    job.improvements = [Improvement { name: "a", cost_eur: 1, bracing }]
+  })
+
+  is_change = before != after or (is_thicker and not listed.is_empty())
+  expect found == if is_change { "accepted" } else { `improvement "a" changes nothing` }
+}
+
+fn struts_at(metres: Set<Row>) -> Bracing {
+  Bracing { ..struts(), rows_x_mm: metres.keys().map(x => Position(1000 * x)) }
+}
+
+test "the same rows in another order aren't a change" {
+  found = outcome((edit job) => {
+    job.floor.bracing = Bracing { ..struts(), rows_x_mm: [1500, 3100] }
+    bracing = Bracing { ..struts(), rows_x_mm: [3100, 1500] }
+    job.improvements = [Improvement { name: "a", cost_eur: 1, bracing }]
+  })
+
+  expect found == `improvement "a" changes nothing`
+}
+
 fn spaced_at(joist_spacing_mm: Int) -> Improvement {
   Improvement { name: "a", cost_eur: 1, joist_spacing_mm }
 }
