@@ -65,7 +65,8 @@
   from wall to wall overlaps nothing in that span.
 - A `joist_spacing_mm` may be over the design's maximum, so long as no bay is.
 - A row of bracing stops at an opening, and goes on beyond it. A row along an opening's end is whole.
-- Bracing may have no rows, which is how an improvement takes the floor's bracing out.
+- Bracing with no rows is no bracing, which is how an improvement takes the floor's bracing out. The rows'
+  order doesn't matter. An improvement that differs only in those ways changes nothing.
 - Deflection counts whether it's up or down.
 - Openings that touch each other, repeated names and an improvement that changes nothing are refused.
   So is an unknown field. Names count as repeated if they differ only in case, in spaces at either end,

@@ -241,6 +241,19 @@ pub fn Floor.spacing_as_built(self, spacing_mm: Length) -> Length {
   spaced.widest_spacing_mm()
 }
 
+// Bracing with no rows is no bracing, and the rows' order doesn't matter.
+fn Floor.bracing_as_built(self) -> Bracing? {
+  bracing = try @bracing
+  if bracing.rows_x_mm.is_empty() { return none }
+  Bracing { ..bracing, rows_x_mm: bracing.rows_x_mm.sorted() }
+}
+
+// Says whether two floors are the same, but for how their bracing is written.
+pub fn Floor.is_built_like(self, other: Floor) -> Bool {
+  Floor { ..self, bracing: other.bracing } == other
+    and @bracing_as_built() == other.bracing_as_built()
+}
+
 // Says that the joist at `y` is one of the opening's trimmers, and that some of the opening's
 // length is between the span's walls.
 spec fn Opening.has_trimmer_at(self, span: Span, y: Position) -> Bool {

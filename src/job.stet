@@ -243,7 +243,7 @@ fn Job.check_improvement(self, improvement: Improvement) {
 
   who = "improvement \"{improvement.name}\""
   improved = improvement.applied_to(@floor)
-  if improved == @floor { fail refuse("{who} changes nothing") }
+  if improved.is_built_like(@floor) { fail refuse("{who} changes nothing") }
   improved.check() catch fault { fail refuse("{who}: {fault}") }
 
   // The design's maximum holds for every option, whatever spacing it's laid out at.

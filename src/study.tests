@@ -1,6 +1,6 @@
 import math { pi, tau }
 import ./comfort { Limits }
-import ./floor { Joists, Layer, Opening, Sides }
+import ./floor { Bracing, Joists, Layer, Opening, Sides }
 import ./gait { Walker }
 import ./job { Improvement, Seat, TimeStep }
 import ./samples { room, screed, small_job, stairs, struts, walker_along }
@@ -497,4 +497,27 @@ test "a spacing gets the figures of a design with its widest bay, and changes no
   expected = run(redesigned).outcomes[0]
   expect spaced
     == Outcome { ..expected, option: Option { ..expected.option, name: "spaced", cost_eur: 2 } }
+}
+
+test "options whose bracing differs only in how it's written get the same figures" {
+  (first, second) = each<(Bracing, Bracing?)>(
+    (Bracing { ..struts(), rows_x_mm: [] }, none),
+    (
+      Bracing { ..struts(), rows_x_mm: [1500, 3100, 700] },
+      Bracing { ..struts(), rows_x_mm: [3100, 700, 1500] },
+    ),
+  )
+
+  improvements: List<Improvement> = [
+    Improvement { ..deeper("first", 1, 240), bracing: first },
+    Improvement { ..deeper("second", 1, 240), bracing: second },
+  ]
+
+  outcomes = run(Job {
+    ..small_job(),
+    improvements,
+    floor_limits: FloorLimits { max_sag_1kn_mm: 1 },
+  }).outcomes
+
+  expect outcomes[1] == Outcome { ..outcomes[2], option: outcomes[1].option }
 }
