@@ -89,13 +89,7 @@ pub proof fn same_joists_give_same_floor(design: Floor, first: Improvement, seco
   }
 
   (one, other) = (first.set_out_on(design), second.set_out_on(design))
-  prove identical(design.spaced_at(design.joists.max_spacing_mm), design)
-  prove every y: Int { one.is_open_after(y) == other.is_open_after(y) } by {
-    unfold one.is_open_after(y)
-    unfold other.is_open_after(y)
-  }
 
-  prove every most: Int { one.has_no_bay_over(most) == other.has_no_bay_over(most) }
   prove if one.widest_spacing_mm() returns a and other.widest_spacing_mm() returns b { a == b }
 }
 
