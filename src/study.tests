@@ -3,6 +3,7 @@ import ./comfort { Limits }
 import ./floor { Bracing, Joists, Layer, Opening, Sides }
 import ./gait { Walker }
 import ./job { Improvement, Seat, TimeStep }
+import ./layout { Position }
 import ./samples { room, screed, small_job, stairs, struts, walker_along }
 
 fn deeper(name: Str, cost_eur: Euros, joist_depth_mm: Int) -> Improvement {
@@ -520,4 +521,35 @@ test "options whose bracing differs only in how it's written get the same figure
   }).outcomes
 
   expect outcomes[1] == Outcome { ..outcomes[2], option: outcomes[1].option }
+}
+
+// The stairs take the floor's whole width from x = 1,200 to 2,200 mm, so a row there has no struts.
+fn expect_same_struts_same_figures(designed: [Position], listed: [List<Position>]) {
+  well = Opening { x_mm: 1200, y_mm: 0, length_mm: 1000, width_mm: 600 }
+  var job = beam_job()
+  job.floor = Floor {
+    ..job.floor,
+    openings: [well],
+    bracing: Bracing { ..struts(), rows_x_mm: designed },
+  }
+
+  job.seats[0].x_mm = 2800
+  job.walks[0].walkers[0] = treading_at(2800, 100)
+  for i, rows_x_mm in listed {
+    bracing = Bracing { ..struts(), rows_x_mm }
+    job.improvements.push(Improvement { name: "{i}", cost_eur: 1, bracing })
+  }
+
+  built = ([copy designed] + listed).map(rows => Set.of(rows.filter(x => not (1200 < x < 2200))))
+  outcomes = run(job).outcomes
+  for i, one in outcomes {
+    for j, other in outcomes {
+      expect (one.motions == other.motions and one.modes_hz == other.modes_hz)
+        == (built[i] == built[j])
+    }
+  }
+}
+
+test "a row of bracing that lies wholly in a stairwell changes no figure" {
+  expect_same_struts_same_figures([], [[1500]])
 }
