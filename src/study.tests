@@ -553,3 +553,17 @@ fn expect_same_struts_same_figures(designed: [Position], listed: [List<Position>
 test "a row of bracing that lies wholly in a stairwell changes no figure" {
   expect_same_struts_same_figures([], [[1500]])
 }
+
+type Row = Int where 0 <= it <= 4
+
+test "options get the same figures just if they have the same struts" (
+  designed: Set<Row>,
+  first: Set<Row>,
+  second: Set<Row>,
+) {
+  xs: [Position] = [700, 1200, 1201, 1500, 2200]
+  rows = [designed, first, second].map(drawn => drawn.keys().map(row => xs[row]))
+
+  // The extra rows keep each improvement from being refused as listing the design's own.
+  expect_same_struts_same_figures(rows[0], [rows[1] + [1300], rows[2] + [2100]])
+}
