@@ -48,7 +48,16 @@ fn summarize(file: cli.FileOrDash) -> Summary {
   }
 
   job = parse_job(io.reader_or_stdin(file.path()).read_all())
-  Summary.of(job, study.run(job))
+  studied = study.run(job)
+
+  // Every option has the design's openings, so the same gaps between its joists are bays.
+  prove every outcome in studied.outcomes {
+    every y: Int {
+      outcome.option.floor.is_open_after(y) == job.floor.is_open_after(y)
+    }
+  }
+
+  Summary.of(job, studied)
 }
 
 fn main() -> u8 {
