@@ -65,6 +65,7 @@
   from wall to wall overlaps nothing in that span.
 - A `joist_spacing_mm` may be over the design's maximum, so long as no bay is.
 - A row of bracing stops at an opening, and goes on beyond it. A row along an opening's end is whole.
+  An improvement's row that lies wholly in an opening changes no figure, but isn't refused.
 - Bracing with no rows is no bracing, which is how an improvement takes the floor's bracing out. The rows'
   order doesn't matter. An improvement that differs only in those ways changes nothing.
 - Deflection counts whether it's up or down.

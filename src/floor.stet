@@ -239,17 +239,37 @@ pub fn Floor.spacing_as_built(self, spacing_mm: Length) -> Length {
   spaced.widest_spacing_mm()
 }
 
-// Bracing with no rows is no bracing, and the rows' order doesn't matter.
-fn Floor.bracing_as_built(self) -> Bracing? {
-  bracing = try @bracing
-  if bracing.rows_x_mm.is_empty() { return none }
-  Bracing { ..bracing, rows_x_mm: bracing.rows_x_mm.sorted() }
+// Returns the one way to write this bracing. With no rows it's none, and their order doesn't
+// matter.
+fn normalized(bracing: Bracing?) -> Bracing? {
+  given = try bracing
+  if given.rows_x_mm.is_empty() { return none }
+  Bracing { ..given, rows_x_mm: given.rows_x_mm.sorted() }
+}
+
+// Leaves out each row that has no struts, because an opening takes the floor's whole width there.
+fn Floor.fitted(self, bracing: Bracing?) -> Bracing? {
+  given = try bracing
+  rows_x_mm = given.rows_x_mm.filter(
+    x => not @openings.any(
+      opening => opening.width_mm == @width_mm and opening.x_mm < x < opening.area().x_to
+    )
+  )
+
+  normalized(Bracing { ..given, rows_x_mm })
+}
+
+// Returns the bracing that stands for any with these struts. The grid has a line at every row, so
+// the same struts would otherwise get different figures.
+pub fn Floor.bracing_as_built(self, bracing: Bracing) -> Bracing? {
+  fitted = @fitted(bracing)
+  if fitted == @fitted(@bracing) { @bracing } else { fitted }
 }
 
 // Says whether two floors are the same, but for how their bracing is written.
 pub fn Floor.is_built_like(self, other: Floor) -> Bool {
   Floor { ..self, bracing: other.bracing } == other
-    and @bracing_as_built() == other.bracing_as_built()
+    and normalized(@bracing) == normalized(other.bracing)
 }
 
 // Says that the joist at `y` is one of the opening's trimmers, and that some of the opening's

@@ -47,7 +47,11 @@ pub spec fn Improvement.turns(self, before: Floor, after: Floor) -> Bool {
         before.joists.max_spacing_mm
       },
     },
-    bracing: @bracing else before.bracing,
+    bracing: if @bracing is some(bracing) {
+      before.bracing_as_built(bracing)
+    } else {
+      before.bracing
+    },
     topping: @topping else before.topping,
     damping_percent: @damping_percent else before.damping_percent,
   })
@@ -63,7 +67,7 @@ pub fn Improvement.applied_to(self, floor: Floor) -> Floor {
     improved.joists.max_spacing_mm = floor.spacing_as_built(spacing)
   }
 
-  if @bracing is some(bracing) { improved.bracing = bracing }
+  if @bracing is some(bracing) { improved.bracing = floor.bracing_as_built(bracing) }
   if @topping is some(topping) { improved.topping = topping }
   if @damping_percent is some(damping) { improved.damping_percent = damping }
   improved
@@ -237,8 +241,11 @@ fn Job.check_improvement(self, improvement: Improvement) {
 
   who = "improvement \"{improvement.name}\""
   improved = improvement.applied_to(@floor)
-  if improved.is_built_like(@floor) { fail refuse("{who} changes nothing") }
-  improved.check() catch fault { fail refuse("{who}: {fault}") }
+
+  // Every row that's listed is checked, and counts as a change, even if it gets no struts.
+  listed = Floor { ..improved, bracing: improvement.bracing else @floor.bracing }
+  if listed.is_built_like(@floor) { fail refuse("{who} changes nothing") }
+  listed.check() catch fault { fail refuse("{who}: {fault}") }
 
   // The design's maximum holds for every option, whatever spacing it's laid out at.
   (widest, most) = (improved.widest_spacing_mm(), @floor.joists.max_spacing_mm)
