@@ -1,9 +1,10 @@
 # Notes
 
 ## Open questions about the spec
-- May an improvement set its joists further apart than the design's `max_spacing_mm`, as with deeper joists
-  at wider centres? The spec and rule 3 say never, so for now that job is refused. To compare the two, enter
-  the wider floor as the design, and the closer one as an improvement.
+- Does an opening end a trimmer's piece, for a seat between that trimmer and a cut joist? For now it does, since
+  a whole trimmer can hide a stiff landing beside it. A seat on the trimmer, or outside it, takes the whole span.
+- Should bracing whose only new rows lie wholly in a stairwell be refused as changing nothing? For now it's
+  accepted, and gets the figures of the floor without those rows.
 
 ## Rules that must always hold
 1. An option passes only if every seat meets its limits on every walk at every tested pace.
@@ -21,9 +22,10 @@
 9. No option that misses a floor limit, or any seat's KB limit, passes or is recommended.
 10. No place that counts sags more than I'm told, wherever the seats and routes are.
 11. A job with no KB limit and no floor limits keeps the figures, verdicts and advice that it had
-    before those existed.
+    before those existed, unless a rule here or in README.md says otherwise.
 12. An improvement's spacing changes no other option's joists or figures.
-13. A job that doesn't use `joist_spacing_mm` gets the answer that it had before that existed.
+13. A job that doesn't use `joist_spacing_mm` gets the answer that it had before that existed, with the same
+    exception.
 14. I never get a result for a seat on a wall, or for a walker whose heels touch only walls or whose whole
     route is shorter than their step.
 15. Two options in a job that are the same floor get the same figures.
@@ -78,6 +80,6 @@
 - If any option can't be simulated, as with too coarse a time step, the whole job is refused. The
   step that the refusal asks for suits every option.
 - The report warns if one of the first eight harmonics meets any retained mode at a pace between the
-  tested ones, and over 1% from each. The warning doesn't change the result.
+  tested ones, and over 1% from each once it's rounded to 0.01 Hz. The warning doesn't change the result.
 - No length, and no total of the spans, may be over 1 km. That is refused as the file is read, and so
   before the area is looked at.

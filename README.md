@@ -116,6 +116,14 @@ A job beyond one of these is refused, and one exactly at a limit is accepted. Th
 
 A floor near the limits can take a few minutes. `PROGRAM=tmp/footsteps slow/largest.sh` runs three.
 
+## Other limits
+- The design's `max_spacing_mm` holds for every option.
+- The warning of untested paces stops at eight harmonics, and its 1% is measured after rounding the pace: it
+  leaves out a pace that is then within 1% of a tested one. So a floor can fail at a pace that isn't warned of.
+- `null` means left out, so `"topping": null` in an improvement doesn't remove a topping.
+- Bracing rows and headers aren't checked for overlap.
+- An L-shaped opening has to be entered as the rectangle around it.
+
 ## What the model leaves out
 The floor is a grid of beams on rigid walls. It has no composite action between layers, no shear
 deformation in the joists, and no bounce of the deck between two joists. Walkers add force, but no
@@ -155,15 +163,20 @@ tables and laying out the JSON are only tested.
 - **The troublesome pace.** It's the tested pace at which a seat takes up the largest share of a limit, to a
   millionth. The JSON's `worst.percent_of_limit` is that share, rounded up. The option's own percentage,
   "Of limit" in the last table, is only tested.
-- **Joists.** Each option's reported positions run from one side to the other, and are never further apart
-  than its own spacing or the design's maximum. For an improvement, that maximum is checked on every call.
-  The grid has a line at each of those positions and on every wall.
+- **Joists.** Each option's reported joists are just those of its layout that no opening cuts away over the
+  floor's whole length. They run from one side to the other. Except across so long an opening, they're never
+  further apart than its own spacing or the design's maximum. For an improvement, that maximum is checked on
+  every call. The grid has a line at each of those positions and on every wall.
+- **The same joists.** Two improvements that differ only in name, price and spacing, and whose spacings give the
+  same joists, are simulated as the very same floor. One of them may have no spacing.
 - **Trimmers.** In each span, a joist is counted with the most plies of any opening that reaches into that
   span and has it as a trimmer, or else with one.
 - **Size.** No option has a span over 15,000 mm, an area over 1,000 m² or over 500 retained modes. The
   number of modes is checked on every call, once they're found.
-- **Routes.** No part of any route is in an opening or on its edge. The check accepts any route that
+- **Routes.** No part of any route is in an opening or on its edge. That check accepts any route that
   is clear of openings, stays on the floor and has some length.
+- **Walls.** No seat is on a wall. Every walker has at least two footfalls, and a heel that isn't on a wall.
+  Where the feet land is only tested.
 - **The time step and the cutoff.** Each motion that's judged is the simulation's answer, rounded up, for that
   option's floor, that walk, pace and seat, and the job's own cutoff and time step. The JSON lists every
   retained mode, and that time step gives each at least ten steps per cycle.
@@ -184,13 +197,16 @@ tables and laying out the JSON are only tested.
 - That no mode of the grid is missed and the first is the lowest, against a plain version on generated floors.
 - That the grid has the joists' timber and plies on its lines, and rests on the walls, against beam tables.
 - That the retained modes are enough for a seat. Every seat of every option is proved to go through the
-  check, but the check is a rule of thumb, which is tested against beam tables on generated spans.
+  check, but the check is a rule of thumb, which is tested against beam tables on generated spans, and against
+  a higher cutoff on generated landings. A seat that's accepted there can still get only about half its KB.
 - That each span of the grid has just its own openings' timber, and that joists are refused just if they
   overlap, against plain versions on generated floors.
 - That feet land on the route and carry the walker's whole weight, and that joists are evenly spaced and as
   few as the spacing allows.
-- That an option with a spacing gets the figures of that floor as a design, and leaves the other options'
-  as they were, on generated spacings. Which spacings count as changing nothing, on examples.
+- That an option with a spacing keeps that spacing's joists, gets the figures of a design with its widest bay,
+  and leaves the other options' as they were, on generated spacings. Which spacings count as changing nothing,
+  on examples.
+- That options with the same struts get the same figures, and which bracing changes nothing, on generated rows.
 - That a job exactly at a size limit is accepted, and that one beyond it is refused in order and within
   seconds. The count of modes that does so is compared with a plain version on generated floors.
 - Reading the job, that a sound job is accepted, and the other refusals.
