@@ -144,6 +144,7 @@ acceleration, and the default about 2%.
 A landing, or a short span beside a long one, may have all its own modes above the cutoff, and would then seem
 almost still. If someone sits there, the job is refused until you raise `modes_up_to_hz`. Try doubling it. Each
 seat is judged by its own piece of floor, which runs along the joists to the nearest wall or opening each way.
+For a very short span, no cutoff within the size limits may be enough, so leave that seat out.
 
 ## What's proved
 These hold for every job that gets a result. None says that a job will get one. The proofs cover how figures
@@ -151,6 +152,7 @@ are judged and passed on. Reading the job, working out the modes, motion and sag
 tables and laying out the JSON are only tested.
 - **Options.** They are the floor as designed, at no cost, and that floor with each improvement by itself,
   under its listed name and price. No two share a name. An improvement's spacing moves no other option's joists.
+  That an option gets exactly the joists and struts that its improvement lists is only tested.
 - **Passing.** An option has figures for every seat, walk and pace, and passes exactly when all of
   them meet the seat's limits, KB's included, and its first mode and sag meet any floor limits. A seat's
   own limit counts before the general one, and every seat has at least one.

@@ -126,6 +126,7 @@ pub fn Floor.piece_around(self, point: Point) -> (Position, Position)? {
 }
 
 // Returns the y of each line that a joist is set out on, even if an opening leaves no timber there.
+// The grid uses these. To report or compare joists, use `joists_y_mm`.
 pub fn Floor.joist_lines(self) -> List<Position> {
   claim result.size >= 2 and result[0] == 0 and result[result.size - 1] == @width_mm
   claim every i in 1..result.size { 0 < result[i] - result[i - 1] <= @joists.max_spacing_mm }
