@@ -1,13 +1,8 @@
 # Notes
 
-## Open questions about the spec
-- Does an opening end a trimmer's piece, for a seat between that trimmer and a cut joist? For now it does, since
-  a whole trimmer can hide a stiff landing beside it. A seat on the trimmer, or outside it, takes the whole span.
-- Should bracing whose only new rows lie wholly in a stairwell be refused as changing nothing? For now it's
-  accepted, and gets the figures of the floor without those rows.
-
 ## Rules that must always hold
-1. An option passes only if every seat meets its limits on every walk at every tested pace.
+1. An option passes only if it meets my floor limits, and every seat meets all its limits, KB's included, on
+   every walk at every tested pace.
 2. The improvement that I'm told to buy passes, and no cheaper one on my list does.
 3. Joists come in whole numbers and reach from one side of the floor to the other. Every joist that I'm told
    of has timber in it, and no bay is wider than my maximum, whatever an option's `joist_spacing_mm`. The gap
@@ -15,20 +10,14 @@
 4. Nobody is walked across a stair opening.
 5. I never get a result from a time step that is too coarse for the retained modes, or for a seat
    whose own piece of floor those modes leave out.
-6. The figures are those of the floor that I described: no mode of its grid below the cutoff is
-   missed, and each walker puts their whole weight on it.
-7. No span is given timber for an opening that doesn't reach into it.
-8. A floor beyond a size limit never gets a result.
-9. No option that misses a floor limit, or any seat's KB limit, passes or is recommended.
-10. No place that counts sags more than I'm told, wherever the seats and routes are.
-11. A job with no KB limit and no floor limits keeps the figures, verdicts and advice that it had
-    before those existed, unless a rule here or in README.md says otherwise.
-12. An improvement's spacing changes no other option's joists or figures.
-13. A job that doesn't use `joist_spacing_mm` gets the answer that it had before that existed, with the same
-    exception.
-14. I never get a result for a seat on a wall, or for a walker whose heels touch only walls or whose whole
-    route is shorter than their step.
-15. Two options in a job that are the same floor get the same figures.
+6. I never get a result for a seat on a wall, or for a walker whose heels touch only walls or whose whole
+   route is shorter than their step.
+7. A floor beyond a size limit never gets a result.
+8. The figures are those of the floor that I described. No mode of its grid below the cutoff is missed, each
+   walker puts their whole weight on it, and no span is given timber for an opening that doesn't reach into it.
+9. No place that counts sags more than I'm told, wherever the seats and routes are.
+10. An option's joists and figures depend on its own floor alone. So an improvement's spacing changes no other
+    option's, and two options in a job that are the same floor get the same figures.
 
 ## Other rules
 - The spec's "steps too coarse" are time steps. A walker's stride is limited only to 1.5 m, whatever
@@ -67,7 +56,7 @@
   from wall to wall overlaps nothing in that span.
 - A `joist_spacing_mm` may be over the design's maximum, so long as no bay is.
 - A row of bracing stops at an opening, and goes on beyond it. A row along an opening's end is whole.
-  An improvement's row that lies wholly in an opening changes no figure, but isn't refused.
+  An improvement's row that lies wholly in an opening changes no figure. It's accepted, even as the only change.
 - Bracing with no rows is no bracing, which is how an improvement takes the floor's bracing out. The rows'
   order doesn't matter. An improvement that differs only in those ways changes nothing.
 - Deflection counts whether it's up or down.
@@ -77,6 +66,8 @@
 - A seat is refused if the retained modes give less than 80% of the sag of the joists under it,
   when just those carry their own weight, as far as the nearest wall or opening each way. That includes some
   seats on short cut joists beside an opening, and any on a span that's too short for the grid to have a node.
+- For a seat between a trimmer and a cut joist, that piece of floor ends at the opening for both. A seat on the
+  trimmer, or outside it, takes the whole span.
 - If any option can't be simulated, as with too coarse a time step, the whole job is refused. The
   step that the refusal asks for suits every option.
 - The report warns if one of the first eight harmonics meets any retained mode at a pace between the
