@@ -1,15 +1,14 @@
 // The job file: a floor, who walks on it, where people sit, and what could be improved.
 
 import json { Json }
-import unicode { name_key }
 import ./comfort { Limits, Thousandths }
 import ./floor { Bracing, Damping, Floor, Joists, Layer, Length, Opening }
 import ./floor_limits { FloorLimits }
 import ./gait { Pace, Spot, Walker }
 import ./layout { Position }
+import ./names { Name, check_names }
 import ./plan { Point }
-
-pub type Name = Text where not it.is_blank(), "can't be blank"
+import ./refusal { refuse }
 
 pub type Hundredths = Decimal(2)
 pub type Euros = Hundredths where it >= 0, "can't be negative"
@@ -118,10 +117,6 @@ pub fn Job.limits_at(self, seat: Seat) -> Limits { seat.limits.over(@limits) }
 
 // What the report calls the floor with no improvement.
 pub const unimproved_name = "as designed"
-
-pub data Refusal { reason: Text }
-
-fn refuse(take reason: Text) -> Refusal { Refusal { reason } }
 
 pub spec fn avoids(route: [Point], openings: [Opening]) -> Bool {
   every i in 1..route.size {
@@ -251,26 +246,6 @@ fn Job.check_improvement(self, improvement: Improvement) {
   (widest, most) = (improved.widest_spacing_mm(), @floor.joists.max_spacing_mm)
   if widest > most {
     fail refuse("{who}: joists would be {widest} mm apart, and max_spacing_mm is {most}")
-  }
-}
-
-pub spec fn are_distinct(names: [Text]) -> Bool {
-  every j in 0..names.size {
-    every i in 0..j { name_key(names[i]) != name_key(names[j]) }
-  }
-}
-
-// The report tells things apart by name.
-fn check_names(kind: Str, names: [Text]) {
-  claim succeeds == are_distinct(names)
-
-  var seen = Set<Text>()
-  for at, name in names {
-    invariant every other: Text {
-      seen.has(other) == any earlier in names[..at] { name_key(earlier) == other }
-    }
-
-    if not seen.add(name_key(name)) { fail refuse("two {kind} are named \"{name}\"") }
   }
 }
 

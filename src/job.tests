@@ -1,4 +1,5 @@
 import ./floor { Sides }
+import ./refusal { Refusal }
 import ./samples { room, screed, small_job, stairs, struts, walker_along }
 
 // Returns why a job with stairs is refused after this change, or "accepted".

@@ -8,7 +8,8 @@ import io
 import json
 import scan
 import system
-import ./job { Job, Refusal }
+import ./job { Job }
+import ./refusal { Refusal }
 import ./report
 import ./study
 import ./summary { Summary }

@@ -8,8 +8,9 @@ import ./eigen { Mode, Structure }
 import ./floor { Floor }
 import ./gait { Spot }
 import ./grid { Grid, is_coarsest }
-import ./job { Cutoff, Refusal, TimeStep }
+import ./job { Cutoff, TimeStep }
 import ./plan { Point }
+import ./refusal { Refusal }
 
 pub type Modes {
   grid: Grid,
