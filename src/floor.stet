@@ -226,53 +226,6 @@ pub fn Floor.widest_spacing_mm(self) -> Int {
   bays.max() else panic("a floor with a seat on it has a bay")
 }
 
-pub fn Floor.spaced_at(self, max_spacing_mm: Length) -> Floor {
-  Floor { ..self, joists: Joists { ..@joists, max_spacing_mm } }
-}
-
-// Returns the maximum that stands for every spacing which sets the joists out as this one does. The
-// grid's step goes by the maximum, so the same joists would otherwise get different figures.
-pub fn Floor.spacing_as_built(self, spacing_mm: Length) -> Length {
-  claim @spaced_at(result).has_no_bay_over(spacing_mm)
-
-  spaced = @spaced_at(spacing_mm)
-  if spaced.joists_y_mm() == @joists_y_mm() { return @joists.max_spacing_mm }
-  spaced.widest_spacing_mm()
-}
-
-// Returns the one way to write this bracing. With no rows it's none, and their order doesn't
-// matter.
-fn normalized(bracing: Bracing?) -> Bracing? {
-  given = try bracing
-  if given.rows_x_mm.is_empty() { return none }
-  Bracing { ..given, rows_x_mm: given.rows_x_mm.sorted() }
-}
-
-// Leaves out each row that has no struts, because an opening takes the floor's whole width there.
-fn Floor.fitted(self, bracing: Bracing?) -> Bracing? {
-  given = try bracing
-  rows_x_mm = given.rows_x_mm.filter(
-    x => not @openings.any(
-      opening => opening.width_mm == @width_mm and opening.x_mm < x < opening.area().x_to
-    )
-  )
-
-  normalized(Bracing { ..given, rows_x_mm })
-}
-
-// Returns the bracing that stands for any with these struts. The grid has a line at every row, so
-// the same struts would otherwise get different figures.
-pub fn Floor.bracing_as_built(self, bracing: Bracing) -> Bracing? {
-  fitted = @fitted(bracing)
-  if fitted == @fitted(@bracing) { @bracing } else { fitted }
-}
-
-// Says whether two floors are the same, but for how their bracing is written.
-pub fn Floor.is_built_like(self, other: Floor) -> Bool {
-  Floor { ..self, bracing: other.bracing } == other
-    and normalized(@bracing) == normalized(other.bracing)
-}
-
 // Says that the joist at `y` is one of the opening's trimmers, and that some of the opening's
 // length is between the span's walls.
 spec fn Opening.has_trimmer_at(self, span: Span, y: Position) -> Bool {
@@ -344,6 +297,11 @@ pub fn Floor.check(self) {
     }
   }
 
+  @check_joists()
+  if @bracing is some(bracing) { @check_rows(bracing) }
+}
+
+pub fn Floor.check_joists(self) {
   all_lines = @joist_lines()
   for span in @spans() {
     lines = all_lines.filter(y => not @is_cut_away(span, y))
@@ -353,11 +311,11 @@ pub fn Floor.check(self) {
       if 2 * (second - first) < timber { fail Fault.joists_overlap(first, second) }
     }
   }
+}
 
-  if @bracing is some(bracing) {
-    for i, x in bracing.rows_x_mm {
-      if x > @length_mm() { fail Fault.bracing_outside(x) }
-      if bracing.rows_x_mm[..i].has(x) { fail Fault.bracing_repeats(x) }
-    }
+pub fn Floor.check_rows(self, bracing: Bracing) {
+  for i, x in bracing.rows_x_mm {
+    if x > @length_mm() { fail Fault.bracing_outside(x) }
+    if bracing.rows_x_mm[..i].has(x) { fail Fault.bracing_repeats(x) }
   }
 }

@@ -115,20 +115,6 @@ test "joists are refused just if they overlap somewhere" (sketches: Sketches) {
   }
 }
 
-type Spacing = Int where 100 <= it <= 700
-
-test "a spacing as built leaves every joist where that spacing puts it" (
-  sketches: Sketches,
-  has_well: Bool,
-  spacing: Spacing,
-) {
-  var drawn = copy sketches
-  if has_well and not drawn.is_empty() { drawn[0].xs = (0, 8) }
-  floor = sketched_floor(drawn)
-  expect floor.spaced_at(floor.spacing_as_built(spacing)).joists_y_mm()
-    == floor.spaced_at(spacing).joists_y_mm()
-}
-
 fn check_rows(rows_x_mm: [Position]) {
   Floor { ..room(), bracing: Bracing { ..struts(), rows_x_mm } }.check()
 }

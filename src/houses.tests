@@ -3,7 +3,8 @@ import ./comfort { Limits }
 import ./floor { Bracing, Floor, Joists, Layer, Opening }
 import ./floor_limits { FloorLimits }
 import ./gait { Walker }
-import ./job { Euros, Improvement, Job, Seat, Walk }
+import ./improvement { Euros, Improvement }
+import ./job { Job, Seat, Walk }
 import ./refusal { Refusal }
 import ./report
 import ./samples { example_floor, room, struts, walker_along }

@@ -2,16 +2,15 @@
 
 import json { Json }
 import ./comfort { Limits, Thousandths }
-import ./floor { Bracing, Damping, Floor, Joists, Layer, Length, Opening }
+import ./floor { Floor, Opening }
 import ./floor_limits { FloorLimits }
 import ./gait { Pace, Spot, Walker }
+import ./improvement { Improvement }
 import ./layout { Position }
 import ./names { Name, check_names }
 import ./plan { Point }
 import ./refusal { refuse }
 
-pub type Hundredths = Decimal(2)
-pub type Euros = Hundredths where it >= 0, "can't be negative"
 pub type TimeStep = Thousandths where 0 < it <= 1_000_000, "must be 0.001 to 1,000,000"
 pub type Cutoff = F64 where 1 <= it <= 10_000, "must be 1 to 10,000"
 
@@ -22,79 +21,6 @@ pub fn Seat.point(self) -> Point { Point { x_mm: @x_mm, y_mm: @y_mm } }
 // The walkers of one walk are on the floor together. Each walk starts from a floor at rest.
 pub data Walk is Json { name: Name, walkers: List<Walker> }
   where not walkers.is_empty(), "needs at least one walker"
-
-// Each part that is given replaces that part of the floor.
-pub data Improvement is Json {
-  name: Name,
-  cost_eur: Euros,
-  joist_depth_mm: Length? = none,
-  joist_spacing_mm: Length? = none,
-  bracing: Bracing? = none,
-  topping: Layer? = none,
-  damping_percent: Damping? = none,
-}
-
-pub spec fn Improvement.turns(self, before: Floor, after: Floor) -> Bool {
-  identical(after, Floor {
-    ..before,
-    joists: Joists {
-      ..before.joists,
-      depth_mm: @joist_depth_mm else before.joists.depth_mm,
-      max_spacing_mm: if @joist_spacing_mm is some(spacing) {
-        before.spacing_as_built(spacing)
-      } else {
-        before.joists.max_spacing_mm
-      },
-    },
-    bracing: if @bracing is some(bracing) {
-      before.bracing_as_built(bracing)
-    } else {
-      before.bracing
-    },
-    topping: @topping else before.topping,
-    damping_percent: @damping_percent else before.damping_percent,
-  })
-}
-
-pub fn Improvement.applied_to(self, floor: Floor) -> Floor {
-  claim @turns(floor, result)
-  claim if @joist_spacing_mm is some(spacing) { result.has_no_bay_over(spacing) }
-
-  var improved = copy floor
-  if @joist_depth_mm is some(depth) { improved.joists.depth_mm = depth }
-  if @joist_spacing_mm is some(spacing) {
-    improved.joists.max_spacing_mm = floor.spacing_as_built(spacing)
-  }
-
-  if @bracing is some(bracing) { improved.bracing = floor.bracing_as_built(bracing) }
-  if @topping is some(topping) { improved.topping = topping }
-  if @damping_percent is some(damping) { improved.damping_percent = damping }
-  improved
-}
-
-spec fn Improvement.set_out_on(self, design: Floor) -> Floor {
-  design.spaced_at(@joist_spacing_mm else design.joists.max_spacing_mm)
-}
-
-// Two improvements that differ only in name, price and spacing, and put the joists in the same
-// places, give the very same floor to simulate.
-pub proof fn same_joists_give_same_floor(design: Floor, first: Improvement, second: Improvement) {
-  require identical(second, Improvement {
-    ..first,
-    name: second.name,
-    cost_eur: second.cost_eur,
-    joist_spacing_mm: second.joist_spacing_mm,
-  })
-
-  require first.set_out_on(design).joists_y_mm() == second.set_out_on(design).joists_y_mm()
-  claim if first.applied_to(design) returns a and second.applied_to(design) returns b {
-    identical(a, b)
-  }
-
-  (one, other) = (first.set_out_on(design), second.set_out_on(design))
-
-  prove if one.widest_spacing_mm() returns a and other.widest_spacing_mm() returns b { a == b }
-}
 
 // With no seats, walks or paces, any floor would pass.
 pub type Seats = List<Seat> where not it.is_empty(), "needs at least one seat"
@@ -227,28 +153,6 @@ fn Job.check_seat(self, seat: Seat) {
   }
 }
 
-spec fn Job.allows_joists_of(self, improvement: Improvement) -> Bool {
-  improvement.applied_to(@floor).has_no_bay_over(@floor.joists.max_spacing_mm)
-}
-
-fn Job.check_improvement(self, improvement: Improvement) {
-  claim if succeeds { @allows_joists_of(improvement) }
-
-  who = "improvement \"{improvement.name}\""
-  improved = improvement.applied_to(@floor)
-
-  // Every row that's listed is checked, and counts as a change, even if it gets no struts.
-  listed = Floor { ..improved, bracing: improvement.bracing else @floor.bracing }
-  if listed.is_built_like(@floor) { fail refuse("{who} changes nothing") }
-  listed.check() catch fault { fail refuse("{who}: {fault}") }
-
-  // The design's maximum holds for every option, whatever spacing it's laid out at.
-  (widest, most) = (improved.widest_spacing_mm(), @floor.joists.max_spacing_mm)
-  if widest > most {
-    fail refuse("{who}: joists would be {widest} mm apart, and max_spacing_mm is {most}")
-  }
-}
-
 pub spec fn Job.has_distinct_options(self) -> Bool {
   every j, later in @improvements {
     later.name != unimproved_name and every i in 0..j { @improvements[i].name != later.name }
@@ -269,7 +173,7 @@ pub fn Job.check(self) {
   }
 
   claim if succeeds {
-    every improvement in @improvements { @allows_joists_of(improvement) }
+    every improvement in @improvements { improvement.keeps_to_spacing_of(@floor) }
   }
 
   check_names("seats", @seats.map(seat => seat.name))
@@ -277,6 +181,6 @@ pub fn Job.check(self) {
   check_names("options", @improvements.map(improvement => improvement.name) + [unimproved_name])
   @floor.check() catch fault { fail refuse("{fault}") }
   for seat in @seats { @check_seat(seat) }
-  for improvement in @improvements { @check_improvement(improvement) }
+  for improvement in @improvements { improvement.check(@floor) }
   @check_walks()
 }

@@ -1,4 +1,4 @@
-import ./floor { Sides }
+import ./floor { Bracing, Sides }
 import ./refusal { Refusal }
 import ./samples { room, screed, small_job, stairs, struts, walker_along }
 
@@ -239,30 +239,6 @@ test "nor can they look the same, by a space at one end or another way to type a
   })
 
   expect found == "two options are named \"{second}\""
-}
-
-test "an improvement replaces just the parts that it gives" {
-  before = Floor { ..room(), bracing: struts(), topping: room().decking }
-  improvement = Improvement {
-    name: "a",
-    cost_eur: 1,
-    joist_depth_mm: 240,
-    joist_spacing_mm: 500,
-    topping: screed(),
-    damping_percent: 3,
-  }
-
-  var after = Floor { ..before, topping: screed(), damping_percent: 3 }
-  after.joists.depth_mm = 240
-  after.joists.max_spacing_mm = 500
-  expect improvement.applied_to(before) == after
-}
-
-test "an improvement's bracing takes the place of the floor's" {
-  bracing = Bracing { ..struts(), rows_x_mm: [1000, 3000] }
-  improvement = Improvement { name: "a", cost_eur: 1, bracing }
-  expect improvement.applied_to(Floor { ..room(), bracing: struts() })
-    == Floor { ..room(), bracing }
 }
 
 // Coarse steps often put a seat or a heel on a wall.

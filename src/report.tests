@@ -1,5 +1,6 @@
 import ./comfort { Limits, Motion }
-import ./job { Euros, Job, Seat, Walk }
+import ./improvement { Euros }
+import ./job { Job, Seat, Walk }
 import ./samples { small_job }
 import ./study { Option, Outcome, Study }
 

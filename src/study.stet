@@ -6,7 +6,8 @@ import ./comfort { Amount, Figure, Motion, full_usage, suits }
 import ./floor { Floor }
 import ./floor_limits { FloorChecks, FloorLimits }
 import ./gait { Pace, Spot }
-import ./job { Euros, Job, Walk, unimproved_name }
+import ./improvement { Euros }
+import ./job { Job, Walk, unimproved_name }
 import ./modes { Modes, check_mode_count, check_time_step, resolves }
 import ./refusal { Refusal }
 import ./response

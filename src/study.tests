@@ -2,7 +2,8 @@ import math { pi, tau }
 import ./comfort { Limits }
 import ./floor { Bracing, Joists, Layer, Opening, Sides }
 import ./gait { Walker }
-import ./job { Improvement, Seat, TimeStep }
+import ./improvement { Improvement }
+import ./job { Seat, TimeStep }
 import ./layout { Position }
 import ./samples { room, screed, small_job, stairs, struts, walker_along }
 

@@ -5,7 +5,8 @@ import ./comfort { Amount, Limits, Motion, Usage, percent }
 import ./floor { Floor }
 import ./floor_limits { Criterion, FloorChecks, largest_share }
 import ./gait { Pace }
-import ./job { Euros, Job, Seat }
+import ./improvement { Euros }
+import ./job { Job, Seat }
 import ./study { Motions, Outcome, Study, covers }
 
 // One seat, on one walk, at one pace.

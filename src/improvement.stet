@@ -1,0 +1,162 @@
+// What an improvement does to a floor, and when one is refused.
+//
+// The grid's lines go by the maximum spacing and by the rows of bracing, so one floor that's
+// written in two ways would get two sets of figures. To prevent that, an option gets the one
+// spacing and the one bracing that stand for all those with the same joists and struts.
+//
+// Bracing can be the same in two senses. `as_listed` decides whether an improvement changes
+// anything, and `as_built` decides which figures it gets. They differ only in the rows that lie
+// wholly in an opening.
+
+import json { Json }
+import ./floor { Bracing, Damping, Floor, Joists, Layer, Length }
+import ./names { Name }
+import ./refusal { refuse }
+
+pub type Hundredths = Decimal(2)
+pub type Euros = Hundredths where it >= 0, "can't be negative"
+
+// Each part that is given replaces that part of the floor.
+pub data Improvement is Json {
+  name: Name,
+  cost_eur: Euros,
+  joist_depth_mm: Length? = none,
+  joist_spacing_mm: Length? = none,
+  bracing: Bracing? = none,
+  topping: Layer? = none,
+  damping_percent: Damping? = none,
+}
+
+fn spaced_at(floor: Floor, max_spacing_mm: Length) -> Floor {
+  Floor { ..floor, joists: Joists { ..floor.joists, max_spacing_mm } }
+}
+
+// Returns the maximum that stands for every spacing which sets the joists out as this one does.
+fn spacing_to_model(design: Floor, spacing_mm: Length) -> Length {
+  claim spaced_at(design, result).has_no_bay_over(spacing_mm)
+
+  spaced = spaced_at(design, spacing_mm)
+  if spaced.joists_y_mm() == design.joists_y_mm() { return design.joists.max_spacing_mm }
+  spaced.widest_spacing_mm()
+}
+
+// Returns bracing with all its listed rows, in order. With no rows, it's none.
+fn as_listed(bracing: Bracing?) -> Bracing? {
+  given = try bracing
+  if given.rows_x_mm.is_empty() { return none }
+  Bracing { ..given, rows_x_mm: given.rows_x_mm.sorted() }
+}
+
+// Returns bracing with just the rows that get struts, in order. A row gets none where an opening
+// takes the floor's whole width.
+fn as_built(bracing: Bracing?, floor: Floor) -> Bracing? {
+  given = try bracing
+  rows_x_mm = given.rows_x_mm.filter(
+    x => not floor.openings.any(
+      opening => opening.width_mm == floor.width_mm and opening.x_mm < x < opening.area().x_to
+    )
+  )
+
+  as_listed(Bracing { ..given, rows_x_mm })
+}
+
+// Returns the bracing that stands for any with these struts. If they're the design's own, that's
+// the design's bracing as it was written, so that the two get the same figures.
+fn bracing_to_model(design: Floor, bracing: Bracing) -> Bracing? {
+  built = as_built(bracing, design)
+  if built == as_built(design.bracing, design) { design.bracing } else { built }
+}
+
+pub spec fn Improvement.turns(self, before: Floor, after: Floor) -> Bool {
+  identical(after, Floor {
+    ..before,
+    joists: Joists {
+      ..before.joists,
+      depth_mm: @joist_depth_mm else before.joists.depth_mm,
+      max_spacing_mm: if @joist_spacing_mm is some(spacing) {
+        spacing_to_model(before, spacing)
+      } else {
+        before.joists.max_spacing_mm
+      },
+    },
+    bracing: if @bracing is some(bracing) {
+      bracing_to_model(before, bracing)
+    } else {
+      before.bracing
+    },
+    topping: @topping else before.topping,
+    damping_percent: @damping_percent else before.damping_percent,
+  })
+}
+
+// Returns the floor to simulate for this improvement.
+pub fn Improvement.applied_to(self, design: Floor) -> Floor {
+  claim @turns(design, result)
+  claim if @joist_spacing_mm is some(spacing) { result.has_no_bay_over(spacing) }
+
+  var improved = copy design
+  if @joist_depth_mm is some(depth) { improved.joists.depth_mm = depth }
+  if @joist_spacing_mm is some(spacing) {
+    improved.joists.max_spacing_mm = spacing_to_model(design, spacing)
+  }
+
+  if @bracing is some(bracing) { improved.bracing = bracing_to_model(design, bracing) }
+  if @topping is some(topping) { improved.topping = topping }
+  if @damping_percent is some(damping) { improved.damping_percent = damping }
+  improved
+}
+
+spec fn Improvement.set_out_on(self, design: Floor) -> Floor {
+  spaced_at(design, @joist_spacing_mm else design.joists.max_spacing_mm)
+}
+
+// Two improvements that differ only in name, price and spacing, and put the joists in the same
+// places, give the very same floor to simulate.
+pub proof fn same_joists_give_same_floor(design: Floor, first: Improvement, second: Improvement) {
+  require identical(second, Improvement {
+    ..first,
+    name: second.name,
+    cost_eur: second.cost_eur,
+    joist_spacing_mm: second.joist_spacing_mm,
+  })
+
+  require first.set_out_on(design).joists_y_mm() == second.set_out_on(design).joists_y_mm()
+  claim if first.applied_to(design) returns a and second.applied_to(design) returns b {
+    identical(a, b)
+  }
+
+  (one, other) = (first.set_out_on(design), second.set_out_on(design))
+
+  prove if one.widest_spacing_mm() returns a and other.widest_spacing_mm() returns b { a == b }
+}
+
+fn Improvement.lists_other_bracing_than(self, design: Floor) -> Bool {
+  @bracing is some(bracing) and as_listed(bracing) != as_listed(design.bracing)
+}
+
+pub spec fn Improvement.keeps_to_spacing_of(self, design: Floor) -> Bool {
+  @applied_to(design).has_no_bay_over(design.joists.max_spacing_mm)
+}
+
+// Refuses an improvement that changes nothing or doesn't fit. Every row that it lists is checked,
+// and counts as a change, even if it gets no struts. The design has to have passed its own check.
+pub fn Improvement.check(self, design: Floor) {
+  claim if succeeds { @keeps_to_spacing_of(design) }
+
+  who = "improvement \"{@name}\""
+  improved = @applied_to(design)
+  if improved == design and not @lists_other_bracing_than(design) {
+    fail refuse("{who} changes nothing")
+  }
+
+  improved.check_joists() catch fault { fail refuse("{who}: {fault}") }
+  if @bracing is some(bracing) {
+    design.check_rows(bracing) catch fault { fail refuse("{who}: {fault}") }
+  }
+
+  // The design's maximum holds for every option, whatever spacing it's laid out at.
+  (widest, most) = (improved.widest_spacing_mm(), design.joists.max_spacing_mm)
+  if widest > most {
+    fail refuse("{who}: joists would be {widest} mm apart, and max_spacing_mm is {most}")
+  }
+}
