@@ -126,8 +126,8 @@ pub fn Floor.piece_around(self, point: Point) -> (Position, Position)? {
 }
 
 // Returns the y of each line that a joist is set out on, even if an opening leaves no timber there.
-// The grid uses these. To report or compare joists, use `joists_y_mm`.
-pub fn Floor.joist_lines(self) -> List<Position> {
+// The grid uses these. To report or compare joists, use `joists_with_timber`.
+pub fn Floor.setting_out_lines(self) -> List<Position> {
   claim result.size >= 2 and result[0] == 0 and result[result.size - 1] == @width_mm
   claim every i in 1..result.size { 0 < result[i] - result[i - 1] <= @joists.max_spacing_mm }
   claim every opening in @openings {
@@ -165,15 +165,15 @@ fn Floor.has_bay_after(self, y: Position) -> Bool {
 }
 
 // Returns the y of each joist that has any timber in it.
-pub fn Floor.joists_y_mm(self) -> List<Position> {
+pub fn Floor.joists_with_timber(self) -> List<Position> {
   claim every y: Position {
-    result.has(y) == (@joist_lines().has(y) and @has_timber_at(y))
+    result.has(y) == (@setting_out_lines().has(y) and @has_timber_at(y))
   }
 
   claim result.size >= 2 and result[0] == 0 and result[result.size - 1] == @width_mm
   claim layout.is_rising(result) and @are_bays_within(result, @joists.max_spacing_mm)
 
-  lines = @joist_lines()
+  lines = @setting_out_lines()
   prove lines.is_sorted()
   prove every opening in @openings { opening.y_mm + opening.width_mm <= @width_mm }
   prove @has_timber_at(@width_mm)
@@ -209,13 +209,14 @@ spec fn Floor.are_bays_within(self, ys: [Position], most_mm: Int) -> Bool {
 }
 
 pub spec fn Floor.has_no_bay_over(self, most_mm: Int) -> Bool {
-  @are_bays_within(@joists_y_mm(), most_mm)
+  @are_bays_within(@joists_with_timber(), most_mm)
 }
 
-pub fn Floor.widest_spacing_mm(self) -> Int {
+// A bay is the gap from one joist to the next, if it has any floor on it.
+pub fn Floor.widest_bay_mm(self) -> Int {
   claim @has_no_bay_over(result) and not @has_no_bay_over(result - 1)
 
-  ys = @joists_y_mm()
+  ys = @joists_with_timber()
   var bays = List<Int>()
   for i, gap in layout.gaps(ys) {
     invariant every k in 1..i + 1 { bays.has(ys[k] - ys[k - 1]) or @is_open_after(ys[k - 1]) }
@@ -302,7 +303,7 @@ pub fn Floor.check(self) {
 }
 
 pub fn Floor.check_joists(self) {
-  all_lines = @joist_lines()
+  all_lines = @setting_out_lines()
   for span in @spans() {
     lines = all_lines.filter(y => not @is_cut_away(span, y))
     for i in 1..lines.size {

@@ -1,13 +1,14 @@
 import ./samples { Sketches, plies_as_built, room, sketched_floor, sketched_spans, stairs, struts }
 
-expect room().joist_lines() == [0, 600, 1200, 1800, 2400, 3000]
+expect room().setting_out_lines() == [0, 600, 1200, 1800, 2400, 3000]
 expect Floor { ..room(), spans_mm: [4000, 2500] }.walls() == [0, 4000, 6500]
 expect Floor { ..room(), spans_mm: [4000, 2500, 3000, 900] }.walls() == [0, 4000, 6500, 9500, 10400]
 
 test "an opening gets a trimmer on each side" {
   floor = Floor { ..room(), openings: [Opening { ..stairs(), plies: 2 }] }
-  expect floor.joist_lines() == [0, 400, 900, 1400, 1933, 2466, 3000]
-  expect floor.joist_lines().map(y => floor.plies_at(floor.spans()[0], y)) == [1, 2, 1, 2, 1, 1, 1]
+  expect floor.setting_out_lines() == [0, 400, 900, 1400, 1933, 2466, 3000]
+  expect floor.setting_out_lines().map(y => floor.plies_at(floor.spans()[0], y))
+    == [1, 2, 1, 2, 1, 1, 1]
 }
 
 test "a trimmer that two openings share has the most plies that either asks for" {
@@ -89,7 +90,7 @@ fn has_overlap(floor: Floor) -> Bool {
   for (from, to) in sketched_spans {
     for x in from + 250..to by 500 {
       var timber_ends = Int.min_value()
-      for y in floor.joist_lines() {
+      for y in floor.setting_out_lines() {
         is_cut = floor.openings.any(opening => {
           area = opening.area()
           area.x_from < x < area.x_to and area.y_from < y < area.y_to

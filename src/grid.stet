@@ -53,7 +53,7 @@ fn next_unknown(edit count: Size) -> Size {
 }
 
 pub fn Grid.new(floor: Floor, cutoff_hz: F64) -> Grid {
-  claim result.ys == floor.joist_lines()
+  claim result.ys == floor.setting_out_lines()
   claim every wall in floor.walls() { result.xs.has(wall) }
 
   walls = floor.walls()
@@ -61,7 +61,7 @@ pub fn Grid.new(floor: Floor, cutoff_hz: F64) -> Grid {
   for opening in floor.openings { fixed.extend([opening.area().x_from, opening.area().x_to]) }
   if floor.bracing is some(bracing) { fixed.extend(bracing.rows_x_mm) }
   xs = layout.spread(floor.length_mm(), fixed, step_mm(floor, cutoff_hz))
-  ys = floor.joist_lines()
+  ys = floor.setting_out_lines()
 
   var nodes = List.filled(xs.size, List.filled(ys.size, Node {})), unknowns: Size = 0
   for n in 0..xs.size * ys.size {

@@ -36,8 +36,11 @@ fn spacing_to_model(design: Floor, spacing_mm: Length) -> Length {
   claim spaced_at(design, result).has_no_bay_over(spacing_mm)
 
   spaced = spaced_at(design, spacing_mm)
-  if spaced.joists_y_mm() == design.joists_y_mm() { return design.joists.max_spacing_mm }
-  spaced.widest_spacing_mm()
+  if spaced.joists_with_timber() == design.joists_with_timber() {
+    return design.joists.max_spacing_mm
+  }
+
+  spaced.widest_bay_mm()
 }
 
 // Returns bracing with all its listed rows, in order. With no rows, it's none.
@@ -120,14 +123,15 @@ pub proof fn same_joists_give_same_floor(design: Floor, first: Improvement, seco
     joist_spacing_mm: second.joist_spacing_mm,
   })
 
-  require first.set_out_on(design).joists_y_mm() == second.set_out_on(design).joists_y_mm()
+  require first.set_out_on(design).joists_with_timber()
+    == second.set_out_on(design).joists_with_timber()
   claim if first.applied_to(design) returns a and second.applied_to(design) returns b {
     identical(a, b)
   }
 
   (one, other) = (first.set_out_on(design), second.set_out_on(design))
 
-  prove if one.widest_spacing_mm() returns a and other.widest_spacing_mm() returns b { a == b }
+  prove if one.widest_bay_mm() returns a and other.widest_bay_mm() returns b { a == b }
 }
 
 fn Improvement.lists_other_bracing_than(self, design: Floor) -> Bool {
@@ -155,7 +159,7 @@ pub fn Improvement.check(self, design: Floor) {
   }
 
   // The design's maximum holds for every option, whatever spacing it's laid out at.
-  (widest, most) = (improved.widest_spacing_mm(), design.joists.max_spacing_mm)
+  (widest, most) = (improved.widest_bay_mm(), design.joists.max_spacing_mm)
   if widest > most {
     fail refuse("{who}: joists would be {widest} mm apart, and max_spacing_mm is {most}")
   }

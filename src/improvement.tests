@@ -34,6 +34,6 @@ test "the spacing that's modelled leaves every joist where the listed one puts i
   var drawn = copy sketches
   if has_well and not drawn.is_empty() { drawn[0].xs = (0, 8) }
   floor = sketched_floor(drawn)
-  expect spaced_at(floor, spacing_to_model(floor, spacing)).joists_y_mm()
-    == spaced_at(floor, spacing).joists_y_mm()
+  expect spaced_at(floor, spacing_to_model(floor, spacing)).joists_with_timber()
+    == spaced_at(floor, spacing).joists_with_timber()
 }

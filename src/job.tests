@@ -151,8 +151,8 @@ fn spaced_at(joist_spacing_mm: Int) -> Improvement {
 
 test "a spacing moves the joists between the sides and the trimmers, and not those" {
   floor = Floor { ..room(), openings: [stairs()] }
-  expect floor.joist_lines() == [0, 400, 900, 1400, 1933, 2466, 3000]
-  expect spaced_at(400).applied_to(floor).joist_lines()
+  expect floor.setting_out_lines() == [0, 400, 900, 1400, 1933, 2466, 3000]
+  expect spaced_at(400).applied_to(floor).setting_out_lines()
     == [0, 400, 733, 1066, 1400, 1800, 2200, 2600, 3000]
 }
 

@@ -12,7 +12,7 @@ const load_n = 1000.0
 // an opening.
 spec fn counts(floor: Floor, place: Point) -> Bool {
   opaque
-  floor.joist_lines().has(place.y_mm)
+  floor.setting_out_lines().has(place.y_mm)
     and ((any span in floor.spans() { is_tenth_point(span, place.x_mm) })
       or any opening in floor.openings { is_on_header(opening, place) })
     and not is_in_opening(floor, place)
@@ -69,7 +69,7 @@ fn places_on(floor: Floor) -> List<Point> {
     xs.has(x) == any span in spans { is_tenth_point(span, x) }
   }
 
-  joists = floor.joist_lines()
+  joists = floor.setting_out_lines()
   on_headers = floor.openings.flat_map(opening => header_points(opening, joists))
   prove every place: Point {
     on_headers.has(place)

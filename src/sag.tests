@@ -50,7 +50,7 @@ fn plain_places(floor: Floor) -> List<Point> {
     wall += span
   }
 
-  lines = floor.joist_lines()
+  lines = floor.setting_out_lines()
   for x_mm in 0..=wall {
     ending = floor.openings.filter(opening => x_mm == opening.x_mm or x_mm == opening.area().x_to)
     if ending.is_empty() and not tenths.has(x_mm) { continue }

@@ -172,7 +172,7 @@ pub spec fn describes(job: Job, outcome: Outcome, summary: OptionSummary) -> Boo
 // maximum spacing.
 spec fn has_joists_of(floor: Floor, summary: OptionSummary) -> Bool {
   ys = summary.joists_y_mm
-  lines = floor.joists_y_mm()
+  lines = floor.joists_with_timber()
   ys.size == lines.size
     and (every i, y in lines { ys[i] == y })
     and (every y in ys { floor.has_timber_at(y) })
@@ -191,7 +191,7 @@ fn summarize_option(job: Job, outcome: Outcome) -> OptionSummary {
   claim describes(job, outcome, result)
 
   readings = readings_of(job, outcome)
-  joists = outcome.option.floor.joists_y_mm()
+  joists = outcome.option.floor.joists_with_timber()
   seats = job.seats.map(seat => summarize_seat(job, seat, readings))
   share = largest_share(walking_usage(seats), outcome.floor_checks)
   OptionSummary {
@@ -201,7 +201,7 @@ fn summarize_option(job: Job, outcome: Outcome) -> OptionSummary {
     percent_of_limit: percent(share.usage),
     governed_by: share.governed_by,
     joists_y_mm: joists.map(y => Int(y)),
-    widest_spacing_mm: outcome.option.floor.widest_spacing_mm(),
+    widest_spacing_mm: outcome.option.floor.widest_bay_mm(),
     modes_hz: outcome.modes_hz,
     floor_checks: outcome.floor_checks,
     worst: worst_of(readings),

@@ -66,7 +66,7 @@ test "the joists that are reported are those with timber, and the widest bay has
 
   var joists = List<Int>(), widest = 0
   for x_mm in 250..4500 by 500 {
-    ends = floor.joist_lines().filter(y_mm => is_floor(floor, Point { x_mm, y_mm }))
+    ends = floor.setting_out_lines().filter(y_mm => is_floor(floor, Point { x_mm, y_mm }))
     for i, y in ends {
       joists.push_unique(y)
       if i > 0 and is_floor(floor, Point { x_mm, y_mm: y - 1 }) {
