@@ -67,6 +67,10 @@ pub fn Opening.area(self) -> Area {
   Area { x_from: @x_mm, x_to: @x_mm + @length_mm, y_from: @y_mm, y_to: @y_mm + @width_mm }
 }
 
+// Says whether an opening leaves nothing of this part of the floor. What lies along its edge stays,
+// as its trimmers and headers do.
+fn Opening.cuts_away(self, part: Area) -> Bool { @area().encloses(part) }
+
 // Whether the two outermost joists rest on walls along their length.
 pub type Sides = supported | free
 
@@ -87,6 +91,11 @@ pub fn Floor.length_mm(self) -> Position { @spans_mm.sum() }
 
 pub fn Floor.has(self, point: Point) -> Bool {
   point.x_mm <= @length_mm() and point.y_mm <= @width_mm
+}
+
+// Openings don't touch, so a part that no one of them cuts away has some floor left.
+pub fn Floor.is_cut_away(self, part: Area) -> Bool {
+  @openings.any(opening => opening.cuts_away(part))
 }
 
 // Returns the x of each wall that carries the joists.
@@ -117,7 +126,7 @@ pub fn Floor.piece_around(self, point: Point) -> (Position, Position)? {
   var from = walls[next - 1], to = walls[next]
   for opening in @openings {
     area = opening.area()
-    if not (area.y_from < point.y_mm < area.y_to) { continue }
+    if not opening.cuts_away(Area.along_joist(point.y_mm, area.x_from, area.x_to)) { continue }
     if area.x_to <= point.x_mm { from = max(from, area.x_to) }
     if area.x_from >= point.x_mm { to = min(to, area.x_from) }
   }
@@ -142,26 +151,32 @@ pub fn Floor.setting_out_lines(self) -> List<Position> {
   layout.spread(@width_mm, trimmers, @joists.max_spacing_mm)
 }
 
+// Says that an opening runs the floor's whole length.
+spec fn Floor.is_spanned_by(self, opening: Opening) -> Bool {
+  opening.x_mm == 0 and opening.length_mm >= @spans_mm.sum()
+}
+
 // Says that no opening cuts away a joist at `y` over the floor's whole length.
 pub spec fn Floor.has_timber_at(self, y: Int) -> Bool {
   every opening in @openings {
-    if 0 < y - opening.y_mm < opening.width_mm { opening.length_mm != @spans_mm.sum() }
+    if 0 < y - opening.y_mm < opening.width_mm { not @is_spanned_by(opening) }
   }
 }
-
-fn Floor.runs_whole_length(self, opening: Opening) -> Bool { opening.length_mm == @length_mm() }
 
 // Says that `y` is the first trimmer of an opening that runs the floor's whole length, so that the
 // gap after it isn't a bay.
 pub spec fn Floor.is_open_after(self, y: Int) -> Bool {
   opaque
-  any opening in @openings { opening.y_mm == y and opening.length_mm == @spans_mm.sum() }
+  any opening in @openings { opening.y_mm == y and @is_spanned_by(opening) }
 }
 
 fn Floor.has_bay_after(self, y: Position) -> Bool {
   claim result == not @is_open_after(y)
 
-  not @openings.any(opening => opening.y_mm == y and @runs_whole_length(opening))
+  not @openings.any(opening => {
+    from_end_to_end = Area { ..opening.area(), x_from: 0, x_to: @length_mm() }
+    opening.y_mm == y and opening.cuts_away(from_end_to_end)
+  })
 }
 
 // Returns the y of each joist that has any timber in it.
@@ -193,11 +208,7 @@ pub fn Floor.joists_with_timber(self) -> List<Position> {
         and (ys[ys.size - 1] == lines[at - 1] or @is_open_after(ys[ys.size - 1]))
     }
 
-    if not @openings.any(
-      opening => opening.y_mm < y < opening.area().y_to and @runs_whole_length(opening)
-    ) {
-      ys.push(y)
-    }
+    if not @is_cut_away(Area.along_joist(y, 0, @length_mm())) { ys.push(y) }
   }
 
   prove ys.has(@width_mm) and ys.is_sorted()
@@ -252,14 +263,6 @@ pub fn Floor.plies_at(self, span: Span, y: Position) -> Int {
   plies
 }
 
-// Says whether an opening leaves nothing of the joist at `y` in this span.
-fn Floor.is_cut_away(self, span: Span, y: Position) -> Bool {
-  @openings.any(opening => {
-    area = opening.area()
-    area.x_from <= span.x_from and span.x_to <= area.x_to and area.y_from < y < area.y_to
-  })
-}
-
 const max_area_m2 = 1000
 
 // Why a floor is refused. Openings are numbered from 1.
@@ -305,7 +308,7 @@ pub fn Floor.check(self) {
 pub fn Floor.check_joists(self) {
   all_lines = @setting_out_lines()
   for span in @spans() {
-    lines = all_lines.filter(y => not @is_cut_away(span, y))
+    lines = all_lines.filter(y => not @is_cut_away(Area.along_joist(y, span.x_from, span.x_to)))
     for i in 1..lines.size {
       (first, second) = (lines[i - 1], lines[i])
       timber = (@plies_at(span, first) + @plies_at(span, second)) * @joists.width_mm

@@ -9,6 +9,7 @@ import ./eigen { Structure }
 import ./floor { Floor }
 import ./gait { Spot }
 import ./layout { Position }
+import ./plan { Area, Point }
 import ./section { Section, metres }
 
 const beams_per_span = 12
@@ -17,7 +18,8 @@ const beams_per_wave = 8.0
 // The index of each of a node's unknowns, which is none where a wall holds it or there's no floor.
 type Node { sink: Size? = none, slope_x: Size? = none, slope_y: Size? = none }
 
-// nodes[i][j] is at xs[i] on the joist at ys[j].
+// nodes[i][j] is at xs[i] on the joist at ys[j]. There's a line along each edge of every opening,
+// so a beam or a cell is either whole or cut away.
 pub type Grid { xs: List<Position>, ys: List<Position>, nodes: List<List<Node>>, unknowns: Size }
 
 fn longest_step_mm(floor: Floor) -> Position {
@@ -36,15 +38,6 @@ fn step_mm(floor: Floor, cutoff_hz: F64) -> Position {
 // Says whether no lower cutoff would give the floor a coarser grid.
 pub fn is_coarsest(floor: Floor, cutoff_hz: F64) -> Bool {
   step_mm(floor, cutoff_hz) == longest_step_mm(floor)
-}
-
-// Says whether the middle of these two xs and two ys is over an opening, and not just on its edge.
-fn is_open(floor: Floor, xs: [Position], ys: [Position]) -> Bool {
-  floor.openings.any(opening => {
-    area = opening.area()
-    2 * area.x_from < xs[0] + xs[1] < 2 * area.x_to
-      and 2 * area.y_from < ys[0] + ys[1] < 2 * area.y_to
-  })
 }
 
 fn next_unknown(edit count: Size) -> Size {
@@ -72,7 +65,7 @@ pub fn Grid.new(floor: Floor, cutoff_hz: F64) -> Grid {
       (n % xs.size, n / xs.size)
     }
 
-    if is_open(floor, [xs[i], xs[i]], [ys[j], ys[j]]) { continue }
+    if floor.is_cut_away(Area.at(Point { x_mm: xs[i], y_mm: ys[j] })) { continue }
     is_on_wall = walls.has(xs[i])
     is_on_side = floor.sides is :supported and (j == 0 or j == ys.size - 1)
     edit node = nodes[i][j]
@@ -166,7 +159,8 @@ fn Grid.add_joists(self, edit assembly: Assembly, floor: Floor) {
     for j, y in @ys {
       beam = joist.times(F64(floor.plies_at(span, y)))
       for i in line_at(@xs, span.x_from)..line_at(@xs, span.x_to) {
-        if not is_open(floor, @xs[i..i + 2], [y, y]) { @add_along(edit assembly, i, j, beam) }
+        if floor.is_cut_away(Area.along_joist(y, @xs[i], @xs[i + 1])) { continue }
+        @add_along(edit assembly, i, j, beam)
       }
     }
   }
@@ -195,7 +189,7 @@ fn Grid.add_bracing(self, edit assembly: Assembly, floor: Floor) {
   for x in bracing.rows_x_mm {
     row = @nodes[line_at(@xs, x)]
     for j in 0..@ys.size - 1 {
-      if is_open(floor, [x, x], @ys[j..j + 2]) { continue }
+      if floor.is_cut_away(Area.across_joists(x, @ys[j], @ys[j + 1])) { continue }
       gap = metres(@ys[j + 1] - @ys[j])
       strut = section.of_strut(bracing, gap, metres(floor.joists.depth_mm))
       for lower in [row[j], row[j + 1]] {
@@ -216,7 +210,8 @@ fn Grid.add_deck(self, edit assembly: Assembly, floor: Floor) {
   deck = Section { ..whole, kg_per_m: whole.kg_per_m / 2.0 }  // half of the mass for each direction
   for i in 0..@xs.size - 1 {
     for j in 0..@ys.size - 1 {
-      if is_open(floor, @xs[i..i + 2], @ys[j..j + 2]) { continue }
+      cell = Area { x_from: @xs[i], x_to: @xs[i + 1], y_from: @ys[j], y_to: @ys[j + 1] }
+      if floor.is_cut_away(cell) { continue }
       for edge in 0..2 {
         @add_along(edit assembly, i, j + edge, deck.times(metres(@ys[j + 1] - @ys[j]) / 2.0))
         @add_across(edit assembly, i + edge, j, deck.times(metres(@xs[i + 1] - @xs[i]) / 2.0))

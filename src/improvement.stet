@@ -11,6 +11,7 @@
 import json { Json }
 import ./floor { Bracing, Damping, Floor, Joists, Layer, Length }
 import ./names { Name }
+import ./plan { Area }
 import ./refusal { refuse }
 
 pub type Hundredths = Decimal(2)
@@ -54,12 +55,8 @@ fn as_listed(bracing: Bracing?) -> Bracing? {
 // takes the floor's whole width.
 fn as_built(bracing: Bracing?, floor: Floor) -> Bracing? {
   given = try bracing
-  rows_x_mm = given.rows_x_mm.filter(
-    x => not floor.openings.any(
-      opening => opening.width_mm == floor.width_mm and opening.x_mm < x < opening.area().x_to
-    )
-  )
-
+  rows_x_mm =
+    given.rows_x_mm.filter(x => not floor.is_cut_away(Area.across_joists(x, 0, floor.width_mm)))
   as_listed(Bracing { ..given, rows_x_mm })
 }
 

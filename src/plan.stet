@@ -5,16 +5,34 @@ import ./layout { Position }
 // x runs along the joists and y across them.
 pub data Point { x_mm: Position, y_mm: Position }
 
-// A rectangle that includes its edges.
+// A rectangle that includes its edges. It may be as thin as a line, or as small as a point.
 pub data Area { x_from: Position, x_to: Position, y_from: Position, y_to: Position }
+
+pub fn Area.at(point: Point) -> Area {
+  Area { x_from: point.x_mm, x_to: point.x_mm, y_from: point.y_mm, y_to: point.y_mm }
+}
+
+pub fn Area.along_joist(y: Position, x_from: Position, x_to: Position) -> Area {
+  Area { x_from, x_to, y_from: y, y_to: y }
+}
+
+pub fn Area.across_joists(x: Position, y_from: Position, y_to: Position) -> Area {
+  Area { x_from: x, x_to: x, y_from, y_to }
+}
 
 pub fn Area.has(self, point: Point) -> Bool {
   @x_from <= point.x_mm <= @x_to and @y_from <= point.y_mm <= @y_to
 }
 
-// Says whether a point is inside, and not just on an edge.
-pub fn Area.surrounds(self, point: Point) -> Bool {
-  @x_from < point.x_mm < @x_to and @y_from < point.y_mm < @y_to
+// Says whether `from` to `to` is between `low` and `high`, and isn't just one of those two points.
+fn lies_between(from: Position, to: Position, low: Position, high: Position) -> Bool {
+  low <= from and to <= high and low < to and from < high
+}
+
+// Says whether all of `part` is in the area. It may reach an edge, but not just lie along one.
+pub fn Area.encloses(self, part: Area) -> Bool {
+  lies_between(part.x_from, part.x_to, @x_from, @x_to)
+    and lies_between(part.y_from, part.y_to, @y_from, @y_to)
 }
 
 pub fn Area.meets(self, other: Area) -> Bool {

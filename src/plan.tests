@@ -25,3 +25,16 @@ test "agrees with walking along the line in small steps" (x1: Few, y1: Few, x2: 
 
   expect is_clear(x1 * 1000, y1 * 1000, x2 * 1000, y2 * 1000) == not is_touched
 }
+
+// An area encloses a part just if it has both the part's corners, and its middle is off the edges.
+test "an area encloses a point, a line or a cell that's in it, unless that lies along an edge" {
+  xs = (each(0..=5), each(0..=5))
+  ys = (each(1..=5), each(1..=5))
+  area = Area { x_from: 1, x_to: 4, y_from: 2, y_to: 4 }
+  (x_from, x_to) = (min(xs.0, xs.1), max(xs.0, xs.1))
+  (y_from, y_to) = (min(ys.0, ys.1), max(ys.0, ys.1))
+  has_corners =
+    area.has(Point { x_mm: x_from, y_mm: y_from }) and area.has(Point { x_mm: x_to, y_mm: y_to })
+  expect area.encloses(Area { x_from, x_to, y_from, y_to })
+    == (has_corners and 2 < x_from + x_to < 8 and 4 < y_from + y_to < 8)
+}

@@ -4,7 +4,7 @@ import ./comfort { Figure, rounded_up }
 import ./floor { Floor, Opening, Span }
 import ./layout { Position }
 import ./modes { Modes }
-import ./plan { Point }
+import ./plan { Area, Point }
 
 const load_n = 1000.0
 
@@ -76,9 +76,7 @@ fn places_on(floor: Floor) -> List<Point> {
       == (joists.has(place.y_mm) and any opening in floor.openings { is_on_header(opening, place) })
   }
 
-  (crossings(xs, joists) + on_headers).filter(
-    place => not floor.openings.any(opening => opening.area().surrounds(place))
-  )
+  (crossings(xs, joists) + on_headers).filter(place => not floor.is_cut_away(Area.at(place)))
 }
 
 pub data Sag { mm: Figure, at: Point }

@@ -80,7 +80,10 @@ test "the joists that are reported are those with timber, and the widest bay has
 }
 
 fn is_floor(floor: Floor, point: Point) -> Bool {
-  not floor.openings.any(opening => opening.area().surrounds(point))
+  not floor.openings.any(opening => {
+    0 < point.x_mm - opening.x_mm < opening.length_mm
+      and 0 < point.y_mm - opening.y_mm < opening.width_mm
+  })
 }
 
 test "a resonance between the tested paces is pointed out" {
