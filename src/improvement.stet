@@ -10,6 +10,7 @@
 
 import json { Json }
 import ./floor { Bracing, Damping, Floor, Joists, Layer, Length }
+import ./layout { Position }
 import ./names { Name }
 import ./plan { Area }
 import ./refusal { refuse }
@@ -54,6 +55,8 @@ fn as_listed(bracing: Bracing?) -> Bracing? {
 // Returns bracing with just the rows that get struts, in order. A row gets none where an opening
 // takes the floor's whole width.
 fn as_built(bracing: Bracing?, floor: Floor) -> Bracing? {
+  claim if bracing is some(listed) { has_struts_of(floor, listed, result) } else { result is none }
+
   given = try bracing
   rows_x_mm =
     given.rows_x_mm.filter(x => not floor.is_cut_away(Area.across_joists(x, 0, floor.width_mm)))
@@ -63,30 +66,73 @@ fn as_built(bracing: Bracing?, floor: Floor) -> Bracing? {
 // Returns the bracing that stands for any with these struts. If they're the design's own, that's
 // the design's bracing as it was written, so that the two get the same figures.
 fn bracing_to_model(design: Floor, bracing: Bracing) -> Bracing? {
+  claim has_struts_of(design, bracing, result)
+
   built = as_built(bracing, design)
   if built == as_built(design.bracing, design) { design.bracing } else { built }
 }
 
+// These spec functions judge the functions above, so they mustn't call them.
+
+// Says that `mm` is the design's maximum if the listed spacing moves no joist, and otherwise the
+// widest bay that it gives.
+spec fn is_spacing_for(design: Floor, listed_mm: Length, mm: Int) -> Bool {
+  listed = Floor { ..design, joists: Joists { ..design.joists, max_spacing_mm: listed_mm } }
+  if listed.joists_with_timber() == design.joists_with_timber() {
+    mm == design.joists.max_spacing_mm
+  } else {
+    listed.has_no_bay_over(mm) and not listed.has_no_bay_over(mm - 1)
+  }
+}
+
+spec fn is_wholly_in_opening(floor: Floor, x: Int) -> Bool {
+  any opening in floor.openings {
+    opening.y_mm == 0
+      and opening.width_mm >= floor.width_mm
+      and 0 < x - opening.x_mm < opening.length_mm
+  }
+}
+
+// Returns how many rows of struts the floor has at `x`, given this bracing.
+spec fn strutted_rows_at(floor: Floor, bracing: Bracing?, x: Int) -> Int {
+  given = bracing else return 0
+  if is_wholly_in_opening(floor, x) { 0 } else { given.rows_x_mm.count(row => row == x) }
+}
+
+// Says that `bracing` has the listed struts, in just the listed rows that aren't wholly in an
+// opening.
+spec fn has_struts_of(floor: Floor, listed: Bracing, bracing: Bracing?) -> Bool {
+  opaque
+  every x: Position {
+    strutted_rows_at(floor, bracing, x) == strutted_rows_at(floor, listed, x)
+      and if strutted_rows_at(floor, listed, x) > 0 {
+        bracing is some(given) and Bracing { ..given, rows_x_mm: listed.rows_x_mm } == listed
+      }
+  }
+}
+
+// Says that `after` is `before` with this improvement, and no other change.
 pub spec fn Improvement.turns(self, before: Floor, after: Floor) -> Bool {
+  opaque
   identical(after, Floor {
     ..before,
     joists: Joists {
       ..before.joists,
       depth_mm: @joist_depth_mm else before.joists.depth_mm,
-      max_spacing_mm: if @joist_spacing_mm is some(spacing) {
-        spacing_to_model(before, spacing)
-      } else {
-        before.joists.max_spacing_mm
-      },
+      max_spacing_mm: after.joists.max_spacing_mm,
     },
-    bracing: if @bracing is some(bracing) {
-      bracing_to_model(before, bracing)
-    } else {
-      before.bracing
-    },
+    bracing: after.bracing,
     topping: @topping else before.topping,
     damping_percent: @damping_percent else before.damping_percent,
   })
+    and match @joist_spacing_mm {
+      some(listed_mm) => is_spacing_for(before, listed_mm, after.joists.max_spacing_mm)
+      none => after.joists.max_spacing_mm == before.joists.max_spacing_mm
+    }
+    and match @bracing {
+      some(listed) => has_struts_of(before, listed, after.bracing)
+      none => identical(after.bracing, before.bracing)
+    }
 }
 
 // Returns the floor to simulate for this improvement.

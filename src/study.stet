@@ -32,6 +32,7 @@ pub spec fn is_listed_at(job: Job, index: Int, option: Option) -> Bool {
   listed = job.improvements.get(index - 1) else return false
   option.name == listed.name
     and option.cost_eur == listed.cost_eur
+    and identical(option.floor, listed.applied_to(job.floor))
     and listed.turns(job.floor, option.floor)
 }
 
