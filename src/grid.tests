@@ -1,5 +1,6 @@
 // These compare the grid with textbook solutions for beams and plates.
 import math { pi }
+import ./beams { bare_frame, beam_hz, is_within, joist_bending, two_joist_beam }
 import ./eigen { Mode }
 import ./floor { Bracing, Joists, Layer, Opening, Sides }
 import ./samples {
@@ -10,40 +11,25 @@ fn modes_of(floor: Floor, cutoff_hz: F64) -> List<Mode> {
   Grid(floor, cutoff_hz).structure(floor).modes_below(cutoff_hz)
 }
 
-fn is_within(value: F64, expected: F64, percent: F64) -> Bool {
-  (value / expected).is_near(1, percent / 100.0)
-}
-
-// Two joists that carry equal loads, so that they can bend as one beam.
-fn ladder() -> Floor { Floor { ..room(), width_mm: 600, sides: :free } }
-
-const ladder_bending = 2.0 * 11e9 * 0.08 * 0.008 / 12.0 + 0.6 * 4.9e9 * 0.022.powi(3) / 12.0
-const ladder_kg_m = 2.0 * 420.0 * 0.08 * 0.2 + 0.6 * (600.0 * 0.022 + 40.0)
-
-// `root` is the span times the mode's wavenumber.
-fn ladder_hz(root: F64) -> F64 {
-  (root / 4.0).powi(2) * (ladder_bending / ladder_kg_m).sqrt() / tau
-}
-
 test "one span has a simply supported beam's frequencies" {
-  modes = modes_of(ladder(), 150)
-  expect is_within(modes[0].hz, ladder_hz(pi), 0.01)
-  expect modes.any(mode => is_within(mode.hz, ladder_hz(3.0 * pi), 0.1))
+  modes = modes_of(two_joist_beam(), 150)
+  expect is_within(modes[0].hz, beam_hz(4), 0.01)
+  expect modes.any(mode => is_within(mode.hz, beam_hz(4, 3.0 * pi), 0.1))
 }
 
 test "joists run on over an inner wall" {
-  modes = modes_of(Floor { ..ladder(), spans_mm: [4000, 4000] }, 30)
-  expect is_within(modes[0].hz, ladder_hz(pi), 0.01)
-  expect modes.any(mode => is_within(mode.hz, ladder_hz(3.9266), 0.02))
+  modes = modes_of(Floor { ..two_joist_beam(), spans_mm: [4000, 4000] }, 30)
+  expect is_within(modes[0].hz, beam_hz(4), 0.01)
+  expect modes.any(mode => is_within(mode.hz, beam_hz(4, 3.9266), 0.02))
 }
 
 // The roots are the textbook's for three equal spans. Without one inner wall, the first mode would
 // be far lower.
 test "joists run on over two inner walls" {
-  modes = modes_of(Floor { ..ladder(), spans_mm: [4000, 4000, 4000] }, 35)
-  expect is_within(modes[0].hz, ladder_hz(pi), 0.01)
+  modes = modes_of(Floor { ..two_joist_beam(), spans_mm: [4000, 4000, 4000] }, 35)
+  expect is_within(modes[0].hz, beam_hz(4), 0.01)
   for root in [3.5564, 4.2975] {
-    expect modes.any(mode => is_within(mode.hz, ladder_hz(root), 0.02))
+    expect modes.any(mode => is_within(mode.hz, beam_hz(4, root), 0.02))
   }
 }
 
@@ -52,7 +38,7 @@ const plate_kg_m2 = 420.0 * 0.08 * 0.2 / 0.6 + 600.0 * 0.022 + 40.0 + 100.0
 
 fn plate_hz(half_waves_x: F64, half_waves_y: F64, width: F64) -> F64 {
   across = 4.9e9 * 0.022.powi(3) / 12.0 + 25e9 * 0.05.powi(3) / 12.0
-  along = 11e9 * 0.08 * 0.008 / 12.0 / 0.6 + across
+  along = joist_bending / 0.6 + across
   twisting = 690e6 * 0.249 * 0.2 * 0.08.powi(3) / 0.6 + 10e9 * 0.05.powi(3) / 3.0
   (a, b) = ((half_waves_x * pi / 4.0).powi(2), (half_waves_y * pi / width).powi(2))
   ((along * a * a + twisting * a * b + across * b * b) / plate_kg_m2).sqrt() / tau
@@ -81,16 +67,6 @@ fn sinking_under_load(floor: Floor, x: Position, y: Position) -> F64 {
   load = List.filled_by(grid.unknowns, i => if i == unknown { 1.0 } else { 0.0 })
   grid.structure(floor).stiffness.factored().solve(load)[unknown]
 }
-
-// A floor whose deck is too weak to share a load, and whose joists twist freely.
-fn bare_frame(width_mm: Int) -> Floor {
-  var floor = Floor { ..room(), width_mm, sides: :free }
-  floor.decking.e_n_mm2 = 1
-  floor.joists.g_n_mm2 = 1
-  floor
-}
-
-const joist_bending = 11e9 * 0.08 * 0.008 / 12.0
 
 // For a load of 1 N in the middle of spans of 4, 3 and 5 m, the three-moment equations are
 // 14 a + 3 b = 27/8 and 3 a + 16 b = 27/8, where a and b are the moments over the inner walls.
@@ -190,9 +166,9 @@ test "a row of bracing has two struts in each bay, apart from those in an openin
 }
 
 test "the two joists of a bay each carry the mass of one strut" {
-  floor = Floor { ..ladder(), bracing: struts() }
+  floor = Floor { ..two_joist_beam(), bracing: struts() }
   grid = Grid(floor, 30)
-  (braced, plain) = (grid.structure(floor).masses, grid.structure(ladder()).masses)
+  (braced, plain) = (grid.structure(floor).masses, grid.structure(two_joist_beam()).masses)
   for node in grid.nodes[line_at(grid.xs, 2000)] {
     unknown = node.sink else panic("both sides are free")
     expect (braced[unknown] - plain[unknown]).is_near(420.0 * 0.04 * 0.06 * 0.6.hypot(0.2), 1e-9)

@@ -1,10 +1,7 @@
 import math { pi }
+import ./beams { beam_bending, beam_kg_m, is_within, two_joist_beam }
 import ./floor { Floor }
 import ./samples { room, walker_along }
-
-fn is_within(value: F64, expected: F64, percent: F64) -> Bool {
-  (value / expected).is_near(1, percent / 100.0)
-}
 
 test "at resonance, a mode's acceleration is the force over twice the damping ratio" {
   var oscillator = Oscillator(8, 0.05, 0.001), peak = 0.0
@@ -91,8 +88,6 @@ test "a foot lifts before the next but one lands" {
 // takes the first two modes from the textbook, adds up every foot, and integrates in small explicit
 // steps. Each walker is a mass in kg and a delay in steps.
 fn plain_peaks(pace: Pace, seat_m: F64, walkers: [(F64, F64)]) -> Peaks {
-  bending = 2.0 * 11e9 * 0.08 * 0.008 / 12.0 + 0.6 * 4.9e9 * 0.022.powi(3) / 12.0
-  kg_m = 2.0 * 420.0 * 0.08 * 0.2 + 0.6 * (600.0 * 0.022 + 40.0)
   footfall = Footfall(pace)
   dt = 0.0001
   var q = [0.0, 0.0], v = [0.0, 0.0], peaks = Peaks {}, energy: List<F64> = [0.0]
@@ -101,7 +96,7 @@ fn plain_peaks(pace: Pace, seat_m: F64, walkers: [(F64, F64)]) -> Peaks {
     var acceleration = 0.0, velocity = 0.0, deflection = 0.0
     for n in 0..2 {
       k = F64(n + 1) * pi / 4.0
-      omega = k * k * (bending / kg_m).sqrt()
+      omega = k * k * (beam_bending / beam_kg_m).sqrt()
       var force = 0.0
       for (kg, delay) in walkers {
         for foot in 0..5 {
@@ -113,7 +108,7 @@ fn plain_peaks(pace: Pace, seat_m: F64, walkers: [(F64, F64)]) -> Peaks {
         }
       }
 
-      a = 9.81 * force / (kg_m * 4.0 / 2.0) - 2.0 * 0.02 * omega * v[n] - omega * omega * q[n]
+      a = 9.81 * force / (beam_kg_m * 4.0 / 2.0) - 2.0 * 0.02 * omega * v[n] - omega * omega * q[n]
       v[n] += a * dt
       q[n] += v[n] * dt
       acceleration += a * (k * seat_m).sin()
@@ -137,8 +132,8 @@ fn plain_peaks(pace: Pace, seat_m: F64, walkers: [(F64, F64)]) -> Peaks {
 }
 
 // Along its middle, the modes that twist this floor stay still.
-fn ladder_peaks(walkers: [Walker], pace: Pace, step_s: F64) -> Peaks {
-  modes = Modes.of(Floor { ..room(), width_mm: 600, sides: :free }, 80)
+fn beam_peaks(walkers: [Walker], pace: Pace, step_s: F64) -> Peaks {
+  modes = Modes.of(two_joist_beam(), 80)
   simulate_walk(modes, walkers, pace, [Spot { x_mm: 1300, y_mm: 300 }], step_s)[0]
 }
 
@@ -153,24 +148,24 @@ fn expect_close(found: Peaks, expected: Peaks, percent: F64) {
 
 test "a walk along a beam agrees with the plain version" {
   pace = each(1.6, 2.0, 2.3)
-  expect_close(ladder_peaks([walker()], pace, 0.0005), plain_peaks(pace, 1.3, [(75, 0)]), 1)
+  expect_close(beam_peaks([walker()], pace, 0.0005), plain_peaks(pace, 1.3, [(75, 0)]), 1)
 }
 
 test "so do three walkers who are out of step" {
   pace = each(1.6, 2.3)
   three: [(F64, F64)] = [(60, 2.5), (75, 0), (110, 0.25)]
   walkers = three.map(((mass_kg, delay_steps)) => Walker { ..walker(), mass_kg, delay_steps })
-  expect_close(ladder_peaks(walkers, pace, 0.0005), plain_peaks(pace, 1.3, three), 1)
+  expect_close(beam_peaks(walkers, pace, 0.0005), plain_peaks(pace, 1.3, three), 1)
 }
 
 test "the coarsest time step that is allowed is still close" {
-  expect_close(ladder_peaks([walker()], 2, 0.0018), ladder_peaks([walker()], 2, 0.0002), 3)
+  expect_close(beam_peaks([walker()], 2, 0.0018), beam_peaks([walker()], 2, 0.0002), 3)
 }
 
 test "two walkers in step act as one of twice the weight" {
   expect_close(
-    ladder_peaks([walker(), walker()], 2, 0.001),
-    ladder_peaks([Walker { ..walker(), mass_kg: 150 }], 2, 0.001),
+    beam_peaks([walker(), walker()], 2, 0.001),
+    beam_peaks([Walker { ..walker(), mass_kg: 150 }], 2, 0.001),
     1e-6,
   )
 }
@@ -179,7 +174,7 @@ test "a walker who starts late is followed to the end" {
   heavy = Walker { ..walker(), mass_kg: 150 }
   late = Walker { ..heavy, delay_steps: 20 }
   walkers = each([walker(), late], [late, walker()])
-  expect_close(ladder_peaks(walkers, 2, 0.001), ladder_peaks([heavy], 2, 0.001), 0.01)
+  expect_close(beam_peaks(walkers, 2, 0.001), beam_peaks([heavy], 2, 0.001), 0.01)
 }
 
 // Someone who walks along the top of a wall moves nothing, but keeps the simulation running.
@@ -187,8 +182,8 @@ test "the ringing after the last footfall counts toward the worst second" {
   one_step = walker_along([(2000, 300), (2100, 300)])
   on_wall = Walker { ..walker_along([(0, 0), (0, 600)]), delay_steps: 20 }
   expect_close(
-    ladder_peaks([one_step], 2.8, 0.001),
-    ladder_peaks([one_step, on_wall], 2.8, 0.001),
+    beam_peaks([one_step], 2.8, 0.001),
+    beam_peaks([one_step, on_wall], 2.8, 0.001),
     1e-6,
   )
 }
@@ -197,14 +192,7 @@ test "the ringing after the last footfall counts toward the worst second" {
 // middle of one of two equal spans sinks it by 23 PL³ / 1536 EI, and lifts the other by 9 PL³ /
 // 1536 EI.
 test "a walker sinks their own span and lifts the next, as the beam tables say" {
-  floor = Floor {
-    ..room(),
-    spans_mm: [4000, 4000],
-    width_mm: 600,
-    sides: :free,
-    damping_percent: 50,
-  }
-
+  floor = Floor { ..two_joist_beam(), spans_mm: [4000, 4000], damping_percent: 50 }
   seats = [2000.0, 6000.0].map(x_mm => Spot { x_mm, y_mm: 300 })
   found = simulate_walk(
     Modes.of(floor, 200),
@@ -218,8 +206,7 @@ test "a walker sinks their own span and lifts the next, as the beam tables say" 
   weights =
     List.filled_by(2000, ms => footfall.heel(F64(ms) / 1000.0) + footfall.toe(F64(ms) / 1000.0))
   load_n = 75.0 * 9.81 * (weights.max() else panic("there are 2,000"))
-  bending = 2.0 * 11e9 * 0.08 * 0.008 / 12.0 + 0.6 * 4.9e9 * 0.022.powi(3) / 12.0
-  unit = load_n * 4.0.powi(3) / (1536.0 * bending)
+  unit = load_n * 4.0.powi(3) / (1536.0 * beam_bending)
   expect is_within(found[0].deflection, 23.0 * unit, 1)
   expect is_within(found[1].deflection, 9.0 * unit, 1)
 }

@@ -1,3 +1,4 @@
+import ./beams { bare_frame }
 import ./floor { Bracing, Sides }
 import ./gait { Spot }
 import ./grid { Grid }
@@ -7,28 +8,20 @@ fn largest_on(floor: Floor, cutoff_hz: F64 = 30) -> Sag {
   largest(floor, Modes.of(floor, cutoff_hz)) else panic("it's in range")
 }
 
-// Two joists that share next to no load.
-fn bare_frame() -> Floor {
-  var floor = Floor { ..room(), width_mm: 600, sides: :free }
-  floor.decking.e_n_mm2 = 1
-  floor.joists.g_n_mm2 = 1
-  floor
-}
-
 // P L³ / 48 EI is 2.2727 mm. The first mode alone would give 2.240.
 test "a joist sags as the beam tables say, however few modes are retained" {
-  expect largest_on(bare_frame(), each(1.0, 80.0, 1000.0))
+  expect largest_on(bare_frame(600), each(1.0, 80.0, 1000.0))
     == Sag { mm: 2.273, at: Point { x_mm: 2000, y_mm: 0 } }
 }
 
 // 23 P L³ / 1536 EI is 1.6335 mm, in the middle of both spans of both joists.
 test "a tie goes to the smallest x, and then the smallest y" {
-  expect largest_on(Floor { ..bare_frame(), spans_mm: [4000, 4000] })
+  expect largest_on(Floor { ..bare_frame(600), spans_mm: [4000, 4000] })
     == Sag { mm: 1.634, at: Point { x_mm: 2000, y_mm: 0 } }
 }
 
 test "sags are rounded before they're compared" {
-  expect largest_on(Floor { ..bare_frame(), spans_mm: [250] })
+  expect largest_on(Floor { ..bare_frame(600), spans_mm: [250] })
     == Sag { mm: 0.001, at: Point { x_mm: 25, y_mm: 0 } }
 }
 

@@ -1,4 +1,4 @@
-import math { pi, tau }
+import ./beams { beam_bending, beam_hz, two_joist_beam }
 import ./comfort { Limits }
 import ./floor { Bracing, Joists, Layer, Opening, Sides }
 import ./gait { Walker }
@@ -139,22 +139,14 @@ test "each improvement is made to the design, and not on top of the one before" 
   ]
 }
 
-// Two joists that bend as one beam of 4 m, with a walker and a seat on the line between them.
+// The two-joist beam, with a walker and a seat on the line between its joists.
 fn beam_job() -> Job {
   Job {
     ..small_job(),
-    floor: Floor { ..room(), width_mm: 600, sides: :free },
+    floor: two_joist_beam(),
     seats: [Seat { name: "sofa", x_mm: 1300, y_mm: 300 }],
     walks: [Walk { name: "along", walkers: [walker_along([(500, 300), (1250, 300)])] }],
   }
-}
-
-const beam_bending = 2.0 * 11e9 * 0.08 * 0.008 / 12.0 + 0.6 * 4.9e9 * 0.022.powi(3) / 12.0
-const beam_kg_m = 2.0 * 420.0 * 0.08 * 0.2 + 0.6 * (600.0 * 0.022 + 40.0)
-
-// The first mode of that beam over a single span.
-fn beam_hz(span_m: F64) -> F64 {
-  (pi / span_m).powi(2) * (beam_bending / beam_kg_m).sqrt() / tau
 }
 
 // The walker is heavy, so that three decimals are enough to tell one time step from another.
