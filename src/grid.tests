@@ -4,7 +4,7 @@ import ./beams { bare_frame, beam_hz, is_within, joist_bending, two_joist_beam }
 import ./eigen { Mode }
 import ./floor { Bracing, Joists, Layer, Opening, Sides }
 import ./samples {
-  Sketches, plies_as_built, room, screed, sketched_floor, sketched_spans, stairs, struts,
+  Sketches, plies_as_built, room, screed_layer, sketched_floor, sketched_spans, stairs, struts,
 }
 
 fn modes_of(floor: Floor, cutoff_hz: F64) -> List<Mode> {
@@ -46,7 +46,7 @@ fn plate_hz(half_waves_x: F64, half_waves_y: F64, width: F64) -> F64 {
 
 test "a floor on four walls has a plate's frequencies and first shape" {
   width_mm = each(4200, 9000)  // which number their nodes in different directions
-  floor = Floor { ..room(), width_mm, topping: Layer { ..screed(), g_n_mm2: 10000 } }
+  floor = Floor { ..room(), width_mm, topping: Layer { ..screed_layer(), g_n_mm2: 10000 } }
   modes = modes_of(floor, 25)
   width = metres(width_mm)
   for i in 0..2 {

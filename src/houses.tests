@@ -210,7 +210,7 @@ test "a floor with over 500 modes is refused, by its option's name" {
   }
 }
 
-fn screed() -> Improvement {
+fn screed_60() -> Improvement {
   topping = Layer { thickness_mm: 60, density_kg_m3: 2100, e_n_mm2: 25000, g_n_mm2: 10000 }
   Improvement { name: "60 mm screed", cost_eur: 780, damping_percent: 3, topping }
 }
@@ -220,7 +220,7 @@ test "KB can be a seat's only limit, and its own counts before the general one" 
     ..living_room(),
     paces_hz: [2.2],
     limits: Limits { kb_max: 2.5 },
-    improvements: [screed()],
+    improvements: [screed_60()],
     time_step_ms: 1,
   }
 
@@ -252,17 +252,22 @@ test "KB can be a seat's only limit, and its own counts before the general one" 
     """
 }
 
-fn deeper() -> Improvement {
+fn joists_260() -> Improvement {
   Improvement { name: "260 mm joists", cost_eur: 340, joist_depth_mm: 260 }
 }
 
-fn braced() -> Improvement {
+fn cross_bracing() -> Improvement {
   bracing = Bracing { ..struts(), rows_x_mm: [1500, 3100] }
   Improvement { name: "cross bracing", cost_eur: 280, bracing }
 }
 
-fn deeper_with_screed() -> Improvement {
-  Improvement { ..screed(), name: "260 mm joists and screed", cost_eur: 1120, joist_depth_mm: 260 }
+fn joists_260_and_screed() -> Improvement {
+  Improvement {
+    ..screed_60(),
+    name: "260 mm joists and screed",
+    cost_eur: 1120,
+    joist_depth_mm: 260,
+  }
 }
 
 test "a screed that calms every seat isn't recommended if it sags too far" {
@@ -271,7 +276,7 @@ test "a screed that calms every seat isn't recommended if it sags too far" {
     paces_hz: [1.8, 2.0, 2.2],
     limits: Limits { kb_max: 6 },
     floor_limits: FloorLimits { min_first_mode_hz: 8, max_sag_1kn_mm: 0.25 },
-    improvements: [deeper(), braced(), screed(), deeper_with_screed()],
+    improvements: [joists_260(), cross_bracing(), screed_60(), joists_260_and_screed()],
   }
 
   expect report_on(job) == """
@@ -374,7 +379,7 @@ test "a floor that equals both its limits passes, and the first mode wins the ti
 test "a first mode that only reaches its limit if it's rounded up fails" {
   job = Job {
     ..sofa_job(FloorLimits { min_first_mode_hz: 10.587 }),
-    improvements: [deeper(), braced()],
+    improvements: [joists_260(), cross_bracing()],
   }
 
   expect report_on(job) == """
@@ -420,7 +425,7 @@ test "the largest sag can be on an opening's edge, in a span where nobody sits o
     paces_hz: [2.0],
     limits: Limits { rms_velocity_mm_s: 15 },
     floor_limits: FloorLimits { max_sag_1kn_mm: 0.9 },
-    improvements: [deeper()],
+    improvements: [joists_260()],
     modes_up_to_hz: 50,
   }
 
@@ -459,7 +464,7 @@ test "when nothing passes, the closest option goes by the floor's shares too" {
     paces_hz: [2.2],
     limits: Limits { kb_max: 4.5 },
     floor_limits: FloorLimits { min_first_mode_hz: 8, max_sag_1kn_mm: 0.25 },
-    improvements: [screed(), deeper_with_screed()],
+    improvements: [screed_60(), joists_260_and_screed()],
   }
 
   expect report_on(job) == """
@@ -502,7 +507,7 @@ fn centres(joist_spacing_mm: Int, cost_eur: Euros) -> Improvement {
 
 test "closer joists can be tried alone, or with deeper ones and a screed" {
   all_three = Improvement {
-    ..deeper_with_screed(),
+    ..joists_260_and_screed(),
     name: "260 mm joists at 500, screed",
     cost_eur: 1350,
     joist_spacing_mm: 500,
@@ -512,7 +517,7 @@ test "closer joists can be tried alone, or with deeper ones and a screed" {
     ..living_room(),
     paces_hz: [1.8, 2.0, 2.2],
     limits: Limits { kb_max: 4.5 },
-    improvements: [centres(500, 190), screed(), all_three],
+    improvements: [centres(500, 190), screed_60(), all_three],
   }
 
   job.seats.remove(2)
@@ -571,7 +576,7 @@ fn screeded_room(width_mm: Int) -> Job {
     damping_percent: 3,
     joists: Joists { ..room().joists, width_mm: 100, depth_mm: 240 },
     decking: room().decking,
-    topping: screed().topping,
+    topping: screed_60().topping,
   }
 
   Job {
@@ -765,7 +770,7 @@ fn stair_hall() -> Job {
     walks: [Walk { name: "w", walkers: [walker_along([(900, 250), (900, 1750)])] }],
     paces_hz: [1.8, 2.0, 2.2],
     limits: Limits { kb_max: 1 },
-    improvements: [deeper(), deeper_with_screed()],
+    improvements: [joists_260(), joists_260_and_screed()],
   }
 }
 
@@ -887,13 +892,19 @@ test "joists that a stairwell cuts away from wall to wall aren't counted or comp
 
 test "a screed doesn't pass by way of a spacing that moves no joist" {
   whole = living_room()
-  at_600 = Improvement { ..screed(), name: "screed at 600", cost_eur: 870, joist_spacing_mm: 600 }
+  at_600 = Improvement {
+    ..screed_60(),
+    name: "screed at 600",
+    cost_eur: 870,
+    joist_spacing_mm: 600,
+  }
+
   job = Job {
     ..whole,
     seats: [Seat { ..whole.seats[1], limits: Limits { peak_acceleration_m_s2: 0.664 } }],
     paces_hz: [1.9],
     limits: Limits { rms_velocity_mm_s: 6, peak_acceleration_m_s2: 1.5 },
-    improvements: [screed(), at_600],
+    improvements: [screed_60(), at_600],
   }
 
   expect report_on(job) == """

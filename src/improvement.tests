@@ -1,4 +1,4 @@
-import ./samples { Sketches, room, screed, sketched_floor, struts }
+import ./samples { Sketches, room, screed_layer, sketched_floor, struts }
 
 test "an improvement replaces just the parts that it gives" {
   before = Floor { ..room(), bracing: struts(), topping: room().decking }
@@ -7,11 +7,11 @@ test "an improvement replaces just the parts that it gives" {
     cost_eur: 1,
     joist_depth_mm: 240,
     joist_spacing_mm: 500,
-    topping: screed(),
+    topping: screed_layer(),
     damping_percent: 3,
   }
 
-  var after = Floor { ..before, topping: screed(), damping_percent: 3 }
+  var after = Floor { ..before, topping: screed_layer(), damping_percent: 3 }
   after.joists.depth_mm = 240
   after.joists.max_spacing_mm = 500
   expect improvement.applied_to(before) == after

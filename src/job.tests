@@ -1,9 +1,9 @@
 import ./floor { Bracing, Sides }
 import ./refusal { Refusal }
-import ./samples { room, screed, small_job, stairs, struts, walker_along }
+import ./samples { room, screed_layer, small_job, stairs, struts, walker_along }
 
 // Returns why a job with stairs is refused after this change, or "accepted".
-fn outcome(change: fn(edit Job)) -> Text {
+fn check_after(change: fn(edit Job)) -> Text {
   var job = small_job()
   job.floor.openings = [stairs()]
   change(edit job)
@@ -11,16 +11,16 @@ fn outcome(change: fn(edit Job)) -> Text {
   "accepted"
 }
 
-fn outcome_of_route(corners: [(Int, Int)]) -> Text {
-  outcome((edit job) => job.walks.push(Walk {
+fn check_with_route(corners: [(Int, Int)]) -> Text {
+  check_after((edit job) => job.walks.push(Walk {
     name: "b",
     walkers: [job.walks[0].walkers[0], walker_along(corners)],
   }))
 }
 
 test "a route may go around an opening, but not across it" {
-  expect outcome_of_route([(100, 100), (2600, 100), (2600, 2000)]) == "accepted"
-  expect outcome_of_route([(100, 100), (2600, 100), (100, 2000)])
+  expect check_with_route([(100, 100), (2600, 100), (2600, 2000)]) == "accepted"
+  expect check_with_route([(100, 100), (2600, 100), (100, 2000)])
     == `walk "b", walker 2: the route crosses or touches opening 1 after point 2`
 }
 
@@ -33,46 +33,46 @@ test "a route may pass a millimetre from each edge of an opening, but not along 
     (2500, 1400, refusal),
     (2501, 1401, "accepted"),
   ] {
-    expect outcome_of_route([(x, 0), (x, 3000)]) == expected
-    expect outcome_of_route([(0, y), (4000, y)]) == expected
+    expect check_with_route([(x, 0), (x, 3000)]) == expected
+    expect check_with_route([(0, y), (4000, y)]) == expected
   }
 }
 
 test "a route has to be on the floor, and lead somewhere" {
-  expect outcome_of_route([(0, 3000), (4000, 3000), (3000, 2000)]) == "accepted"
-  expect outcome_of_route([(0, 3000), (4000, 3000)])
+  expect check_with_route([(0, 3000), (4000, 3000), (3000, 2000)]) == "accepted"
+  expect check_with_route([(0, 3000), (4000, 3000)])
     == `walk "b", walker 2: every heel lands on a wall`
-  expect outcome_of_route([(0, 3000), (4001, 3000)])
+  expect check_with_route([(0, 3000), (4001, 3000)])
     == `walk "b", walker 2: point 2 of the route is outside the floor`
-  expect outcome_of_route([(9, 9), (9, 9)]) == `walk "b", walker 2: the route has no length`
+  expect check_with_route([(9, 9), (9, 9)]) == `walk "b", walker 2: the route has no length`
 }
 
 test "a route may be exactly one step long, whether it's straight, slanting or there and back" {
   refusal = `walk "b", walker 2: the route is shorter than one step of 750 mm`
   for (short, expected) in [(0, "accepted"), (1, refusal)] {
-    expect outcome_of_route([(3000, 500), (3000, 1250 - short)]) == expected
-    expect outcome_of_route([(3000, 500), (3450, 1100 - short)]) == expected
-    expect outcome_of_route([(3000, 500), (3375, 500), (3000 + short, 500)]) == expected
+    expect check_with_route([(3000, 500), (3000, 1250 - short)]) == expected
+    expect check_with_route([(3000, 500), (3450, 1100 - short)]) == expected
+    expect check_with_route([(3000, 500), (3375, 500), (3000 + short, 500)]) == expected
   }
 }
 
 test "a walker who strides from wall to wall is refused, though a toe lands between them" {
-  expect outcome_of_route([(3550, 3000), (4000, 2400)])
+  expect check_with_route([(3550, 3000), (4000, 2400)])
     == `walk "b", walker 2: every heel lands on a wall`
-  expect outcome_of_route([(3550, 3000), (4000, 2399)]) == "accepted"
+  expect check_with_route([(3550, 3000), (4000, 2399)]) == "accepted"
 }
 
 test "a seat or a route may be a millimetre from a wall" {
-  expect outcome((edit job) => job.seats[0].x_mm = 3999) == "accepted"
-  expect outcome((edit job) => job.seats[0].y_mm = 1) == "accepted"
-  expect outcome_of_route([(0, 2999), (4000, 2999)]) == "accepted"
+  expect check_after((edit job) => job.seats[0].x_mm = 3999) == "accepted"
+  expect check_after((edit job) => job.seats[0].y_mm = 1) == "accepted"
+  expect check_with_route([(0, 2999), (4000, 2999)]) == "accepted"
 }
 
 test "a seat needs floor under it, and a limit" {
-  expect outcome((edit job) => job.seats[0].y_mm = 3001) == `seat "sofa" is outside the floor`
-  expect outcome((edit job) => job.seats[0].x_mm = 2500) == `seat "sofa" is in opening 1`
-  expect outcome((edit job) => job.limits = Limits {}) == `seat "sofa" has no comfort limit`
-  expect outcome((edit job) => swap(edit job.limits, edit job.seats[0].limits)) == "accepted"
+  expect check_after((edit job) => job.seats[0].y_mm = 3001) == `seat "sofa" is outside the floor`
+  expect check_after((edit job) => job.seats[0].x_mm = 2500) == `seat "sofa" is in opening 1`
+  expect check_after((edit job) => job.limits = Limits {}) == `seat "sofa" has no comfort limit`
+  expect check_after((edit job) => swap(edit job.limits, edit job.seats[0].limits)) == "accepted"
 }
 
 test "a seat may be a millimetre from any opening, but not on its edge" {
@@ -85,7 +85,7 @@ test "a seat may be a millimetre from any opening, but not on its edge" {
     (3501, 2600, false),
     (3500, 2601, false),
   ] {
-    found = outcome((edit job) => {
+    found = check_after((edit job) => {
       job.floor.openings.push(hatch)
       job.seats.push(Seat { name: "desk", x_mm, y_mm })
     })
@@ -95,20 +95,20 @@ test "a seat may be a millimetre from any opening, but not on its edge" {
 }
 
 test "a floor that can't be built is refused" {
-  expect outcome((edit job) => job.floor.joists.max_spacing_mm = 50)
+  expect check_after((edit job) => job.floor.joists.max_spacing_mm = 50)
     == "the joists at y = 0 and 50 mm would overlap"
 }
 
-fn outcome_of_improvement(improvement: Improvement) -> Text {
+fn check_with_improvement(improvement: Improvement) -> Text {
   good = Improvement { name: "good", cost_eur: 1, joist_depth_mm: 240 }
-  outcome((edit job) => job.improvements = each([improvement], [good, improvement]))
+  check_after((edit job) => job.improvements = each([improvement], [good, improvement]))
 }
 
 test "an improvement has to change something, and fit the floor" {
-  expect outcome_of_improvement(Improvement { name: "a", cost_eur: 1, joist_depth_mm: 200 })
+  expect check_with_improvement(Improvement { name: "a", cost_eur: 1, joist_depth_mm: 200 })
     == `improvement "a" changes nothing`
   bracing = Bracing { ..struts(), rows_x_mm: [5000] }
-  expect outcome_of_improvement(Improvement { name: "a", cost_eur: 1, bracing })
+  expect check_with_improvement(Improvement { name: "a", cost_eur: 1, bracing })
     == `improvement "a": the bracing at x = 5000 mm lies outside the floor`
 }
 
@@ -121,7 +121,7 @@ test "bracing is a change just if it has other rows, or other struts in some row
   is_thicker: Bool,
 ) {
   (before, after) = (Set.of(designed else []), Set.of(listed))
-  found = outcome((edit job) => {
+  found = check_after((edit job) => {
     if designed is not none { job.floor.bracing = struts_at(before) }
     bracing = Bracing { ..struts_at(after), width_mm: if is_thicker { 50 } else { 40 } }
     job.improvements = [Improvement { name: "a", cost_eur: 1, bracing }]
@@ -136,7 +136,7 @@ fn struts_at(metres: Set<Row>) -> Bracing {
 }
 
 test "the same rows in another order aren't a change" {
-  found = outcome((edit job) => {
+  found = check_after((edit job) => {
     job.floor.bracing = Bracing { ..struts(), rows_x_mm: [1500, 3100] }
     bracing = Bracing { ..struts(), rows_x_mm: [3100, 1500] }
     job.improvements = [Improvement { name: "a", cost_eur: 1, bracing }]
@@ -159,37 +159,37 @@ test "a spacing moves the joists between the sides and the trimmers, and not tho
 test "a spacing that moves no joist isn't a change, whether it's under or over the design's" {
   same = spaced_at(each(534, 625, 799))
   refusal = `improvement "a" changes nothing`
-  expect outcome_of_improvement(same) == refusal
-  expect outcome_of_improvement(Improvement { ..same, joist_depth_mm: 200 }) == refusal
-  expect outcome_of_improvement(Improvement { ..same, joist_depth_mm: 201 }) == "accepted"
-  expect outcome_of_improvement(Improvement { ..same, bracing: struts() }) == "accepted"
-  expect outcome_of_improvement(Improvement { ..same, topping: screed() }) == "accepted"
-  expect outcome_of_improvement(Improvement { ..same, damping_percent: 3 }) == "accepted"
-  expect outcome_of_improvement(spaced_at(533)) == "accepted"
+  expect check_with_improvement(same) == refusal
+  expect check_with_improvement(Improvement { ..same, joist_depth_mm: 200 }) == refusal
+  expect check_with_improvement(Improvement { ..same, joist_depth_mm: 201 }) == "accepted"
+  expect check_with_improvement(Improvement { ..same, bracing: struts() }) == "accepted"
+  expect check_with_improvement(Improvement { ..same, topping: screed_layer() }) == "accepted"
+  expect check_with_improvement(Improvement { ..same, damping_percent: 3 }) == "accepted"
+  expect check_with_improvement(spaced_at(533)) == "accepted"
 }
 
 test "a spacing has to leave room for the joists' own width" {
-  expect outcome_of_improvement(spaced_at(84)) == "accepted"
-  expect outcome_of_improvement(spaced_at(83))
+  expect check_with_improvement(spaced_at(84)) == "accepted"
+  expect check_with_improvement(spaced_at(83))
     == `improvement "a": the joists at y = 400 and 476 mm would overlap`
-  expect outcome_of_improvement(spaced_at(1))
+  expect check_with_improvement(spaced_at(1))
     == `improvement "a": the joists at y = 0 and 1 mm would overlap`
 }
 
 // Beyond the stairs there are 1,600 mm, which take three bays until the spacing is 800 mm.
 test "no spacing may put joists further apart than the design's maximum" {
   deeper = Improvement { ..spaced_at(799), joist_depth_mm: 300 }
-  expect outcome_of_improvement(deeper) == "accepted"
-  expect outcome_of_improvement(Improvement { ..deeper, joist_spacing_mm: 800 })
+  expect check_with_improvement(deeper) == "accepted"
+  expect check_with_improvement(Improvement { ..deeper, joist_spacing_mm: 800 })
     == `improvement "a": joists would be 800 mm apart, and max_spacing_mm is 625`
-  expect outcome_of_improvement(spaced_at(1_000_000))
+  expect check_with_improvement(spaced_at(1_000_000))
     == `improvement "a": joists would be 1600 mm apart, and max_spacing_mm is 625`
 }
 
 test "a bay may be exactly as wide as that maximum" {
   var job = Job {
     ..small_job(),
-    improvements: [Improvement { ..spaced_at(700), topping: screed() }],
+    improvements: [Improvement { ..spaced_at(700), topping: screed_layer() }],
   }
 
   job.floor.width_mm = 2500
@@ -210,7 +210,7 @@ test "the gap across an opening isn't held to that maximum if it runs the floor'
       width_mm: well.width_mm + 1800,
       openings: [well],
     },
-    improvements: [Improvement { ..spaced_at(700), topping: screed() }],
+    improvements: [Improvement { ..spaced_at(700), topping: screed_layer() }],
   }
 
   job.seats[0].y_mm = 300
@@ -223,18 +223,21 @@ test "the gap across an opening isn't held to that maximum if it runs the floor'
 }
 
 test "names can't repeat" {
-  expect outcome((edit job) => job.seats += job.seats) == `two seats are named "sofa"`
-  expect outcome((edit job) => job.walks += job.walks) == `two walks are named "along"`
-  expect outcome_of_improvement(Improvement { name: "as designed", cost_eur: 1, topping: screed() })
-    == `two options are named "as designed"`
+  expect check_after((edit job) => job.seats += job.seats) == `two seats are named "sofa"`
+  expect check_after((edit job) => job.walks += job.walks) == `two walks are named "along"`
+  expect check_with_improvement(Improvement {
+    name: "as designed",
+    cost_eur: 1,
+    topping: screed_layer(),
+  }) == `two options are named "as designed"`
 }
 
 test "nor can they look the same, by a space at one end or another way to type an umlaut" {
   (first, second) = each(("screed", "screed "), ("Küche", "Ku\u{308}che"))
-  found = outcome((edit job) => {
+  found = check_after((edit job) => {
     job.improvements = [
       Improvement { name: first, cost_eur: 1, joist_depth_mm: 240 },
-      Improvement { name: second, cost_eur: 1, topping: screed() },
+      Improvement { name: second, cost_eur: 1, topping: screed_layer() },
     ]
   })
 

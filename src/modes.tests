@@ -1,6 +1,6 @@
 import math { tau }
 import ./floor { Bracing, Opening, Sides, Spans }
-import ./samples { Sketches, example_floor, room, screed, sketched_floor, stairs, struts }
+import ./samples { Sketches, example_floor, room, screed_layer, sketched_floor, stairs, struts }
 
 test "a higher cutoff retains more modes, and leaves the lower ones as they were" {
   (few, many) = (Modes.of(room(), 30).frequencies_hz(), Modes.of(room(), 50).frequencies_hz())
@@ -128,7 +128,7 @@ test "the retained modes are just those that a plain version finds" (
   }
 
   if row_at is some(n) { floor.bracing = Bracing { ..struts(), rows_x_mm: [400 * n] } }
-  if has_screed { floor.topping = screed() }
+  if has_screed { floor.topping = screed_layer() }
   expect_every_mode(floor, F64(cutoff))
 }
 

@@ -12,7 +12,7 @@ test against {
 }
 
 // An option whose one seat reaches this velocity, against the sample job's limit of 4 mm/s.
-fn outcome(name: Str, cost_eur: Euros, velocity: Amount) -> Outcome {
+fn outcome_at(name: Str, cost_eur: Euros, velocity: Amount) -> Outcome {
   motion = Motion {
     peak_acceleration_m_s2: 0.5,
     rms_velocity_mm_s: velocity,
@@ -34,7 +34,7 @@ fn report_of(outcomes: [Outcome], best: Size?) -> Text {
 }
 
 test "a figure that equals its limit is shown as meeting it, and one just over as failing" {
-  expect report_of([outcome("as designed", 0, 4.001), outcome("deeper", 12.5, 4)], 1) == """
+  expect report_of([outcome_at("as designed", 0, 4.001), outcome_at("deeper", 12.5, 4)], 1) == """
     as designed: fails
     6 joists, at most 600 mm apart. 2 modes retained, up to 21.3 Hz.
     Seat      Peak m/s²       RMS mm/s        Peak mm  KB max  Of limit  Worst pace  Worst walk
@@ -59,16 +59,16 @@ test "a figure that equals its limit is shown as meeting it, and one just over a
 }
 
 test "the report names the chosen option, and not the first or the calmest that passes" {
-  outcomes = [outcome("as designed", 0, 9), outcome("dear", 90, 1), outcome("fair", 50, 3)]
+  outcomes = [outcome_at("as designed", 0, 9), outcome_at("dear", 90, 1), outcome_at("fair", 50, 3)]
   expect report_of(outcomes, 2).lines().last()
     == `The cheapest improvement that passes is "fair", for 50.00 €.`
 }
 
 test "of two failing options that show the same percentage, the closest is the one with less motion" {
   outcomes = [
-    outcome("as designed", 0, 4.04),
-    outcome("deeper", 1, 4.001),
-    outcome("braced", 1, 4.02),
+    outcome_at("as designed", 0, 4.04),
+    outcome_at("deeper", 1, 4.001),
+    outcome_at("braced", 1, 4.02),
   ]
   expect report_of(outcomes, none).lines().last()
     == `Nothing passes. The closest is "deeper", at 101% of a limit.`
@@ -93,7 +93,7 @@ test "each seat, walk and pace is printed beside its own figures" {
     [moving_at([5, 1]), moving_at([1, 1])],
   ]
 
-  outcomes = [Outcome { ..outcome("as designed", 0, 9), modes_hz: [7.6, 8.4], motions }]
+  outcomes = [Outcome { ..outcome_at("as designed", 0, 9), modes_hz: [7.6, 8.4], motions }]
   expect text(Summary.of(job, Study { outcomes, best: none })) == """
     as designed: fails
     6 joists, at most 600 mm apart. 2 modes retained, up to 8.4 Hz.

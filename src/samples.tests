@@ -54,7 +54,7 @@ pub fn struts() -> Bracing {
   }
 }
 
-pub fn screed() -> Layer {
+pub fn screed_layer() -> Layer {
   Layer { thickness_mm: 50, density_kg_m3: 2000, e_n_mm2: 25000 }
 }
 

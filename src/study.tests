@@ -5,9 +5,9 @@ import ./gait { Walker }
 import ./improvement { Improvement }
 import ./job { Seat, TimeStep }
 import ./layout { Position }
-import ./samples { room, screed, small_job, stairs, struts, walker_along }
+import ./samples { room, screed_layer, small_job, stairs, struts, walker_along }
 
-fn deeper(name: Str, cost_eur: Euros, joist_depth_mm: Int) -> Improvement {
+fn joists_of_depth(name: Str, cost_eur: Euros, joist_depth_mm: Int) -> Improvement {
   Improvement { name, cost_eur, joist_depth_mm }
 }
 
@@ -27,24 +27,25 @@ fn choice_among(improvements: [Improvement]) -> Text {
 
 test "the cheapest improvement that passes is chosen" {
   expect choice_among([
-    deeper("dear", 900, 320),
-    deeper("weak", 100, 210),
-    deeper("fair", 500, 300),
+    joists_of_depth("dear", 900, 320),
+    joists_of_depth("weak", 100, 210),
+    joists_of_depth("fair", 500, 300),
   ]) == "fair"
 }
 
 test "a tie goes to the first that is listed" {
-  expect choice_among([deeper("first", 500, 300), deeper("second", 500, 320)]) == "first"
+  expect choice_among([joists_of_depth("first", 500, 300), joists_of_depth("second", 500, 320)])
+    == "first"
 }
 
 test "nothing is chosen if nothing passes" {
-  expect choice_among([deeper("weak", 100, 210)]) == "nothing"
+  expect choice_among([joists_of_depth("weak", 100, 210)]) == "nothing"
 }
 
 test "a floor that passes needs no improvement, even a free one" {
   job = Job {
     ..small_job(),
-    improvements: [deeper("free", 0, 220)],
+    improvements: [joists_of_depth("free", 0, 220)],
     limits: Limits { peak_deflection_mm: 9 },
   }
 
@@ -92,9 +93,9 @@ test "each result is filed under its own pace, walk and seat" {
 
 test "deeper joists, bracing and a screed each calm the room" {
   improvements: List<Improvement> = [
-    deeper("deeper", 1, 240),
+    joists_of_depth("deeper", 1, 240),
     Improvement { name: "braced", cost_eur: 1, bracing: struts() },
-    Improvement { name: "screed", cost_eur: 1, topping: screed() },
+    Improvement { name: "screed", cost_eur: 1, topping: screed_layer() },
   ]
 
   outcomes = run(Job { ..small_job(), improvements, modes_up_to_hz: 60, time_step_ms: 1 }).outcomes
@@ -105,7 +106,7 @@ test "deeper joists, bracing and a screed each calm the room" {
 }
 
 test "a time step is refused if it's too coarse for just one improvement" {
-  job = Job { ..small_job(), improvements: [deeper("very deep", 1, 600)] }
+  job = Job { ..small_job(), improvements: [joists_of_depth("very deep", 1, 600)] }
   _ = run(job) catch refusal {
     expect refusal.reason.starts_with(`option "very deep": a time step of 2.000 ms is too coarse`)
     return
@@ -123,14 +124,14 @@ test "a route across the stairs is never simulated" {
 
 test "each improvement is made to the design, and not on top of the one before" {
   improvements: List<Improvement> = [
-    Improvement { name: "screed", cost_eur: 2, topping: screed() },
+    Improvement { name: "screed", cost_eur: 2, topping: screed_layer() },
     Improvement { name: "braced", cost_eur: 3, bracing: struts(), damping_percent: 4 },
   ]
 
   job = Job { ..small_job(), improvements }
   expect run(job).outcomes.map(outcome => outcome.option) == [
     Option { name: "as designed", cost_eur: 0, floor: job.floor },
-    Option { name: "screed", cost_eur: 2, floor: Floor { ..job.floor, topping: screed() } },
+    Option { name: "screed", cost_eur: 2, floor: Floor { ..job.floor, topping: screed_layer() } },
     Option {
       name: "braced",
       cost_eur: 3,
@@ -203,7 +204,7 @@ fn hallway_job() -> Job {
     walks: [Walk { name: "hallway", walkers: [walker_along([(1100, 450), (1100, 2700)])] }],
     paces_hz: [2.0],
     limits: Limits { peak_acceleration_m_s2: 1 },
-    improvements: [deeper("deeper", 500, 300)],
+    improvements: [joists_of_depth("deeper", 500, 300)],
   }
 }
 
@@ -326,7 +327,7 @@ fn advised_step(job: Job) -> TimeStep {
 }
 
 test "the time step that a refusal asks for suits the later options too" {
-  job = Job { ..small_job(), improvements: [deeper("deeper", 1, 500)], time_step_ms: 5 }
+  job = Job { ..small_job(), improvements: [joists_of_depth("deeper", 1, 500)], time_step_ms: 5 }
   expect run(Job { ..job, time_step_ms: advised_step(job) }) succeeds
 }
 
@@ -336,7 +337,7 @@ type Depths = List<Depth> where it.size <= 3
 test "it's the longest step that the whole job accepts" (depths: Depths, cutoff: Hertz) {
   var job = Job { ..beam_job(), modes_up_to_hz: F64(cutoff), time_step_ms: 5 }
   for i, depth in depths {
-    job.improvements.push(Improvement { ..deeper("{i}", 1, depth), damping_percent: 3 })
+    job.improvements.push(Improvement { ..joists_of_depth("{i}", 1, depth), damping_percent: 3 })
   }
 
   advised = advised_step(job)
@@ -389,7 +390,7 @@ test "an option that misses any one limit is passed over, however cheap and calm
     ..small_job(),
     limits: Limits { rms_velocity_mm_s: 999 },
     floor_limits: FloorLimits { max_sag_1kn_mm: 999 },
-    improvements: [deeper("deeper", 500, 300)],
+    improvements: [joists_of_depth("deeper", 500, 300)],
     time_step_ms: 1,
   }
 
@@ -466,14 +467,14 @@ test "a spacing gets the figures of a design with its widest bay, and changes no
     ..small_job(),
     floor: Floor { ..room(), bracing: struts(), openings: [stairs()] },
     floor_limits: FloorLimits { max_sag_1kn_mm: 1 },
-    improvements: [deeper("deeper", 1, 240)],
+    improvements: [joists_of_depth("deeper", 1, 240)],
     modes_up_to_hz: 80,
     time_step_ms: 1,
   }
 
   at = if is_first { 0 } else { 1 }
   var job = copy plain
-  job.improvements.insert(at, Improvement { ..deeper("spaced", 2, 220), joist_spacing_mm })
+  job.improvements.insert(at, Improvement { ..joists_of_depth("spaced", 2, 220), joist_spacing_mm })
   var outcomes = run(job).outcomes
   spaced = outcomes.remove(at + 1)
   expect outcomes == run(plain).outcomes
@@ -503,8 +504,8 @@ test "options whose bracing differs only in how it's written get the same figure
   )
 
   improvements: List<Improvement> = [
-    Improvement { ..deeper("first", 1, 240), bracing: first },
-    Improvement { ..deeper("second", 1, 240), bracing: second },
+    Improvement { ..joists_of_depth("first", 1, 240), bracing: first },
+    Improvement { ..joists_of_depth("second", 1, 240), bracing: second },
   ]
 
   outcomes = run(Job {
