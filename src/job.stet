@@ -1,18 +1,17 @@
 // The job file: a floor, who walks on it, where people sit, and what could be improved.
 
 import json { Json }
-import ./comfort { Limits, Thousandths }
+import ./comfort { Limits }
 import ./floor { Floor, Opening }
 import ./floor_limits { FloorLimits }
 import ./gait { Pace, Spot, Walker }
 import ./improvement { Improvement }
 import ./layout { Position }
+import ./modes { Cutoff }
 import ./names { Name, check_names }
 import ./plan { Point }
 import ./refusal { refuse }
-
-pub type TimeStep = Thousandths where 0 < it <= 1_000_000, "must be 0.001 to 1,000,000"
-pub type Cutoff = F64 where 1 <= it <= 10_000, "must be 1 to 10,000"
+import ./time_step { TimeStep }
 
 pub data Seat is Json { name: Name, x_mm: Position, y_mm: Position, limits: Limits = Limits {} }
 

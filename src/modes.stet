@@ -1,16 +1,16 @@
-// Chooses which of a floor's modes to retain, and checks that they are enough for a seat and that a
-// time step can follow them.
+// Chooses which of a floor's modes to retain, gives the sag its flexibility, and checks seats.
 
 import math { tau }
 import ./band { Factors }
-import ./comfort { Amount }
 import ./eigen { Mode, Structure }
 import ./floor { Floor }
 import ./gait { Spot }
-import ./grid { Grid, is_coarsest }
-import ./job { Cutoff, TimeStep }
+import ./grid { Grid }
+import ./mode_count { max_modes, too_many_modes }
 import ./plan { Point }
 import ./refusal { Refusal }
+
+pub type Cutoff = F64 where 1 <= it <= 10_000, "must be 1 to 10,000"
 
 pub type Modes {
   grid: Grid,
@@ -30,56 +30,6 @@ fn retained_modes(structure: Structure, cutoff_hz: F64) -> List<Mode> {
   var above_first_hz = cutoff_hz
   while structure.count_below(above_first_hz) == 0 { above_first_hz *= 2.0 }
   structure.modes_below(2.0 * structure.modes_below(above_first_hz)[0].hz)
-}
-
-const max_modes = 500
-
-fn too_many_modes() -> Refusal {
-  Refusal {
-    reason: "there are over {max_modes} modes to retain, so try a lower modes_up_to_hz or a smaller part of the floor",
-  }
-}
-
-// Says whether `retained_modes` would find more than `most`. It only counts, which is far quicker.
-fn retains_over(structure: Structure, cutoff_hz: F64, most: Size) -> Bool {
-  // There is one mode for each mass. With none, the search for the first would never end.
-  if structure.masses.count(kg => kg > 0.0) <= most { return false }
-  if structure.count_below(cutoff_hz) > most { return true }
-  if structure.count_below(cutoff_hz / 2.0) > 0 { return false }
-
-  // Twice the first mode takes over from the cutoff, so close in on that mode until it's clear.
-  var low_hz = cutoff_hz / 2.0, high_hz = cutoff_hz
-  while structure.count_below(high_hz) == 0 { (low_hz, high_hz) = (high_hz, 2.0 * high_hz) }
-  while structure.count_below(2.0 * low_hz) <= most {
-    if structure.count_below(2.0 * high_hz) <= most or high_hz / low_hz < 1.0 + 1e-9 {
-      return false
-    }
-
-    middle_hz = (low_hz + high_hz) / 2.0
-    if structure.count_below(middle_hz) == 0 { low_hz = middle_hz } else { high_hz = middle_hz }
-  }
-
-  true
-}
-
-// A very soft floor's grid is so fine that just building it takes minutes. So this counts on the
-// grids for ever lower cutoffs, coarsest first. Grids differ too little for a mode that is under a
-// quarter of the cutoff on one to be over the cutoff on another.
-fn coarser_grid_has_over(floor: Floor, cutoff_hz: F64, most: Size) -> Bool {
-  if is_coarsest(floor, cutoff_hz) { return false }
-  lower_hz = cutoff_hz / 4.0
-  coarser_grid_has_over(floor, lower_hz, most)
-    or Grid(floor, lower_hz).structure(floor).count_below(lower_hz) > most
-}
-
-fn has_modes_over(floor: Floor, cutoff_hz: F64, most: Size) -> Bool {
-  coarser_grid_has_over(floor, cutoff_hz, most)
-    or retains_over(Grid(floor, cutoff_hz).structure(floor), cutoff_hz, most)
-}
-
-// Refuses a floor that has too many modes to retain, without the wait for finding them.
-pub fn check_mode_count(floor: Floor, cutoff_hz: Cutoff) {
-  if has_modes_over(floor, cutoff_hz, max_modes) { fail too_many_modes() }
 }
 
 // Retains each mode below the cutoff, or below twice the first mode if that is higher. Otherwise a
@@ -160,30 +110,4 @@ pub fn Modes.are_enough_at(self, point: Point, floor: Floor) -> Bool {
 
   // A span that's too short to have a node has no mass on this grid, and so no modes of its own.
   whole > 0.0 and retained >= least_share_of_sag * whole
-}
-
-const steps_per_cycle = 10
-
-// The units are microseconds and thousandths of a hertz.
-pub spec fn resolves(step_ms: TimeStep, hz: Amount) -> Bool {
-  10 * step_ms.units * hz.units <= 1_000_000_000
-}
-
-// Refuses a time step that gives a mode, or the heel strike, too few steps in each cycle.
-pub fn check_time_step(step_ms: TimeStep, modes_hz: [Amount]) {
-  claim succeeds == (resolves(step_ms, 40) and every hz in modes_hz { resolves(step_ms, hz) })
-
-  highest_hz: Amount = max(modes_hz.max() else gait.strike_hz, gait.strike_hz)
-  longest_ms = comfort.Thousandths.units(1_000_000_000 / (steps_per_cycle * highest_hz.units))
-  if step_ms > longest_ms {
-    what = if highest_hz > gait.strike_hz {
-      "the retained mode at {highest_hz} Hz"
-    } else {
-      "a heel strike"
-    }
-
-    fail Refusal {
-      reason: "a time step of {step_ms} ms is too coarse for {what}, so set time_step_ms to {longest_ms} or less",
-    }
-  }
 }

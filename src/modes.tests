@@ -1,6 +1,7 @@
 import math { tau }
 import ./floor { Bracing, Opening, Sides, Spans }
-import ./samples { Sketches, example_floor, room, screed_layer, sketched_floor, stairs, struts }
+import ./mode_count { has_modes_over }
+import ./samples { room, screed_layer, stairs, struts }
 
 test "a higher cutoff retains more modes, and leaves the lower ones as they were" {
   (few, many) = (Modes.of(room(), 30).frequencies_hz(), Modes.of(room(), 50).frequencies_hz())
@@ -48,20 +49,6 @@ test "so is a stiff part of a span that has a soft part too" {
   modes = Modes.of(floor, 80)
   expect modes.are_enough_at(Point { x_mm: 900, y_mm: 2400 }, floor)
   expect not modes.are_enough_at(Point { x_mm: 700, y_mm: 100 }, floor)
-}
-
-test "the highest mode needs ten steps in each cycle" {
-  expect check_time_step(1.25, [9, 80]) succeeds
-  expect check_time_step(1.251, [9, 80]) fails Refusal {
-    reason: "a time step of 1.251 ms is too coarse for the retained mode at 80.000 Hz, so set time_step_ms to 1.250 or less",
-  }
-}
-
-test "so does the heel strike" {
-  expect check_time_step(2.5, [9]) succeeds
-  expect check_time_step(3, [9]) fails Refusal {
-    reason: "a time step of 3.000 ms is too coarse for a heel strike, so set time_step_ms to 2.500 or less",
-  }
 }
 
 // A plain version, which finds all of a structure's frequencies at once. It works out the whole
@@ -145,27 +132,4 @@ test "nor is one missed where twice the first mode takes over from the cutoff" {
 test "nor at the highest cutoff that a job can ask for" {
   floor = Floor { ..room(), spans_mm: [600], width_mm: 1200 }
   expect_every_mode(floor, 10_000)
-}
-
-type Softness = Int where 0 <= it <= 3
-
-test "a coarser grid never counts a mode that the floor's own doesn't have" (
-  sketches: Sketches,
-  joists: Softness,
-  deck: Softness,
-  cutoff: Hertz,
-) {
-  var floor = sketched_floor(sketches)
-  floor.joists.e_n_mm2 /= 10.0.powi(joists)
-  floor.decking.e_n_mm2 /= 10.0.powi(deck)
-  cutoff_hz = F64(cutoff)
-  own = Grid(floor, cutoff_hz).structure(floor).count_below(cutoff_hz)
-  expect not coarser_grid_has_over(floor, cutoff_hz, own)
-}
-
-// Its 500th mode is at 79.61 Hz, and the next at 79.78 Hz.
-test "a floor may have exactly 500 modes to retain, and not one more" {
-  floor = example_floor([5000, 5000, 5000, 5000], 36_251)
-  expect check_mode_count(floor, 79.7) succeeds
-  expect check_mode_count(floor, 79.85) fails Refusal { .. }
 }

@@ -8,10 +8,12 @@ import ./floor_limits { FloorChecks, FloorLimits }
 import ./gait { Pace, Spot }
 import ./improvement { Euros }
 import ./job { Job, Walk, unimproved_name }
-import ./modes { Modes, check_mode_count, check_time_step, resolves }
+import ./mode_count { check_mode_count }
+import ./modes { Modes }
 import ./refusal { Refusal }
 import ./response
 import ./sag
+import ./time_step { check_time_step, resolves }
 
 // The floor as designed, or with one improvement.
 pub data Option { name: Text, cost_eur: Euros, floor: Floor }

@@ -3,9 +3,10 @@ import ./comfort { Limits }
 import ./floor { Bracing, Joists, Layer, Opening, Sides }
 import ./gait { Walker }
 import ./improvement { Improvement }
-import ./job { Seat, TimeStep }
+import ./job { Seat }
 import ./layout { Position }
 import ./samples { room, screed_layer, small_job, stairs, struts, walker_along }
+import ./time_step { TimeStep }
 
 fn joists_of_depth(name: Str, cost_eur: Euros, joist_depth_mm: Int) -> Improvement {
   Improvement { name, cost_eur, joist_depth_mm }
