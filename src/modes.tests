@@ -1,7 +1,7 @@
 import math { tau }
-import ./floor { Bracing, Opening, Sides, Spans }
+import ./floor { Bracing, Opening, Sides }
 import ./mode_count { has_modes_over }
-import ./samples { room, screed_layer, stairs, struts }
+import ./samples { room, screed_layer, struts }
 
 test "a higher cutoff retains more modes, and leaves the lower ones as they were" {
   (few, many) = (Modes.of(room(), 30).frequencies_hz(), Modes.of(room(), 50).frequencies_hz())
@@ -20,35 +20,6 @@ test "a floor with no joist between its side walls is refused" {
   expect Modes.of(Floor { ..room(), width_mm: 600 }, 80) fails Refusal {
     reason: "every joist rests on a wall, so there is nothing to vibrate",
   }
-}
-
-test "the default cutoff is enough all over an ordinary floor, even on and beside its walls" {
-  spans_mm: Spans = each([4000], [4000, 3000, 4000])
-  floor = Floor { ..room(), spans_mm, sides: each(Sides.all), openings: [stairs()] }
-  modes = Modes.of(floor, 80)
-  for x_mm in [0, 1, 200, 2600, 3999, 4000, 4001, 5500, 7000, 9000, 11_000] {
-    for y_mm in [0, 1, 200, 1500, 2999, 3000] {
-      if x_mm > floor.length_mm() { continue }
-      expect modes.are_enough_at(Point { x_mm, y_mm }, floor)
-    }
-  }
-}
-
-test "each span is judged by its own modes" {
-  floor = Floor { ..room(), spans_mm: [4000, 1500, 4000], width_mm: 1200 }
-  (cutoff_hz, expected) = each((80.0, [true, false, true]), (250.0, [true, true, true]))
-  modes = Modes.of(floor, cutoff_hz)
-  expect [3999, 4001, 5501].map(x_mm => modes.are_enough_at(Point { x_mm, y_mm: 600 }, floor))
-    == expected
-}
-
-// The cut joists hang from a long header, and are far softer than those that reach both walls.
-test "so is a stiff part of a span that has a soft part too" {
-  opening = Opening { x_mm: 150, y_mm: 1200, length_mm: 650, width_mm: 2400 }
-  floor = Floor { ..room(), spans_mm: [1300], width_mm: 3600, sides: :free, openings: [opening] }
-  modes = Modes.of(floor, 80)
-  expect modes.are_enough_at(Point { x_mm: 900, y_mm: 2400 }, floor)
-  expect not modes.are_enough_at(Point { x_mm: 700, y_mm: 100 }, floor)
 }
 
 // A plain version, which finds all of a structure's frequencies at once. It works out the whole

@@ -2,6 +2,7 @@
 
 import ./comfort { Figure, rounded_up }
 import ./floor { Floor, Opening, Span }
+import ./gait { Spot }
 import ./layout { Position }
 import ./modes { Modes }
 import ./plan { Area, Point }
@@ -79,12 +80,26 @@ fn places_on(floor: Floor) -> List<Point> {
   (crossings(xs, joists) + on_headers).filter(place => not floor.is_cut_away(Area.at(place)))
 }
 
+spec fn flexibility_at(modes: Modes, place: Point) -> F64 {
+  modes.grid.flexibility_at(Spot.at(place), modes.stiffness.inverse_band())
+}
+
+// Returns how many metres each of these places on the joists sinks under one newton on it alone.
+// That comes from the grid's whole stiffness, and not just the retained modes.
+fn flexibilities_at(modes: Modes, places: [Point]) -> List<F64> {
+  claim result.size == places.size
+  claim every i, place in places { identical(result[i], flexibility_at(modes, place)) }
+
+  inverse = modes.stiffness.inverse_band()
+  places.map(place => modes.grid.flexibility_at(Spot.at(place), inverse))
+}
+
 pub data Sag { mm: Figure, at: Point }
 
 // Says that `mm` is how far this place sinks under 1 kN, rounded up.
 spec fn is_sag_at(modes: Modes, place: Point, mm: Figure) -> Bool {
   opaque
-  rounded_up(1_000_000.0 * modes.flexibility_at(place)) == mm
+  rounded_up(1_000_000.0 * flexibility_at(modes, place)) == mm
 }
 
 // Returns the sag at each place that counts, or none if any is out of all range.
@@ -100,7 +115,7 @@ fn sags_of(floor: Floor, modes: Modes) -> List<Sag>? {
 
   places = places_on(floor)
   var sags = List<Sag>()
-  for i, metres_per_n in modes.flexibilities_at(places) {
+  for i, metres_per_n in flexibilities_at(modes, places) {
     sags.push(Sag { mm: try rounded_up(1000.0 * load_n * metres_per_n), at: places[i] })
   }
 

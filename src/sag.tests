@@ -1,6 +1,5 @@
 import ./beams { bare_frame }
 import ./floor { Bracing, Sides }
-import ./gait { Spot }
 import ./grid { Grid }
 import ./samples { Sketches, room, sketched_floor, struts }
 

@@ -13,6 +13,7 @@ import ./modes { Modes }
 import ./refusal { Refusal }
 import ./response
 import ./sag
+import ./seat_check { check_seats, reach_every_seat }
 import ./time_step { check_time_step, resolves }
 
 // The floor as designed, or with one improvement.
@@ -215,20 +216,6 @@ pub spec fn is_simulated(job: Job, outcome: Outcome) -> Bool {
     and is_modelled(job, outcome.option.floor, modes, outcome.modes_hz)
     and are_all_measured(job, modes, outcome.motions)
     and is_floor_measured(job, outcome.option.floor, modes, outcome.floor_checks)
-}
-
-spec fn reach_every_seat(job: Job, floor: Floor, modes: Modes) -> Bool {
-  every seat in job.seats { modes.are_enough_at(seat.point(), floor) }
-}
-
-fn check_seats(job: Job, floor: Floor, modes: Modes) {
-  claim succeeds == reach_every_seat(job, floor, modes)
-
-  if job.seats.first_where(seat => not modes.are_enough_at(seat.point(), floor)) is some(missed) {
-    fail Refusal {
-      reason: "the retained modes miss how the floor moves under seat \"{missed.name}\", so raise modes_up_to_hz",
-    }
-  }
 }
 
 // An option whose modes have been found, and that nobody has walked on yet.
