@@ -117,13 +117,12 @@ pub fn Floor.spans(self) -> List<Span> {
   List.filled_by(@spans_mm.size, i => Span { x_from: walls[i], x_to: walls[i + 1] })
 }
 
-// Returns the x of the nearest wall or opening on either side of a point, along the joists. Returns
-// none if the point is on a wall that carries them, or beyond the last.
-pub fn Floor.piece_around(self, point: Point) -> (Position, Position)? {
-  walls = @walls()
-  if walls.has(point.x_mm) { return none }
-  next = try walls.find_where(wall => wall > point.x_mm)
-  var from = walls[next - 1], to = walls[next]
+// Returns the x of the nearest wall or opening on either side of a point, along the joists. The
+// point has to be inside a span.
+pub fn Floor.piece_around(self, point: Point) -> (Position, Position) {
+  span = @spans().first_where(span => span.x_from < point.x_mm < span.x_to)
+    else panic("a seat is between two walls")
+  var from = span.x_from, to = span.x_to
   for opening in @openings {
     area = opening.area()
     if not opening.cuts_away(Area.along_joist(point.y_mm, area.x_from, area.x_to)) { continue }

@@ -2,7 +2,6 @@
 
 import math { tau }
 import ./floor { Floor }
-import ./gait { Spot }
 import ./job { Job }
 import ./modes { Modes }
 import ./plan { Point }
@@ -16,8 +15,7 @@ const least_share_of_sag = 0.8
 // stiff piece of floor whose own modes are above the cutoff, such as a landing or a short span
 // beside a long one, which would seem not to move.
 fn are_enough_at(modes: Modes, point: Point, floor: Floor) -> Bool {
-  if Spot.at(point).is_on_wall(floor) { return true }  // nothing moves there
-  (from, to) = floor.piece_around(point) else panic("the point is on the floor")
+  (from, to) = floor.piece_around(point)
   load = modes.grid.masses_along(F64(point.y_mm), from, to, modes.masses)
   whole = math.dot(load, modes.stiffness.solve(load))
   retained = modes.retained.sum(mode => (math.dot(load, mode.shape) / (tau * mode.hz)).powi(2))

@@ -1,13 +1,14 @@
 import ./floor { Opening, Sides, Spans }
 import ./samples { room, stairs }
 
-test "the default cutoff is enough all over an ordinary floor, even on and beside its walls" {
+test "the default cutoff is enough all over an ordinary floor, even beside its walls" {
   spans_mm: Spans = each([4000], [4000, 3000, 4000])
   floor = Floor { ..room(), spans_mm, sides: each(Sides.all), openings: [stairs()] }
   modes = Modes.of(floor, 80)
-  for x_mm in [0, 1, 200, 2600, 3999, 4000, 4001, 5500, 7000, 9000, 11_000] {
+  for x_mm in [1, 200, 2600, 3999, 4001, 5500, 6999, 7001, 9000, 10_999] {
     for y_mm in [0, 1, 200, 1500, 2999, 3000] {
       if x_mm > floor.length_mm() { continue }
+      if floor.sides is :supported and y_mm is 0 | 3000 { continue }  // no seat may be on a wall
       expect are_enough_at(modes, Point { x_mm, y_mm }, floor)
     }
   }
