@@ -92,9 +92,9 @@ pub spec fn suits(motion: Motion, own: Limits, general: Limits) -> Bool {
     and is_allowed(motion.kb_max, own.kb_max, general.kb_max)
 }
 
-// The share of a limit that some motion takes up, in millionths.
-pub type Usage = Int where it >= 0
-pub const full_usage = 1_000_000
+// How much of a limit a figure takes up, in millionths.
+pub type Share = Int where it >= 0
+pub const full_share = 1_000_000
 
 // Says that an amount takes up no more than `share` of its limit, if it has one.
 pub spec fn is_within_share(amount: Figure, limit: Limit?, share: Int) -> Bool {
@@ -108,18 +108,18 @@ pub spec fn takes_at_most(motion: Motion, limits: Limits, share: Int) -> Bool {
     and is_within_share(motion.kb_max, limits.kb_max, share)
 }
 
-pub fn share_of(amount: Figure, limit: Limit?) -> Usage {
-  claim every share: Usage { (result <= share) == is_within_share(amount, limit, share) }
-  claim (result <= full_usage) == if limit is some(most) { amount <= most } else { true }
+pub fn share_of(amount: Figure, limit: Limit?) -> Share {
+  claim every share: Share { (result <= share) == is_within_share(amount, limit, share) }
+  claim (result <= full_share) == if limit is some(most) { amount <= most } else { true }
 
   most = limit else return 0
-  (amount.units * full_usage).ceil_div(most.units)
+  (amount.units * full_share).ceil_div(most.units)
 }
 
-// Returns the usage of the limit that the motion comes closest to, or is furthest over.
-pub fn usage(motion: Motion, limits: Limits) -> Usage {
-  claim (result <= full_usage) == is_comfortable(motion, limits)
-  claim every share: Usage { (result <= share) == takes_at_most(motion, limits, share) }
+// Returns the share of the limit that the motion comes closest to, or is furthest over.
+pub fn largest_share(motion: Motion, limits: Limits) -> Share {
+  claim (result <= full_share) == is_comfortable(motion, limits)
+  claim every share: Share { (result <= share) == takes_at_most(motion, limits, share) }
 
   acceleration = share_of(motion.peak_acceleration_m_s2, limits.peak_acceleration_m_s2)
   velocity = share_of(motion.rms_velocity_mm_s, limits.rms_velocity_mm_s)
@@ -128,9 +128,9 @@ pub fn usage(motion: Motion, limits: Limits) -> Usage {
   max(max(acceleration, velocity), max(deflection, kb))
 }
 
-pub fn percent(share: Usage) -> Int {
-  claim (result <= 100) == (share <= full_usage)
+pub fn percent(share: Share) -> Int {
+  claim (result <= 100) == (share <= full_share)
   claim (result - 1) * 10_000 < share <= result * 10_000
 
-  share.ceil_div(full_usage / 100)
+  share.ceil_div(full_share / 100)
 }

@@ -22,7 +22,7 @@ fn percent_of(limits: Limits) -> Int {
     kb_max: 3.6,
   }
 
-  percent(usage(motion, limits))
+  percent(largest_share(motion, limits))
 }
 
 test "the tightest limit decides" {

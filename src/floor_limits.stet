@@ -1,7 +1,7 @@
 // Limits on a floor as a whole, which don't depend on who walks or sits on it.
 
 import json { Json }
-import ./comfort { Amount, Figure, Limit, Usage, full_usage, is_within_share, share_of }
+import ./comfort { Amount, Figure, Limit, Share, full_share, is_within_share, share_of }
 import ./plan { Point }
 
 pub data FloorLimits is Json { min_first_mode_hz: Limit? = none, max_sag_1kn_mm: Limit? = none }
@@ -20,17 +20,17 @@ pub spec fn FloorChecks.meet(self, limits: FloorLimits) -> Bool {
 }
 
 // This limit is a minimum, so its share is the limit over the figure.
-fn FloorChecks.first_mode_usage(self) -> Usage {
+fn FloorChecks.first_mode_share(self) -> Share {
   least = @limits.min_first_mode_hz else return 0
   share_of(least, Limit(@first_mode_hz))
 }
 
-fn FloorChecks.sag_usage(self) -> Usage { share_of(@sag_1kn_mm, @limits.max_sag_1kn_mm) }
+fn FloorChecks.sag_share(self) -> Share { share_of(@sag_1kn_mm, @limits.max_sag_1kn_mm) }
 
 pub fn FloorChecks.pass(self) -> Bool {
   claim result == @meet(@limits)
 
-  max(@first_mode_usage(), @sag_usage()) <= full_usage
+  max(@first_mode_share(), @sag_share()) <= full_share
 }
 
 pub table Criterion | title: Str {
@@ -41,10 +41,11 @@ pub table Criterion | title: Str {
 
 pub Criterion is Json { first_mode as "first mode" }
 
-pub data Share { usage: Usage, governed_by: Criterion }
+// The criterion that takes up the largest share of its limit, and that share.
+pub data Governing { share: Share, criterion: Criterion }
 
 // Returns the first criterion that takes up more than `share` of its limit.
-spec fn first_over(walking: Usage, floor_checks: FloorChecks?, share: Int) -> Criterion? {
+spec fn first_over(walking: Share, floor_checks: FloorChecks?, share: Int) -> Criterion? {
   if walking > share { return :walking }
   checks = try floor_checks
   if checks.limits.min_first_mode_hz is some(least)
@@ -55,14 +56,14 @@ spec fn first_over(walking: Usage, floor_checks: FloorChecks?, share: Int) -> Cr
   if is_within_share(checks.sag_1kn_mm, checks.limits.max_sag_1kn_mm, share) { none } else { :sag }
 }
 
-// Returns an option's share, given the largest of its seats'. A tie goes to the earlier criterion.
-pub fn largest_share(walking: Usage, floor_checks: FloorChecks?) -> Share {
-  claim first_over(walking, floor_checks, result.usage) is none
-  claim first_over(walking, floor_checks, result.usage - 1) == result.governed_by
+// `walking` is the largest share of any seat. A tie goes to the earlier criterion.
+pub fn governing(walking: Share, floor_checks: FloorChecks?) -> Governing {
+  claim first_over(walking, floor_checks, result.share) is none
+  claim first_over(walking, floor_checks, result.share - 1) == result.criterion
 
-  checks = floor_checks else return Share { usage: walking, governed_by: :walking }
-  first_mode = checks.first_mode_usage()
-  usage = max(walking, max(first_mode, checks.sag_usage()))
-  if usage == walking { return Share { usage, governed_by: :walking } }
-  Share { usage, governed_by: if usage == first_mode { :first_mode } else { :sag } }
+  checks = floor_checks else return Governing { share: walking, criterion: :walking }
+  first_mode = checks.first_mode_share()
+  share = max(walking, max(first_mode, checks.sag_share()))
+  if share == walking { return Governing { share, criterion: :walking } }
+  Governing { share, criterion: if share == first_mode { :first_mode } else { :sag } }
 }

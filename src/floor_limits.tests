@@ -19,12 +19,12 @@ test passes {
   none, 0.399 => false
 }
 
-fn governing(walking: Usage, hz: Limit?, mm: Limit?) -> (Int, Criterion) {
-  share = largest_share(walking, checks(hz, mm))
-  (share.usage, share.governed_by)
+fn governing_of(walking: Share, hz: Limit?, mm: Limit?) -> (Int, Criterion) {
+  found = governing(walking, checks(hz, mm))
+  (found.share, found.criterion)
 }
 
-test governing {
+test governing_of {
   0, 8, none        => (888_889, :first_mode)
   0, none, 0.3      => (1_333_334, :sag)
   500_000, 4.5, 0.8 => (500_000, :walking)

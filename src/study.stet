@@ -2,7 +2,7 @@
 // passes.
 
 import parallel
-import ./comfort { Amount, Figure, Motion, full_usage, suits }
+import ./comfort { Amount, Figure, Motion, full_share, suits }
 import ./floor { Floor }
 import ./floor_limits { FloorChecks, FloorLimits }
 import ./gait { Pace, Spot }
@@ -160,7 +160,7 @@ fn meets_limits(job: Job, on_walk: [Motion]) -> Bool {
   claim result == suits_every_seat(job, on_walk)
 
   for i, seat in job.seats {
-    if comfort.usage(on_walk[i], job.limits_at(seat)) > full_usage { return false }
+    if comfort.largest_share(on_walk[i], job.limits_at(seat)) > full_share { return false }
   }
 
   true

@@ -1,9 +1,9 @@
 // Boils a study down to what is reported: each seat's worst motion, and the troublesome pace.
 
 import json { Json }
-import ./comfort { Amount, Limits, Motion, Usage, percent }
+import ./comfort { Amount, Limits, Motion, Share, percent }
 import ./floor { Floor }
-import ./floor_limits { Criterion, FloorChecks, largest_share }
+import ./floor_limits { Criterion, FloorChecks, governing }
 import ./gait { Pace }
 import ./improvement { Euros }
 import ./job { Job, Seat }
@@ -37,30 +37,28 @@ pub data OptionSummary is Json {
   untested_resonant_paces_hz: List<F64>,
 }
 
-fn walking_usage(seats: [SeatSummary]) -> Usage {
-  seats.map(seat => comfort.usage(seat.worst.motion, seat.limits)).max()
+fn walking_share(seats: [SeatSummary]) -> Share {
+  seats.map(seat => comfort.largest_share(seat.worst.motion, seat.limits)).max()
     else panic("a job has a seat")
 }
 
 // Returns the largest share of a limit that the floor or any seat takes up, which is finer than its
 // percentage.
-pub fn OptionSummary.usage(self) -> Usage {
-  largest_share(walking_usage(@seats), @floor_checks).usage
-}
+pub fn OptionSummary.share(self) -> Share { governing(walking_share(@seats), @floor_checks).share }
 
 pub data Summary { recommended: Text?, options: List<OptionSummary> }
 pub Summary is Json { writes_null = true }
 
-// Readings are ranked by their usage, which is finer than the percentage that they show.
-type Ranked { reading: Reading, usage: Usage }
+// Readings are ranked by their share, which is finer than the percentage that they show.
+type Ranked { reading: Reading, share: Share }
 
-spec fn usage_at(job: Job, motions: Motions, p: Int, w: Int, s: Int) -> Int {
-  comfort.usage(motions[p][w][s], job.limits_at(job.seats[s]))
+spec fn share_at(job: Job, motions: Motions, p: Int, w: Int, s: Int) -> Int {
+  comfort.largest_share(motions[p][w][s], job.limits_at(job.seats[s]))
 }
 
-// Says that this is the reading of some pace, walk and seat, and that `usage` is its share of a
+// Says that this is the reading of some pace, walk and seat, and that `share` is its share of a
 // limit.
-spec fn is_genuine(job: Job, motions: Motions, reading: Reading, usage: Int) -> Bool {
+spec fn is_genuine(job: Job, motions: Motions, reading: Reading, share: Int) -> Bool {
   any p, pace in job.paces_hz {
     any w, walk in job.walks {
       any s, seat in job.seats {
@@ -68,25 +66,25 @@ spec fn is_genuine(job: Job, motions: Motions, reading: Reading, usage: Int) -> 
           and reading.walk == walk.name
           and reading.seat == seat.name
           and reading.motion == motions[p][w][s]
-          and usage == usage_at(job, motions, p, w, s)
-          and (reading.percent_of_limit - 1) * 10_000 < usage <= reading.percent_of_limit * 10_000
+          and share == share_at(job, motions, p, w, s)
+          and (reading.percent_of_limit - 1) * 10_000 < share <= reading.percent_of_limit * 10_000
       }
     }
   }
 }
 
-spec fn has_usage(readings: [Ranked], usage: Int) -> Bool {
-  any ranked in readings { ranked.usage == usage }
+spec fn has_share(readings: [Ranked], share: Int) -> Bool {
+  any ranked in readings { ranked.share == share }
 }
 
 fn readings_of(job: Job, outcome: Outcome) -> List<Ranked> {
   proved require covers(job, outcome.motions)
   claim every ranked in result {
-    is_genuine(job, outcome.motions, ranked.reading, ranked.usage)
+    is_genuine(job, outcome.motions, ranked.reading, ranked.share)
   }
 
   claim every p in 0..job.paces_hz.size, w in 0..job.walks.size, s in 0..job.seats.size {
-    has_usage(result, usage_at(job, outcome.motions, p, w, s))
+    has_share(result, share_at(job, outcome.motions, p, w, s))
   }
 
   var readings = List<Ranked>()
@@ -94,16 +92,16 @@ fn readings_of(job: Job, outcome: Outcome) -> List<Ranked> {
     for w, walk in job.walks {
       for s, seat in job.seats {
         motion = outcome.motions[p][w][s]
-        usage = comfort.usage(motion, job.limits_at(seat))
+        share = comfort.largest_share(motion, job.limits_at(seat))
         reading = Reading {
           seat: seat.name,
           walk: walk.name,
           pace_hz,
           motion,
-          percent_of_limit: percent(usage),
+          percent_of_limit: percent(share),
         }
 
-        readings.push(Ranked { reading, usage })
+        readings.push(Ranked { reading, share })
       }
     }
   }
@@ -114,10 +112,10 @@ fn readings_of(job: Job, outcome: Outcome) -> List<Ranked> {
 // A tie goes to the earliest pace, then walk, then seat.
 fn worst_of(readings: [Ranked]) -> Reading {
   claim any worst in readings {
-    identical(result, worst.reading) and every other in readings { other.usage <= worst.usage }
+    identical(result, worst.reading) and every other in readings { other.share <= worst.share }
   }
 
-  worst = readings.min_by(ranked => -ranked.usage) else panic("a job has a pace, a walk and a seat")
+  worst = readings.min_by(ranked => -ranked.share) else panic("a job has a pace, a walk and a seat")
   worst.reading
 }
 
@@ -150,10 +148,10 @@ fn untested_resonances(modes_hz: [Amount], tested: [Pace]) -> List<F64> {
 
 // Says that no seat, on any walk at any pace, takes up more of a limit than in this reading.
 pub spec fn is_worst(job: Job, motions: Motions, reading: Reading) -> Bool {
-  any usage: Usage {
-    is_genuine(job, motions, reading, usage)
+  any share: Share {
+    is_genuine(job, motions, reading, share)
       and every p in 0..job.paces_hz.size, w in 0..job.walks.size, s in 0..job.seats.size {
-        usage_at(job, motions, p, w, s) <= usage
+        share_at(job, motions, p, w, s) <= share
       }
   }
 }
@@ -193,13 +191,13 @@ fn summarize_option(job: Job, outcome: Outcome) -> OptionSummary {
   readings = readings_of(job, outcome)
   joists = outcome.option.floor.joists_with_timber()
   seats = job.seats.map(seat => summarize_seat(job, seat, readings))
-  share = largest_share(walking_usage(seats), outcome.floor_checks)
+  largest = governing(walking_share(seats), outcome.floor_checks)
   OptionSummary {
     name: outcome.option.name,
     cost_eur: outcome.option.cost_eur,
     passes: outcome.passes,
-    percent_of_limit: percent(share.usage),
-    governed_by: share.governed_by,
+    percent_of_limit: percent(largest.share),
+    governed_by: largest.criterion,
     joists_y_mm: joists.map(y => Int(y)),
     widest_spacing_mm: outcome.option.floor.widest_bay_mm(),
     modes_hz: outcome.modes_hz,
