@@ -135,7 +135,7 @@ fn conclusion(found: Summary) -> Text {
   }
 
   if found.recommended is none {
-    closest = found.options.min_by(option => option.share())
+    closest = found.options.min_by(option => option.share)
       else panic("there's always the floor as designed")
     return "Nothing passes. The closest is \"{closest.name}\", at {closest.percent_of_limit}% of a limit."
   }

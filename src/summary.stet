@@ -21,10 +21,11 @@ pub data Reading is Json {
 // `peaks` has the largest of each measure, which needn't all come from the worst reading.
 pub data SeatSummary is Json { limits: Limits, peaks: Motion, worst: Reading }
 
-pub data OptionSummary is Json {
+pub data OptionSummary {
   name: Text,
   cost_eur: Euros,
   passes: Bool,
+  share: Share = 0,  // the largest that the floor or any seat takes up
   percent_of_limit: Int,
   governed_by: Criterion,
   joists_y_mm: List<Int>,
@@ -37,14 +38,8 @@ pub data OptionSummary is Json {
   untested_resonant_paces_hz: List<F64>,
 }
 
-fn walking_share(seats: [SeatSummary]) -> Share {
-  seats.map(seat => comfort.largest_share(seat.worst.motion, seat.limits)).max()
-    else panic("a job has a seat")
-}
-
-// Returns the largest share of a limit that the floor or any seat takes up, which is finer than its
-// percentage.
-pub fn OptionSummary.share(self) -> Share { governing(walking_share(@seats), @floor_checks).share }
+// Options are compared by their share, but only its percentage is shown.
+pub OptionSummary is Json { skip share }
 
 pub data Summary { recommended: Text?, options: List<OptionSummary> }
 pub Summary is Json { writes_null = true }
@@ -184,6 +179,11 @@ spec fn has_joists_of(floor: Floor, summary: OptionSummary) -> Bool {
     }
 }
 
+fn walking_share(seats: [SeatSummary]) -> Share {
+  seats.map(seat => comfort.largest_share(seat.worst.motion, seat.limits)).max()
+    else panic("a job has a seat")
+}
+
 fn summarize_option(job: Job, outcome: Outcome) -> OptionSummary {
   proved require covers(job, outcome.motions)
   claim describes(job, outcome, result)
@@ -196,6 +196,7 @@ fn summarize_option(job: Job, outcome: Outcome) -> OptionSummary {
     name: outcome.option.name,
     cost_eur: outcome.option.cost_eur,
     passes: outcome.passes,
+    share: largest.share,
     percent_of_limit: percent(largest.share),
     governed_by: largest.criterion,
     joists_y_mm: joists.map(y => Int(y)),

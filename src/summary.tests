@@ -124,7 +124,7 @@ test "a seat's largest velocity, deflection and KB needn't come from its worst r
   expect seat.peaks == Motion { ..motion(0.9, 8), peak_deflection_mm: 0.7, kb_max: 9 }
 }
 
-expect sample().share() == 1_500_000
+expect sample().share == 1_500_000
 
 test "each of the first eight harmonics is pointed out, slowest pace first, if it's over 1% from those tested" {
   expect untested_resonances([2.1, 4, 5.7, 7.2, 9.9], [1.6, 2.2])
