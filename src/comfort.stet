@@ -9,8 +9,8 @@ pub type Thousandths = Decimal(3)
 pub type Amount = Thousandths where 0 <= it <= 1_000_000_000
 pub type Limit = Amount where it > 0, "must be above 0"
 
-// KB can be a few times the RMS velocity. It has this wider range, so that it's never the reason
-// why a job is refused.
+// Any figure that's judged against a limit, including KB and the sag. Its range is wider than an
+// Amount's because KB can be a few times the RMS velocity, and mustn't be why a job is refused.
 pub type Figure = Thousandths where 0 <= it <= 9_000_000_000
 
 pub data Motion is Json {

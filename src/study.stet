@@ -89,16 +89,18 @@ fn out_of_range() -> Refusal {
   Refusal { reason: "the results are out of all range, so check the units" }
 }
 
-fn rounded(value: F64) -> Figure {
+// Refuses the job if the value is beyond a Figure's range.
+fn figure_rounded_up(value: F64) -> Figure {
   claim if succeeds { shows(result, value) }
 
   comfort.rounded_up(value) else fail out_of_range()
 }
 
-fn amount(value: F64) -> Amount {
+// Refuses the job if the value is beyond an Amount's range, which is narrower.
+fn amount_rounded_up(value: F64) -> Amount {
   claim if succeeds { shows(result, value) }
 
-  Amount.of(rounded(value)) else fail out_of_range()
+  Amount.of(figure_rounded_up(value)) else fail out_of_range()
 }
 
 // Says that these are the figures of this walk and pace at the job's seats, simulated at the job's
@@ -124,10 +126,10 @@ fn measure(job: Job, modes: Modes, walk: Walk, pace: Pace) -> List<Motion> {
   step_s = F64(job.time_step_ms.units) / 1e6
   response.simulate_walk(modes, walk.walkers, pace, seats, step_s).map(peaks => {
     Motion {
-      peak_acceleration_m_s2: amount(peaks.acceleration),
-      rms_velocity_mm_s: amount(1000.0 * peaks.rms_velocity),
-      peak_deflection_mm: amount(1000.0 * peaks.deflection),
-      kb_max: rounded(peaks.kb),
+      peak_acceleration_m_s2: amount_rounded_up(peaks.acceleration),
+      rms_velocity_mm_s: amount_rounded_up(1000.0 * peaks.rms_velocity),
+      peak_deflection_mm: amount_rounded_up(1000.0 * peaks.deflection),
+      kb_max: figure_rounded_up(peaks.kb),
     }
   })
 }
@@ -241,7 +243,7 @@ fn model_of(job: Job, option: Option) -> Model {
 
   modes = Modes.of(option.floor, job.modes_up_to_hz)
   check_seats(job, option.floor, modes)
-  Model { option, modes_hz: modes.frequencies_hz().map(hz => amount(hz)), modes }
+  Model { option, modes_hz: modes.frequencies_hz().map(hz => amount_rounded_up(hz)), modes }
 }
 
 // Every option's modes are counted before any are found, so that a refusal doesn't wait for those.

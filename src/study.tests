@@ -167,10 +167,10 @@ test "a walk is simulated at the job's time step, however fine or coarse" {
       step_s,
     )[0]
     expect motion == Motion {
-      peak_acceleration_m_s2: amount(peaks.acceleration),
-      rms_velocity_mm_s: amount(1000.0 * peaks.rms_velocity),
-      peak_deflection_mm: amount(1000.0 * peaks.deflection),
-      kb_max: amount(peaks.kb),
+      peak_acceleration_m_s2: amount_rounded_up(peaks.acceleration),
+      rms_velocity_mm_s: amount_rounded_up(1000.0 * peaks.rms_velocity),
+      peak_deflection_mm: amount_rounded_up(1000.0 * peaks.deflection),
+      kb_max: amount_rounded_up(peaks.kb),
     }
 
     expect not seen.has(motion)
