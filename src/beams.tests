@@ -3,7 +3,8 @@
 
 import math { pi, tau }
 import ./floor { Floor }
-import ./samples { room }
+import ./job { Job, Seat, Walk }
+import ./samples { room, small_job, walker_along }
 
 pub fn is_within(value: F64, expected: F64, percent: F64) -> Bool {
   (value / expected).is_near(1, percent / 100.0)
@@ -30,4 +31,14 @@ pub fn bare_frame(width_mm: Int) -> Floor {
   floor.decking.e_n_mm2 = 1
   floor.joists.g_n_mm2 = 1
   floor
+}
+
+// The two-joist beam, with a walker and a seat on the line between its joists.
+pub fn beam_job() -> Job {
+  Job {
+    ..small_job(),
+    floor: two_joist_beam(),
+    seats: [Seat { name: "sofa", x_mm: 1300, y_mm: 300 }],
+    walks: [Walk { name: "along", walkers: [walker_along([(500, 300), (1250, 300)])] }],
+  }
 }

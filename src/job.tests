@@ -1,15 +1,7 @@
+import ./answers { check_after, check_with_improvement }
 import ./floor { Bracing, Sides }
 import ./refusal { Refusal }
 import ./samples { room, screed_layer, small_job, stairs, struts, walker_along }
-
-// Returns why a job with stairs is refused after this change, or "accepted".
-fn check_after(change: fn(edit Job)) -> Text {
-  var job = small_job()
-  job.floor.openings = [stairs()]
-  change(edit job)
-  job.check() catch refusal { return refusal.reason }
-  "accepted"
-}
 
 fn check_with_route(corners: [(Int, Int)]) -> Text {
   check_after((edit job) => job.walks.push(Walk {
@@ -97,11 +89,6 @@ test "a seat may be a millimetre from any opening, but not on its edge" {
 test "a floor that can't be built is refused" {
   expect check_after((edit job) => job.floor.joists.max_spacing_mm = 50)
     == "the joists at y = 0 and 50 mm would overlap"
-}
-
-fn check_with_improvement(improvement: Improvement) -> Text {
-  good = Improvement { name: "good", cost_eur: 1, joist_depth_mm: 240 }
-  check_after((edit job) => job.improvements = each([improvement], [good, improvement]))
 }
 
 test "an improvement has to change something, and fit the floor" {

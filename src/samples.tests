@@ -3,6 +3,7 @@
 import ./comfort { Limits }
 import ./floor { Bracing, Floor, Joists, Layer, Opening, Spans }
 import ./gait { Walker }
+import ./improvement { Euros, Improvement }
 import ./job { Job, Seat, Walk }
 import ./plan { Point }
 
@@ -60,6 +61,15 @@ pub fn screed_layer() -> Layer {
 
 pub fn walker_along(corners: [(Int, Int)]) -> Walker {
   Walker { mass_kg: 75, route: corners.map(((x_mm, y_mm)) => Point { x_mm, y_mm }) }
+}
+
+// Two footfalls, a millimetre apart.
+pub fn treading_at(x_mm: Int, y_mm: Int) -> Walker {
+  Walker { ..walker_along([(x_mm, y_mm), (x_mm + 1, y_mm)]), step_mm: 1 }
+}
+
+pub fn joists_of_depth(name: Str, cost_eur: Euros, joist_depth_mm: Int) -> Improvement {
+  Improvement { name, cost_eur, joist_depth_mm }
 }
 
 // One person walks the length of the room, past one seat.

@@ -1,21 +1,14 @@
-import ./beams { beam_bending, beam_hz, two_joist_beam }
+import ./answers { choice }
+import ./beams { beam_bending, beam_hz, beam_job }
 import ./comfort { Limits }
 import ./floor { Bracing, Joists, Layer, Opening, Sides }
-import ./gait { Walker }
 import ./improvement { Improvement }
 import ./job { Seat }
 import ./layout { Position }
-import ./samples { room, screed_layer, small_job, stairs, struts, walker_along }
+import ./samples {
+  joists_of_depth, room, screed_layer, small_job, stairs, struts, treading_at, walker_along,
+}
 import ./time_step { TimeStep }
-
-fn joists_of_depth(name: Str, cost_eur: Euros, joist_depth_mm: Int) -> Improvement {
-  Improvement { name, cost_eur, joist_depth_mm }
-}
-
-fn choice(job: Job) -> Text {
-  study = run(job)
-  if study.best is some(best) { study.outcomes[best].option.name } else { "nothing" }
-}
 
 fn choice_among(improvements: [Improvement]) -> Text {
   choice(Job {
@@ -141,16 +134,6 @@ test "each improvement is made to the design, and not on top of the one before" 
   ]
 }
 
-// The two-joist beam, with a walker and a seat on the line between its joists.
-fn beam_job() -> Job {
-  Job {
-    ..small_job(),
-    floor: two_joist_beam(),
-    seats: [Seat { name: "sofa", x_mm: 1300, y_mm: 300 }],
-    walks: [Walk { name: "along", walkers: [walker_along([(500, 300), (1250, 300)])] }],
-  }
-}
-
 // The walker is heavy, so that three decimals are enough to tell one time step from another.
 test "a walk is simulated at the job's time step, however fine or coarse" {
   steps: [(TimeStep, F64)] = [(0.05, 0.00005), (0.25, 0.00025), (0.5, 0.0005), (1.5, 0.0015)]
@@ -214,11 +197,6 @@ test "joists that only lift a span's modes over the cutoff aren't sold as a cure
   expect choice(hallway_job()) fails Refusal {
     reason: `option "deeper": the retained modes miss how the floor moves under seat "bench", so raise modes_up_to_hz`,
   }
-}
-
-// Two footfalls, a millimetre apart.
-fn treading_at(x_mm: Int, y_mm: Int) -> Walker {
-  Walker { ..walker_along([(x_mm, y_mm), (x_mm + 1, y_mm)]), step_mm: 1 }
 }
 
 type Decimetres = Int where 12 <= it <= 60
