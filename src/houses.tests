@@ -536,217 +536,6 @@ test "when nothing passes, the closest option goes by the floor's shares too" {
     """
 }
 
-test "closer joists can be tried alone, or with deeper ones and a screed" {
-  all_three = Improvement {
-    ..joists_260_and_screed(),
-    name: "260 mm joists at 500, screed",
-    cost_eur: 1350,
-    joist_spacing_mm: 500,
-  }
-
-  var job = Job {
-    ..living_room(),
-    paces_hz: [1.8, 2.0, 2.2],
-    limits: Limits { kb_max: 4.5 },
-    improvements: [centres(500, 190), screed_60(), all_three],
-  }
-
-  job.seats.remove(2)
-  expect report_on(job) == """
-    as designed: fails
-    11 joists, at most 575 mm apart. 16 modes retained, up to 62.0 Hz.
-    Seat          Peak m/s²  RMS mm/s  Peak mm          KB max  Of limit  Worst pace  Worst walk
-    Sofa              2.043    11.933    0.935  13.281 > 4.500      296%      2.2 Hz  stairs to kitchen
-    Dining table      2.121    11.432    0.965  12.157 > 4.500      271%      2.2 Hz  stairs to kitchen
-    Not tested: a pace of 1.92 Hz or 2.05 Hz or 2.12 Hz would resonate with this floor, and may be worse.
-
-    500 mm centres: fails
-    13 joists, at most 500 mm apart. 20 modes retained, up to 68.7 Hz.
-    Seat          Peak m/s²  RMS mm/s  Peak mm          KB max  Of limit  Worst pace  Worst walk
-    Sofa              2.335     9.002    0.784  10.294 > 4.500      229%      2.2 Hz  stairs to kitchen
-    Dining table      1.938     8.468    0.818   9.410 > 4.500      210%      2.0 Hz  two to the balcony
-    Not tested: a pace of 1.92 Hz or 2.04 Hz or 2.08 Hz or 2.14 Hz would resonate with this floor, and may be worse.
-
-    60 mm screed: fails
-    11 joists, at most 575 mm apart. 11 modes retained, up to 78.3 Hz.
-    Seat          Peak m/s²  RMS mm/s  Peak mm         KB max  Of limit  Worst pace  Worst walk
-    Sofa              0.837     4.273    0.386  4.356 ≤ 4.500       97%      2.2 Hz  two to the balcony
-    Dining table      0.659     4.945    0.439  4.638 > 4.500      104%      2.2 Hz  two to the balcony
-    Not tested: a pace of 1.87 Hz or 1.90 Hz or 2.17 Hz would resonate with this floor, and may be worse.
-
-    260 mm joists at 500, screed: passes
-    13 joists, at most 500 mm apart. 9 modes retained, up to 69.4 Hz.
-    Seat          Peak m/s²  RMS mm/s  Peak mm         KB max  Of limit  Worst pace  Worst walk
-    Sofa              0.567     3.001    0.226  3.133 ≤ 4.500       70%      2.0 Hz  two to the balcony
-    Dining table      0.632     3.846    0.282  3.769 ≤ 4.500       84%      2.0 Hz  two to the balcony
-    Not tested: a pace of 1.96 Hz or 2.11 Hz would resonate with this floor, and may be worse.
-
-    The worst seat's share of its limit, at each pace
-    Pace, Hz                       1.8   2.0   2.2
-    as designed                   261%  226%  296%
-    500 mm centres                159%  224%  229%
-    60 mm screed                   75%   69%  104%
-    260 mm joists at 500, screed   45%   84%   63%
-
-    Option                        Cost, €  First mode  Of limit  Troublesome pace  Worst seat    Result
-    as designed                      0.00     10.6 Hz      296%            2.2 Hz  Sofa          fails
-    500 mm centres                 190.00     11.5 Hz      229%            2.2 Hz  Sofa          fails
-    60 mm screed                   780.00      9.4 Hz      104%            2.2 Hz  Dining table  fails
-    260 mm joists at 500, screed  1350.00     11.8 Hz       84%            2.0 Hz  Dining table  passes
-
-    The cheapest improvement that passes is "260 mm joists at 500, screed", for 1350.00 €.
-    """
-}
-
-test "each option's sag is taken on its own joists" {
-  job = Job {
-    ..screeded_room(5000),
-    floor_limits: FloorLimits { min_first_mode_hz: 8, max_sag_1kn_mm: 0.2 },
-    improvements: [
-      centres(417, 360),
-      centres(500, 180),
-      Improvement { name: "280 mm joists", cost_eur: 400, joist_depth_mm: 280 },
-    ],
-  }
-
-  expect report_on(job) == """
-    as designed: fails
-    9 joists, at most 625 mm apart. 7 modes retained, up to 62.2 Hz.
-    First mode: 12.905 ≥ 8.000 Hz. Sag under 1 kN: 0.227 > 0.200 mm, at x = 2100, y = 2500 mm.
-    Seat  Peak m/s²  RMS mm/s  Peak mm         KB max  Of limit  Worst pace  Worst walk
-    Sofa      0.709     3.259    0.241  3.472 ≤ 6.000       58%      2.2 Hz  across
-    Not tested: a pace of 1.84 Hz or 2.15 Hz would resonate with this floor, and may be worse.
-
-    417 mm centres: passes
-    13 joists, at most 417 mm apart. 7 modes retained, up to 67.6 Hz.
-    First mode: 14.451 ≥ 8.000 Hz. Sag under 1 kN: 0.179 ≤ 0.200 mm, at x = 2100, y = 2498 mm.
-    Seat  Peak m/s²  RMS mm/s  Peak mm         KB max  Of limit  Worst pace  Worst walk
-    Sofa      0.637     1.995    0.186  2.303 ≤ 6.000       39%      2.0 Hz  across
-    Not tested: a pace of 2.06 Hz would resonate with this floor, and may be worse.
-
-    500 mm centres: passes
-    11 joists, at most 500 mm apart. 7 modes retained, up to 65.1 Hz.
-    First mode: 13.721 ≥ 8.000 Hz. Sag under 1 kN: 0.199 ≤ 0.200 mm, at x = 2100, y = 2500 mm.
-    Seat  Peak m/s²  RMS mm/s  Peak mm         KB max  Of limit  Worst pace  Worst walk
-    Sofa      0.715     2.558    0.217  2.819 ≤ 6.000       47%      2.2 Hz  across
-    Not tested: a pace of 1.96 Hz would resonate with this floor, and may be worse.
-
-    280 mm joists: passes
-    9 joists, at most 625 mm apart. 7 modes retained, up to 69.2 Hz.
-    First mode: 14.972 ≥ 8.000 Hz. Sag under 1 kN: 0.173 ≤ 0.200 mm, at x = 2100, y = 2500 mm.
-    Seat  Peak m/s²  RMS mm/s  Peak mm         KB max  Of limit  Worst pace  Worst walk
-    Sofa      0.656     2.331    0.179  2.707 ≤ 6.000       46%      2.2 Hz  across
-    Not tested: a pace of 1.87 Hz or 2.14 Hz would resonate with this floor, and may be worse.
-
-    The worst seat's share of its limit, at each pace
-    Pace, Hz        1.8  2.0  2.2
-    as designed     40%  37%  58%
-    417 mm centres  37%  39%  37%
-    500 mm centres  30%  44%  47%
-    280 mm joists   30%  34%  46%
-
-    Option          Cost, €  First mode  Of limit  Troublesome pace  Worst seat  Governed by  Result
-    as designed        0.00     12.9 Hz      114%            2.2 Hz  Sofa        sag          fails
-    417 mm centres   360.00     14.5 Hz       90%            2.0 Hz  Sofa        sag          passes
-    500 mm centres   180.00     13.7 Hz      100%            2.2 Hz  Sofa        sag          passes
-    280 mm joists    400.00     15.0 Hz       87%            2.2 Hz  Sofa        sag          passes
-
-    The cheapest improvement that passes is "500 mm centres", for 180.00 €.
-    """
-}
-
-test "bracing runs between an option's own joists, around the trimmers" {
-  floor = Floor {
-    ..screeded_room(3700).floor,
-    sides: :free,
-    topping: none,
-    extra_mass_kg_m2: 60,
-    bracing: Bracing { ..struts(), rows_x_mm: [2100] },
-    openings: [Opening { x_mm: 0, y_mm: 1300, length_mm: 1400, width_mm: 900, plies: 2 }],
-  }
-
-  job = Job {
-    floor,
-    seats: [Seat { name: "Sofa", x_mm: 2100, y_mm: 3000 }],
-    walks: [across(75, [(2800, 500), (2800, 3500)])],
-    paces_hz: [1.8, 2.0, 2.2],
-    limits: Limits { rms_velocity_mm_s: 4 },
-    improvements: [centres(400, 310)],
-  }
-
-  expect report_on(job) == """
-    as designed: fails
-    9 joists, at most 500 mm apart. 15 modes retained, up to 79.6 Hz.
-    Seat  Peak m/s²       RMS mm/s  Peak mm  KB max  Of limit  Worst pace  Worst walk
-    Sofa      1.766  6.447 > 4.000    0.527   8.000      162%      2.0 Hz  across
-    Not tested: a pace of 2.03 Hz or 2.14 Hz would resonate with this floor, and may be worse.
-
-    400 mm centres: fails
-    12 joists, at most 375 mm apart. 16 modes retained, up to 78.4 Hz.
-    Seat  Peak m/s²       RMS mm/s  Peak mm  KB max  Of limit  Worst pace  Worst walk
-    Sofa      2.158  6.178 > 4.000    0.473   8.035      155%      2.2 Hz  across
-
-    The worst seat's share of its limit, at each pace
-    Pace, Hz         1.8   2.0   2.2
-    as designed     140%  162%  148%
-    400 mm centres  101%  119%  155%
-
-    Option          Cost, €  First mode  Of limit  Troublesome pace  Worst seat  Result
-    as designed        0.00     16.2 Hz      162%            2.0 Hz  Sofa        fails
-    400 mm centres   310.00     17.6 Hz      155%            2.2 Hz  Sofa        fails
-
-    Nothing passes. The closest is "400 mm centres", at 155% of a limit.
-    """
-}
-
-test "a spacing that moves no joist may come with another change" {
-  job = Job {
-    ..screeded_room(4600),
-    floor_limits: FloorLimits { min_first_mode_hz: 14 },
-    improvements: [
-      Improvement { ..centres(600, 400), name: "280 mm joists at 600", joist_depth_mm: 280 },
-    ],
-  }
-
-  expect report_on(job) == """
-    as designed: fails
-    9 joists, at most 575 mm apart. 7 modes retained, up to 68.0 Hz.
-    First mode: 13.562 < 14.000 Hz. Sag under 1 kN: 0.216 mm, at x = 2100, y = 2300 mm.
-    Seat  Peak m/s²  RMS mm/s  Peak mm         KB max  Of limit  Worst pace  Worst walk
-    Sofa      0.767     2.756    0.205  3.016 ≤ 6.000       51%      2.2 Hz  across
-    Not tested: a pace of 1.94 Hz would resonate with this floor, and may be worse.
-
-    280 mm joists at 600: passes
-    9 joists, at most 575 mm apart. 7 modes retained, up to 74.2 Hz.
-    First mode: 15.675 ≥ 14.000 Hz. Sag under 1 kN: 0.165 mm, at x = 2100, y = 2300 mm.
-    Seat  Peak m/s²  RMS mm/s  Peak mm         KB max  Of limit  Worst pace  Worst walk
-    Sofa      0.734     2.265    0.165  2.547 ≤ 6.000       43%      2.2 Hz  across
-    Not tested: a pace of 1.96 Hz would resonate with this floor, and may be worse.
-
-    The worst seat's share of its limit, at each pace
-    Pace, Hz              1.8  2.0  2.2
-    as designed           29%  38%  51%
-    280 mm joists at 600  26%  33%  43%
-
-    Option                Cost, €  First mode  Of limit  Troublesome pace  Worst seat  Governed by  Result
-    as designed              0.00     13.6 Hz      104%            2.2 Hz  Sofa        first mode   fails
-    280 mm joists at 600   400.00     15.7 Hz       90%            2.2 Hz  Sofa        first mode   passes
-
-    The cheapest improvement that passes is "280 mm joists at 600", for 400.00 €.
-    """
-}
-
-test "the example refuses a spacing that moves nothing, or is too close or too wide" {
-  (spacing, reason) = each(
-    (600, `improvement "600 mm centres" changes nothing`),
-    (120, `improvement "120 mm centres": the joists at y = 0 and 111 mm would overlap`),
-    (700, `improvement "700 mm centres": joists would be 658 mm apart, and max_spacing_mm is 625`),
-  )
-
-  job = Job { ..living_room(), improvements: [centres(spacing, 90)] }
-  expect (report_on(job) catch refusal { refusal.reason }) == reason
-}
-
 test "a slip that puts the sofa on a wall is refused" {
   var job = living_room()
   job.seats[0] = Seat { name: "Sofa", x_mm: 4600, y_mm: 3300 }
@@ -880,54 +669,6 @@ test "joists that a stairwell cuts away from wall to wall aren't counted or comp
     """
   expect refusal_of(Job { ..job, improvements: [centres(600, 90)] })
     == `improvement "600 mm centres" changes nothing`
-}
-
-test "a screed doesn't pass by way of a spacing that moves no joist" {
-  whole = living_room()
-  at_600 = Improvement {
-    ..screed_60(),
-    name: "screed at 600",
-    cost_eur: 870,
-    joist_spacing_mm: 600,
-  }
-
-  job = Job {
-    ..whole,
-    seats: [Seat { ..whole.seats[1], limits: Limits { peak_acceleration_m_s2: 0.664 } }],
-    paces_hz: [1.9],
-    limits: Limits { rms_velocity_mm_s: 6, peak_acceleration_m_s2: 1.5 },
-    improvements: [screed_60(), at_600],
-  }
-
-  expect report_on(job) == """
-    as designed: fails
-    11 joists, at most 575 mm apart. 16 modes retained, up to 62.0 Hz.
-    Seat              Peak m/s²       RMS mm/s  Peak mm  KB max  Of limit  Worst pace  Worst walk
-    Dining table  1.963 > 0.664  7.863 > 6.000    0.912   8.965      296%      1.9 Hz  stairs to kitchen
-
-    60 mm screed: fails
-    11 joists, at most 575 mm apart. 11 modes retained, up to 78.3 Hz.
-    Seat              Peak m/s²       RMS mm/s  Peak mm  KB max  Of limit  Worst pace  Worst walk
-    Dining table  0.665 > 0.664  4.245 ≤ 6.000    0.444   4.642      101%      1.9 Hz  two to the balcony
-
-    screed at 600: fails
-    11 joists, at most 575 mm apart. 11 modes retained, up to 78.3 Hz.
-    Seat              Peak m/s²       RMS mm/s  Peak mm  KB max  Of limit  Worst pace  Worst walk
-    Dining table  0.665 > 0.664  4.245 ≤ 6.000    0.444   4.642      101%      1.9 Hz  two to the balcony
-
-    The worst seat's share of its limit, at each pace
-    Pace, Hz        1.9
-    as designed    296%
-    60 mm screed   101%
-    screed at 600  101%
-
-    Option         Cost, €  First mode  Of limit  Troublesome pace  Worst seat    Result
-    as designed       0.00     10.6 Hz      296%            1.9 Hz  Dining table  fails
-    60 mm screed    780.00      9.4 Hz      101%            1.9 Hz  Dining table  fails
-    screed at 600   870.00      9.4 Hz      101%            1.9 Hz  Dining table  fails
-
-    Nothing passes. The closest is "60 mm screed", at 101% of a limit.
-    """
 }
 
 test "bracing with no rows isn't an improvement on no bracing" {

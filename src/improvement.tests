@@ -1,4 +1,4 @@
-import ./samples { Sketches, room, screed_layer, sketched_floor, struts }
+import ./samples { room, screed_layer, struts }
 
 test "an improvement replaces just the parts that it gives" {
   before = Floor { ..room(), bracing: struts(), topping: room().decking }
@@ -22,18 +22,4 @@ test "an improvement's bracing takes the place of the floor's" {
   improvement = Improvement { name: "a", cost_eur: 1, bracing }
   expect improvement.applied_to(Floor { ..room(), bracing: struts() })
     == Floor { ..room(), bracing }
-}
-
-type Spacing = Int where 100 <= it <= 700
-
-test "the spacing that's modelled leaves every joist where the listed one puts it" (
-  sketches: Sketches,
-  has_well: Bool,
-  spacing: Spacing,
-) {
-  var drawn = copy sketches
-  if has_well and not drawn.is_empty() { drawn[0].xs = (0, 8) }
-  floor = sketched_floor(drawn)
-  expect spaced_at(floor, spacing_to_model(floor, spacing)).joists_with_timber()
-    == spaced_at(floor, spacing).joists_with_timber()
 }

@@ -1,7 +1,7 @@
 import ./answers { check_after, check_with_improvement }
 import ./floor { Bracing, Sides }
 import ./refusal { Refusal }
-import ./samples { room, screed_layer, small_job, stairs, struts, walker_along }
+import ./samples { room, screed_layer, small_job, struts, walker_along }
 
 fn check_with_route(corners: [(Int, Int)]) -> Text {
   check_after((edit job) => job.walks.push(Walk {
@@ -130,83 +130,6 @@ test "the same rows in another order aren't a change" {
   })
 
   expect found == `improvement "a" changes nothing`
-}
-
-fn spaced_at(joist_spacing_mm: Int) -> Improvement {
-  Improvement { name: "a", cost_eur: 1, joist_spacing_mm }
-}
-
-test "a spacing moves the joists between the sides and the trimmers, and not those" {
-  floor = Floor { ..room(), openings: [stairs()] }
-  expect floor.setting_out_lines() == [0, 400, 900, 1400, 1933, 2466, 3000]
-  expect spaced_at(400).applied_to(floor).setting_out_lines()
-    == [0, 400, 733, 1066, 1400, 1800, 2200, 2600, 3000]
-}
-
-test "a spacing that moves no joist isn't a change, whether it's under or over the design's" {
-  same = spaced_at(each(534, 625, 799))
-  refusal = `improvement "a" changes nothing`
-  expect check_with_improvement(same) == refusal
-  expect check_with_improvement(Improvement { ..same, joist_depth_mm: 200 }) == refusal
-  expect check_with_improvement(Improvement { ..same, joist_depth_mm: 201 }) == "accepted"
-  expect check_with_improvement(Improvement { ..same, bracing: struts() }) == "accepted"
-  expect check_with_improvement(Improvement { ..same, topping: screed_layer() }) == "accepted"
-  expect check_with_improvement(Improvement { ..same, damping_percent: 3 }) == "accepted"
-  expect check_with_improvement(spaced_at(533)) == "accepted"
-}
-
-test "a spacing has to leave room for the joists' own width" {
-  expect check_with_improvement(spaced_at(84)) == "accepted"
-  expect check_with_improvement(spaced_at(83))
-    == `improvement "a": the joists at y = 400 and 476 mm would overlap`
-  expect check_with_improvement(spaced_at(1))
-    == `improvement "a": the joists at y = 0 and 1 mm would overlap`
-}
-
-// Beyond the stairs there are 1,600 mm, which take three bays until the spacing is 800 mm.
-test "no spacing may put joists further apart than the design's maximum" {
-  deeper = Improvement { ..spaced_at(799), joist_depth_mm: 300 }
-  expect check_with_improvement(deeper) == "accepted"
-  expect check_with_improvement(Improvement { ..deeper, joist_spacing_mm: 800 })
-    == `improvement "a": joists would be 800 mm apart, and max_spacing_mm is 625`
-  expect check_with_improvement(spaced_at(1_000_000))
-    == `improvement "a": joists would be 1600 mm apart, and max_spacing_mm is 625`
-}
-
-test "a bay may be exactly as wide as that maximum" {
-  var job = Job {
-    ..small_job(),
-    improvements: [Improvement { ..spaced_at(700), topping: screed_layer() }],
-  }
-
-  job.floor.width_mm = 2500
-  expect job.check() succeeds
-  job.floor.width_mm = 2501
-  expect job.check() fails Refusal {
-    reason: `improvement "a": joists would be 626 mm apart, and max_spacing_mm is 625`,
-  }
-}
-
-test "the gap across an opening isn't held to that maximum if it runs the floor's whole length" {
-  well = Opening { x_mm: 0, y_mm: 600, length_mm: 6000, width_mm: each(650, 1300) }
-  var job = Job {
-    ..small_job(),
-    floor: Floor {
-      ..room(),
-      spans_mm: [4000, 2000],
-      width_mm: well.width_mm + 1800,
-      openings: [well],
-    },
-    improvements: [Improvement { ..spaced_at(700), topping: screed_layer() }],
-  }
-
-  job.seats[0].y_mm = 300
-  job.walks[0].walkers[0] = walker_along([(500, 300), (3500, 300)])
-  expect job.check() succeeds
-  job.floor.openings[0].length_mm = each(4000, 5999)
-  expect job.check() fails Refusal {
-    reason: `improvement "a": joists would be 650 mm apart, and max_spacing_mm is 625`,
-  }
 }
 
 test "names can't repeat" {

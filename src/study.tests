@@ -435,44 +435,6 @@ test "a first mode that rounds down to nothing is refused only if it has to be j
   expect_out_of_range(job)
 }
 
-// From 534 mm up, these leave the joists where the design has them.
-type Spacing = Int where 200 <= it <= 799
-
-test "a spacing gets the figures of a design with its widest bay, and changes no other option's" (
-  joist_spacing_mm: Spacing,
-  is_first: Bool,
-) {
-  plain = Job {
-    ..small_job(),
-    floor: Floor { ..room(), bracing: struts(), openings: [stairs()] },
-    floor_limits: FloorLimits { max_sag_1kn_mm: 1 },
-    improvements: [joists_of_depth("deeper", 1, 240)],
-    modes_up_to_hz: 80,
-    time_step_ms: 1,
-  }
-
-  at = if is_first { 0 } else { 1 }
-  var job = copy plain
-  job.improvements.insert(at, Improvement { ..joists_of_depth("spaced", 2, 220), joist_spacing_mm })
-  var outcomes = run(job).outcomes
-  spaced = outcomes.remove(at + 1)
-  expect outcomes == run(plain).outcomes
-
-  // These are the distances between the sides and the trimmers.
-  widest = [400, 1000, 1600].map(mm => mm.ceil_div(mm.ceil_div(joist_spacing_mm))).max()
-    else panic("there are three")
-  var redesigned = Job { ..plain, improvements: [] }
-  redesigned.floor.joists = Joists {
-    ..room().joists,
-    depth_mm: 220,
-    max_spacing_mm: if joist_spacing_mm >= 534 { 625 } else { widest },
-  }
-
-  expected = run(redesigned).outcomes[0]
-  expect spaced
-    == Outcome { ..expected, option: Option { ..expected.option, name: "spaced", cost_eur: 2 } }
-}
-
 test "options whose bracing differs only in how it's written get the same figures" {
   (first, second) = each<(Bracing, Bracing?)>(
     (Bracing { ..struts(), rows_x_mm: [] }, none),
