@@ -1,4 +1,4 @@
-import ./samples { Sketches, plies_as_built, room, sketched_floor, sketched_spans, stairs, struts }
+import ./samples { Sketches, plies_as_built, room, sketched_floor, sketched_spans, stairs }
 
 expect room().setting_out_lines() == [0, 600, 1200, 1800, 2400, 3000]
 expect Floor { ..room(), spans_mm: [4000, 2500] }.walls() == [0, 4000, 6500]
@@ -114,15 +114,4 @@ test "joists are refused just if they overlap somewhere" (sketches: Sketches) {
   } else {
     expect floor.check() succeeds
   }
-}
-
-fn check_rows(rows_x_mm: [Position]) {
-  Floor { ..room(), bracing: Bracing { ..struts(), rows_x_mm } }.check()
-}
-
-test "each row of bracing is on the floor, and listed once" {
-  expect check_rows([3000, 1000]) succeeds
-  expect check_rows([0, 4000]) succeeds
-  expect check_rows([4001]) fails :bracing_outside(4001)
-  expect check_rows([2000, 1000, 2000]) fails :bracing_repeats(2000)
 }

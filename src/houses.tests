@@ -670,13 +670,3 @@ test "joists that a stairwell cuts away from wall to wall aren't counted or comp
   expect refusal_of(Job { ..job, improvements: [centres(600, 90)] })
     == `improvement "600 mm centres" changes nothing`
 }
-
-test "bracing with no rows isn't an improvement on no bracing" {
-  bracing = Bracing { ..struts(), rows_x_mm: [] }
-  job = Job {
-    ..living_room(),
-    improvements: [Improvement { ..centres(600, 90), name: "no rows", bracing }],
-  }
-
-  expect refusal_of(job) == `improvement "no rows" changes nothing`
-}

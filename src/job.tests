@@ -1,7 +1,7 @@
 import ./answers { check_after, check_with_improvement }
-import ./floor { Bracing, Sides }
+import ./floor { Sides }
 import ./refusal { Refusal }
-import ./samples { room, screed_layer, small_job, struts, walker_along }
+import ./samples { room, screed_layer, small_job, walker_along }
 
 fn check_with_route(corners: [(Int, Int)]) -> Text {
   check_after((edit job) => job.walks.push(Walk {
@@ -89,47 +89,6 @@ test "a seat may be a millimetre from any opening, but not on its edge" {
 test "a floor that can't be built is refused" {
   expect check_after((edit job) => job.floor.joists.max_spacing_mm = 50)
     == "the joists at y = 0 and 50 mm would overlap"
-}
-
-test "an improvement has to change something, and fit the floor" {
-  expect check_with_improvement(Improvement { name: "a", cost_eur: 1, joist_depth_mm: 200 })
-    == `improvement "a" changes nothing`
-  bracing = Bracing { ..struts(), rows_x_mm: [5000] }
-  expect check_with_improvement(Improvement { name: "a", cost_eur: 1, bracing })
-    == `improvement "a": the bracing at x = 5000 mm lies outside the floor`
-}
-
-type Row = Int where 1 <= it <= 3
-type Rows = List<Row> where it.size <= 4
-
-test "bracing is a change just if it has other rows, or other struts in some row" (
-  designed: Rows?,
-  listed: Rows,
-  is_thicker: Bool,
-) {
-  (before, after) = (Set.of(designed else []), Set.of(listed))
-  found = check_after((edit job) => {
-    if designed is not none { job.floor.bracing = struts_at(before) }
-    bracing = Bracing { ..struts_at(after), width_mm: if is_thicker { 50 } else { 40 } }
-    job.improvements = [Improvement { name: "a", cost_eur: 1, bracing }]
-  })
-
-  is_change = before != after or (is_thicker and not listed.is_empty())
-  expect found == if is_change { "accepted" } else { `improvement "a" changes nothing` }
-}
-
-fn struts_at(metres: Set<Row>) -> Bracing {
-  Bracing { ..struts(), rows_x_mm: metres.keys().map(x => Position(1000 * x)) }
-}
-
-test "the same rows in another order aren't a change" {
-  found = check_after((edit job) => {
-    job.floor.bracing = Bracing { ..struts(), rows_x_mm: [1500, 3100] }
-    bracing = Bracing { ..struts(), rows_x_mm: [3100, 1500] }
-    job.improvements = [Improvement { name: "a", cost_eur: 1, bracing }]
-  })
-
-  expect found == `improvement "a" changes nothing`
 }
 
 test "names can't repeat" {

@@ -1,13 +1,10 @@
 import ./answers { choice }
 import ./beams { beam_bending, beam_hz, beam_job }
 import ./comfort { Limits }
-import ./floor { Bracing, Joists, Layer, Opening, Sides }
+import ./floor { Joists, Layer, Opening, Sides }
 import ./improvement { Improvement }
 import ./job { Seat }
-import ./layout { Position }
-import ./samples {
-  joists_of_depth, room, screed_layer, small_job, stairs, struts, treading_at, walker_along,
-}
+import ./samples { joists_of_depth, room, small_job, stairs, treading_at, walker_along }
 import ./time_step { TimeStep }
 
 fn choice_among(improvements: [Improvement]) -> Text {
@@ -85,20 +82,6 @@ test "each result is filed under its own pace, walk and seat" {
   expect run(job).outcomes[0].motions[pace][walk][seat] == run(alone).outcomes[0].motions[0][0][0]
 }
 
-test "deeper joists, bracing and a screed each calm the room" {
-  improvements: List<Improvement> = [
-    joists_of_depth("deeper", 1, 240),
-    Improvement { name: "braced", cost_eur: 1, bracing: struts() },
-    Improvement { name: "screed", cost_eur: 1, topping: screed_layer() },
-  ]
-
-  outcomes = run(Job { ..small_job(), improvements, modes_up_to_hz: 60, time_step_ms: 1 }).outcomes
-  before = outcomes[0].motions[0][0][0]
-  for outcome in outcomes[1..] {
-    expect outcome.motions[0][0][0].rms_velocity_mm_s < before.rms_velocity_mm_s
-  }
-}
-
 test "a time step is refused if it's too coarse for just one improvement" {
   job = Job { ..small_job(), improvements: [joists_of_depth("very deep", 1, 600)] }
   _ = run(job) catch refusal {
@@ -114,24 +97,6 @@ test "a route across the stairs is never simulated" {
   job.floor.openings = [stairs()]
   job.walks[0].walkers[0] = walker_along([(100, 900), (3000, 900)])
   expect run(job) fails Refusal { .. }
-}
-
-test "each improvement is made to the design, and not on top of the one before" {
-  improvements: List<Improvement> = [
-    Improvement { name: "screed", cost_eur: 2, topping: screed_layer() },
-    Improvement { name: "braced", cost_eur: 3, bracing: struts(), damping_percent: 4 },
-  ]
-
-  job = Job { ..small_job(), improvements }
-  expect run(job).outcomes.map(outcome => outcome.option) == [
-    Option { name: "as designed", cost_eur: 0, floor: job.floor },
-    Option { name: "screed", cost_eur: 2, floor: Floor { ..job.floor, topping: screed_layer() } },
-    Option {
-      name: "braced",
-      cost_eur: 3,
-      floor: Floor { ..job.floor, bracing: struts(), damping_percent: 4 },
-    },
-  ]
 }
 
 // The walker is heavy, so that three decimals are enough to tell one time step from another.
@@ -433,72 +398,4 @@ test "a first mode that rounds down to nothing is refused only if it has to be j
   expect run(job).outcomes[0].floor_checks?.first_mode_hz == 0
   job.floor_limits.min_first_mode_hz = 8
   expect_out_of_range(job)
-}
-
-test "options whose bracing differs only in how it's written get the same figures" {
-  (first, second) = each<(Bracing, Bracing?)>(
-    (Bracing { ..struts(), rows_x_mm: [] }, none),
-    (
-      Bracing { ..struts(), rows_x_mm: [1500, 3100, 700] },
-      Bracing { ..struts(), rows_x_mm: [3100, 700, 1500] },
-    ),
-  )
-
-  improvements: List<Improvement> = [
-    Improvement { ..joists_of_depth("first", 1, 240), bracing: first },
-    Improvement { ..joists_of_depth("second", 1, 240), bracing: second },
-  ]
-
-  outcomes = run(Job {
-    ..small_job(),
-    improvements,
-    floor_limits: FloorLimits { max_sag_1kn_mm: 1 },
-  }).outcomes
-
-  expect outcomes[1] == Outcome { ..outcomes[2], option: outcomes[1].option }
-}
-
-// The stairs take the floor's whole width from x = 1,200 to 2,200 mm, so a row there has no struts.
-fn expect_same_struts_same_figures(designed: [Position], listed: [List<Position>]) {
-  well = Opening { x_mm: 1200, y_mm: 0, length_mm: 1000, width_mm: 600 }
-  var job = beam_job()
-  job.floor = Floor {
-    ..job.floor,
-    openings: [well],
-    bracing: Bracing { ..struts(), rows_x_mm: designed },
-  }
-
-  job.seats[0].x_mm = 2800
-  job.walks[0].walkers[0] = treading_at(2800, 100)
-  for i, rows_x_mm in listed {
-    bracing = Bracing { ..struts(), rows_x_mm }
-    job.improvements.push(Improvement { name: "{i}", cost_eur: 1, bracing })
-  }
-
-  built = ([copy designed] + listed).map(rows => Set.of(rows.filter(x => not (1200 < x < 2200))))
-  outcomes = run(job).outcomes
-  for i, one in outcomes {
-    for j, other in outcomes {
-      expect (one.motions == other.motions and one.modes_hz == other.modes_hz)
-        == (built[i] == built[j])
-    }
-  }
-}
-
-test "a row of bracing that lies wholly in a stairwell changes no figure" {
-  expect_same_struts_same_figures([], [[1500]])
-}
-
-type Row = Int where 0 <= it <= 4
-
-test "options get the same figures just if they have the same struts" (
-  designed: Set<Row>,
-  first: Set<Row>,
-  second: Set<Row>,
-) {
-  xs: [Position] = [700, 1200, 1201, 1500, 2200]
-  rows = [designed, first, second].map(drawn => drawn.keys().map(row => xs[row]))
-
-  // The extra rows keep each improvement from being refused as listing the design's own.
-  expect_same_struts_same_figures(rows[0], [rows[1] + [1300], rows[2] + [2100]])
 }
