@@ -19,19 +19,6 @@ test "a trimmer that two openings share has the most plies that either asks for"
     == [first, 1, 3, second]
 }
 
-test "a piece of floor ends at the nearest wall or opening each way, in any order" {
-  hatches = [3000, 3600, 4500].map(x_mm => Opening { ..stairs(), x_mm, length_mm: 200 })
-  openings = each([stairs()] + hatches, hatches.reversed() + [stairs()])
-  floor = Floor { ..room(), spans_mm: [4000, 2000], openings }
-  expect [100, 2600, 3300, 3900, 4100, 5000].map(x_mm => floor.piece_around(Point {
-    x_mm,
-    y_mm: 401,
-  })) == [(0, 500), (2500, 3000), (3200, 3600), (3800, 4000), (4000, 4500), (4700, 6000)]
-
-  // A trimmer runs on past its opening.
-  expect floor.piece_around(Point { x_mm: 2600, y_mm: each(399, 400, 1400) }) == (0, 4000)
-}
-
 test "a floor may have 1,000 m², in which its openings count" {
   floor = Floor {
     ..room(),

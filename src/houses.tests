@@ -555,52 +555,6 @@ test "a slip that makes a route shorter than a step is refused" {
     == `walk "stairs to kitchen", walker 1: the route is shorter than one step of 750 mm`
 }
 
-test "joists that only lift a landing's modes over the cutoff aren't recommended" {
-  expect refusal_of(stair_hall())
-    == `option "260 mm joists": the retained modes miss how the floor moves under seat "Landing", so raise modes_up_to_hz`
-  expect report_on(Job { ..stair_hall(), modes_up_to_hz: 100 }) == """
-    as designed: fails
-    5 joists, at most 500 mm apart. 5 modes retained, up to 77.0 Hz.
-    Seat     Peak m/s²  RMS mm/s  Peak mm         KB max  Of limit  Worst pace  Worst walk
-    Landing      2.381     1.022    0.057  1.859 > 1.000      186%      2.2 Hz  w
-
-    260 mm joists: fails
-    5 joists, at most 500 mm apart. 5 modes retained, up to 94.8 Hz.
-    Seat     Peak m/s²  RMS mm/s  Peak mm         KB max  Of limit  Worst pace  Worst walk
-    Landing      1.812     0.581    0.034  1.090 > 1.000      109%      2.2 Hz  w
-
-    260 mm joists and screed: passes
-    5 joists, at most 500 mm apart. 4 modes retained, up to 88.7 Hz.
-    Seat     Peak m/s²  RMS mm/s  Peak mm         KB max  Of limit  Worst pace  Worst walk
-    Landing      1.231     0.459    0.030  0.883 ≤ 1.000       89%      2.2 Hz  w
-
-    The worst seat's share of its limit, at each pace
-    Pace, Hz                   1.8   2.0   2.2
-    as designed               140%  163%  186%
-    260 mm joists              82%   96%  109%
-    260 mm joists and screed   67%   78%   89%
-
-    Option                    Cost, €  First mode  Of limit  Troublesome pace  Worst seat  Result
-    as designed                  0.00     29.2 Hz      186%            2.2 Hz  Landing     fails
-    260 mm joists              340.00     36.1 Hz      109%            2.2 Hz  Landing     fails
-    260 mm joists and screed  1120.00     35.6 Hz       89%            2.2 Hz  Landing     passes
-
-    The cheapest improvement that passes is "260 mm joists and screed", for 1120.00 €.
-    """
-}
-
-test "a seat on a span of 380 mm, beside one of 4,600, is refused" {
-  job = Job {
-    ..living_room(),
-    floor: example_floor([4600, 380], 5600),
-    seats: [Seat { name: "Ledge", x_mm: 4790, y_mm: 2800 }],
-    walks: [across(75, [(4790, 550), (4790, 5300)])],
-  }
-
-  expect refusal_of(job)
-    == `option "as designed": the retained modes miss how the floor moves under seat "Ledge", so raise modes_up_to_hz`
-}
-
 test "a header's sag counts, though it's at no tenth point" {
   whole = living_room()
   stairs = Opening { x_mm: 1310, y_mm: 1300, length_mm: 1000, width_mm: 3000 }

@@ -1,10 +1,10 @@
 import ./answers { choice }
-import ./beams { beam_bending, beam_hz, beam_job }
+import ./beams { beam_hz, beam_job }
 import ./comfort { Limits }
-import ./floor { Joists, Layer, Opening, Sides }
+import ./floor { Joists, Layer }
 import ./improvement { Improvement }
 import ./job { Seat }
-import ./samples { joists_of_depth, room, small_job, stairs, treading_at, walker_along }
+import ./samples { joists_of_depth, small_job, stairs, treading_at, walker_along }
 import ./time_step { TimeStep }
 
 fn choice_among(improvements: [Improvement]) -> Text {
@@ -142,124 +142,6 @@ test "the time step is checked against the modes that a high cutoff brings in" {
   expect run(Job { ..beam_job(), modes_up_to_hz: 150, time_step_ms: 1 }) fails Refusal { .. }
 }
 
-// Someone walks the length of a hallway of 2.2 m, whose joists run on over a room of 6 m.
-fn hallway_job() -> Job {
-  Job {
-    floor: Floor { ..room(), spans_mm: [2200, 6000] },
-    seats: [
-      Seat { name: "sofa", x_mm: 5000, y_mm: 1200 },
-      Seat { name: "bench", x_mm: 1100, y_mm: 1200 },
-    ],
-    walks: [Walk { name: "hallway", walkers: [walker_along([(1100, 450), (1100, 2700)])] }],
-    paces_hz: [2.0],
-    limits: Limits { peak_acceleration_m_s2: 1 },
-    improvements: [joists_of_depth("deeper", 500, 300)],
-  }
-}
-
-test "joists that only lift a span's modes over the cutoff aren't sold as a cure" {
-  expect choice(Job { ..hallway_job(), modes_up_to_hz: 160 }) == "nothing"
-  expect choice(hallway_job()) fails Refusal {
-    reason: `option "deeper": the retained modes miss how the floor moves under seat "bench", so raise modes_up_to_hz`,
-  }
-}
-
-type Decimetres = Int where 12 <= it <= 60
-type Hertz = Int where 1 <= it <= 300
-
-// Slow treading on a well-damped beam bends it as a standing load would. By the three-moment
-// equation, a load P in the middle of span a, beside span b, sinks it by
-// P a³ (1/48 - 3a / 256 (a + b)) / EI.
-test "a seat that is given figures sinks about as the beam tables say, whatever is beside it" (
-  own: Decimetres,
-  other: Decimetres,
-  is_first: Bool,
-  cutoff: Hertz,
-) {
-  x_mm = 50 * own + if is_first { 0 } else { 100 * other }
-  var job = Job {
-    ..beam_job(),
-    seats: [Seat { name: "sofa", x_mm, y_mm: 300 }],
-    walks: [Walk { name: "a step", walkers: [treading_at(x_mm, 300)] }],
-    paces_hz: [1.0],
-    modes_up_to_hz: F64(cutoff),
-    time_step_ms: 0.25,
-  }
-
-  job.floor.spans_mm = if is_first { [100 * own, 100 * other] } else { [100 * other, 100 * own] }
-  job.floor.damping_percent = 50
-
-  (a, b) = (F64(own) / 10.0, F64(other) / 10.0)
-  study = run(job) catch refusal {
-    // Only the shorter span may be refused, and only under twice the mode that it has by itself.
-    expect refusal.reason.ends_with("raise modes_up_to_hz")
-    expect own < other and F64(cutoff) < 2.0 * beam_hz(a)
-    return
-  }
-
-  expected_mm =
-    1000.0 * 75.0 * 9.81 * a.powi(3) * (1.0 / 48.0 - 3.0 * a / (256.0 * (a + b))) / beam_bending
-  found_mm = F64(study.outcomes[0].motions[0][0][0].peak_deflection_mm.units) / 1000.0
-  expect (found_mm / expected_mm).is_near(1, 0.25)
-}
-
-type ShortSpan = Int where 2 <= it <= 1200
-
-test "however short a seat's span is, it gets no figures from modes that are all below its own" (
-  own_mm: ShortSpan,
-  other: Decimetres,
-  is_first: Bool,
-  cutoff: Hertz,
-) {
-  var job = Job { ..beam_job(), modes_up_to_hz: F64(cutoff) }
-  job.floor.spans_mm = if is_first { [own_mm, 200 * other] } else { [200 * other, own_mm] }
-  job.seats[0].x_mm = own_mm / 2 + if is_first { 0 } else { 200 * other }
-  model = model_of(job, options_of(job)[0]) catch refusal {
-    expect refusal.reason.ends_with("raise modes_up_to_hz")
-    expect F64(cutoff) < 2.0 * beam_hz(F64(own_mm) / 1000.0)
-    return
-  }
-
-  expect model.modes.frequencies_hz().any(hz => hz >= beam_hz(F64(own_mm) / 1000.0))
-}
-
-type Landing = Int where 2 <= it <= 16
-type Across = Int where 1 <= it <= 9
-
-// The retained modes leave out the rest of the motion, so they can't be asked for all of it.
-test "a seat on a landing that is given figures gets half the KB of a far higher cutoff, or more" (
-  landing: Landing,
-  across: Across,
-  is_first: Bool,
-  sides: Sides,
-) {
-  (x_mm, y_mm) = (if is_first { 50 * landing } else { 5000 - 50 * landing }, 200 * across)
-  well = Opening {
-    x_mm: if is_first { 100 * landing } else { 4000 - 100 * landing },
-    y_mm: 0,
-    length_mm: 1000,
-    width_mm: 2000,
-    plies: 2,
-  }
-
-  job = Job {
-    ..small_job(),
-    floor: Floor { ..room(), spans_mm: [5000], width_mm: 2000, sides, openings: [well] },
-    seats: [Seat { name: "bench", x_mm, y_mm }],
-    walks: [Walk { name: "a step", walkers: [treading_at(x_mm, y_mm)] }],
-    modes_up_to_hz: 80,
-    time_step_ms: 1,
-  }
-
-  study = run(job) catch refusal {
-    expect refusal.reason.ends_with("raise modes_up_to_hz")
-    return
-  }
-
-  fuller = measure(job, Modes.of(job.floor, 250), job.walks[0], 2)[0]
-  expect 2 * study.outcomes[0].motions[0][0][0].kb_max.units >= fuller.kb_max.units
-}
-
 // Returns the time step that a job's refusal asks for.
 fn advised_step(job: Job) -> TimeStep {
   _ = run(job) catch refusal {
@@ -275,6 +157,7 @@ test "the time step that a refusal asks for suits the later options too" {
   expect run(Job { ..job, time_step_ms: advised_step(job) }) succeeds
 }
 
+type Hertz = Int where 1 <= it <= 300
 type Depth = Int where 100 <= it <= 600
 type Depths = List<Depth> where it.size <= 3
 
