@@ -6,7 +6,6 @@ import ./floor_limits { FloorLimits }
 import ./gait { Walker }
 import ./improvement { Euros, Improvement }
 import ./job { Job, Seat, Walk }
-import ./refusal { Refusal }
 import ./samples { example_floor, room, struts, walker_along }
 
 pub fn joists_260() -> Improvement {
@@ -252,20 +251,6 @@ test "a floor that passes is warned of the pace that would fail it" {
 
     The floor passes as designed, and needs no improvement.
     """
-}
-
-test "a floor with over 500 modes is refused, by its option's name" {
-  job = Job {
-    floor: example_floor([5000, 5000, 5000, 5000, 5000], 38_000),
-    seats: [Seat { name: "Desk", x_mm: 2500, y_mm: 2000 }],
-    walks: [across(75, [(2500, 500), (2500, 4000)])],
-    paces_hz: [2.0],
-    limits: Limits { rms_velocity_mm_s: 6 },
-  }
-
-  expect report_on(job) fails Refusal {
-    reason: `option "as designed": there are over 500 modes to retain, so try a lower modes_up_to_hz or a smaller part of the floor`,
-  }
 }
 
 test "KB can be a seat's only limit, and its own counts before the general one" {

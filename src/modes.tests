@@ -1,13 +1,27 @@
 import math { tau }
+import ./beams { beam_hz, beam_job }
 import ./floor { Bracing, Opening, Sides }
+import ./job { Job }
 import ./mode_count { has_modes_over }
 import ./samples { room, screed_layer, struts }
+import ./study
 
 test "a higher cutoff retains more modes, and leaves the lower ones as they were" {
   (few, many) = (Modes.of(room(), 30).frequencies_hz(), Modes.of(room(), 50).frequencies_hz())
   expect few.size == many.count(hz => hz < 30.0) and many.size > few.size
   expect many.is_sorted() and many.all(hz => hz < 50.0)
   for i, hz in few { expect hz.is_near(many[i], 0.01) }
+}
+
+// A simply supported beam's nth frequency is n² times its first.
+test "a cutoff above the default retains the beam's higher modes" {
+  first_hz = beam_hz(4)
+  job = Job { ..beam_job(), modes_up_to_hz: 450, time_step_ms: 0.2 }
+  found = study.run(job).outcomes[0].modes_hz.map(hz => F64(hz.units) / 1000.0)
+  expect 25.0 * first_hz < 450.0 and found.all(hz => hz < 450.0)
+  for n in 1..=5 {
+    expect found.any(hz => (hz / first_hz / F64(n * n)).is_near(1, 0.001))
+  }
 }
 
 test "a floor that is stiffer than the cutoff retains modes up to twice its first" {

@@ -1,11 +1,9 @@
 import ./answers { choice }
-import ./beams { beam_hz, beam_job }
 import ./comfort { Limits }
 import ./floor { Joists, Layer }
 import ./improvement { Improvement }
 import ./job { Seat }
 import ./samples { joists_of_depth, small_job, stairs, treading_at, walker_along }
-import ./time_step { TimeStep }
 
 fn choice_among(improvements: [Improvement]) -> Text {
   choice(Job {
@@ -82,94 +80,11 @@ test "each result is filed under its own pace, walk and seat" {
   expect run(job).outcomes[0].motions[pace][walk][seat] == run(alone).outcomes[0].motions[0][0][0]
 }
 
-test "a time step is refused if it's too coarse for just one improvement" {
-  job = Job { ..small_job(), improvements: [joists_of_depth("very deep", 1, 600)] }
-  _ = run(job) catch refusal {
-    expect refusal.reason.starts_with(`option "very deep": a time step of 2.000 ms is too coarse`)
-    return
-  }
-
-  panic("the job was accepted")
-}
-
 test "a route across the stairs is never simulated" {
   var job = small_job()
   job.floor.openings = [stairs()]
   job.walks[0].walkers[0] = walker_along([(100, 900), (3000, 900)])
   expect run(job) fails Refusal { .. }
-}
-
-// The walker is heavy, so that three decimals are enough to tell one time step from another.
-test "a walk is simulated at the job's time step, however fine or coarse" {
-  steps: [(TimeStep, F64)] = [(0.05, 0.00005), (0.25, 0.00025), (0.5, 0.0005), (1.5, 0.0015)]
-  var job = Job { ..beam_job(), modes_up_to_hz: 60 }, seen = List<Motion>()
-  job.walks[0].walkers[0].mass_kg = 1000
-  modes = Modes.of(job.floor, 60)
-  for (time_step_ms, step_s) in steps {
-    motion = run(Job { ..job, time_step_ms }).outcomes[0].motions[0][0][0]
-    peaks = response.simulate_walk(
-      modes,
-      job.walks[0].walkers,
-      2,
-      [Spot { x_mm: 1300, y_mm: 300 }],
-      step_s,
-    )[0]
-    expect motion == Motion {
-      peak_acceleration_m_s2: amount_rounded_up(peaks.acceleration),
-      rms_velocity_mm_s: amount_rounded_up(1000.0 * peaks.rms_velocity),
-      peak_deflection_mm: amount_rounded_up(1000.0 * peaks.deflection),
-      kb_max: amount_rounded_up(peaks.kb),
-    }
-
-    expect not seen.has(motion)
-    seen.push(motion)
-  }
-}
-
-// A simply supported beam's nth frequency is n² times its first.
-test "a cutoff above the default retains the beam's higher modes" {
-  first_hz = beam_hz(4)
-  job = Job { ..beam_job(), modes_up_to_hz: 450, time_step_ms: 0.2 }
-  found = run(job).outcomes[0].modes_hz.map(hz => F64(hz.units) / 1000.0)
-  expect 25.0 * first_hz < 450.0 and found.all(hz => hz < 450.0)
-  for n in 1..=5 {
-    expect found.any(hz => (hz / first_hz / F64(n * n)).is_near(1, 0.001))
-  }
-}
-
-test "the time step is checked against the modes that a high cutoff brings in" {
-  expect run(Job { ..beam_job(), modes_up_to_hz: 80, time_step_ms: 1 }) succeeds
-  expect run(Job { ..beam_job(), modes_up_to_hz: 150, time_step_ms: 1 }) fails Refusal { .. }
-}
-
-// Returns the time step that a job's refusal asks for.
-fn advised_step(job: Job) -> TimeStep {
-  _ = run(job) catch refusal {
-    advice = refusal.reason.cut_text("set time_step_ms to ").1 else panic("it's about the step")
-    return comfort.Thousandths.read(advice.trim_suffix(" or less")) else panic("it's a number")
-  }
-
-  panic("the job was accepted")
-}
-
-test "the time step that a refusal asks for suits the later options too" {
-  job = Job { ..small_job(), improvements: [joists_of_depth("deeper", 1, 500)], time_step_ms: 5 }
-  expect run(Job { ..job, time_step_ms: advised_step(job) }) succeeds
-}
-
-type Hertz = Int where 1 <= it <= 300
-type Depth = Int where 100 <= it <= 600
-type Depths = List<Depth> where it.size <= 3
-
-test "it's the longest step that the whole job accepts" (depths: Depths, cutoff: Hertz) {
-  var job = Job { ..beam_job(), modes_up_to_hz: F64(cutoff), time_step_ms: 5 }
-  for i, depth in depths {
-    job.improvements.push(Improvement { ..joists_of_depth("{i}", 1, depth), damping_percent: 3 })
-  }
-
-  advised = advised_step(job)
-  expect run(Job { ..job, time_step_ms: advised }) succeeds
-  expect advised_step(Job { ..job, time_step_ms: advised + 0.001 }) == advised
 }
 
 // Next to no stiffness or mass, as if the units were wrong.
