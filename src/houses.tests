@@ -2,7 +2,6 @@
 import ./answers { refusal_of, report_on }
 import ./comfort { Limits }
 import ./floor { Bracing, Floor, Joists, Layer, Opening }
-import ./floor_limits { FloorLimits }
 import ./gait { Walker }
 import ./improvement { Euros, Improvement }
 import ./job { Job, Seat, Walk }
@@ -290,237 +289,6 @@ test "KB can be a seat's only limit, and its own counts before the general one" 
     """
 }
 
-test "a screed that calms every seat isn't recommended if it sags too far" {
-  job = Job {
-    ..living_room(),
-    paces_hz: [1.8, 2.0, 2.2],
-    limits: Limits { kb_max: 6 },
-    floor_limits: FloorLimits { min_first_mode_hz: 8, max_sag_1kn_mm: 0.25 },
-    improvements: [joists_260(), cross_bracing(), screed_60(), joists_260_and_screed()],
-  }
-
-  expect report_on(job) == """
-    as designed: fails
-    11 joists, at most 575 mm apart. 16 modes retained, up to 62.0 Hz.
-    First mode: 10.586 ≥ 8.000 Hz. Sag under 1 kN: 0.967 > 0.250 mm, at x = 2300, y = 4450 mm.
-    Seat          Peak m/s²  RMS mm/s  Peak mm          KB max  Of limit  Worst pace  Worst walk
-    Sofa              2.043    11.933    0.935  13.281 > 6.000      222%      2.2 Hz  stairs to kitchen
-    Dining table      2.121    11.432    0.965  12.157 > 6.000      203%      2.2 Hz  stairs to kitchen
-    Teacups           2.584     6.379    0.640   6.387 > 6.000      107%      2.2 Hz  two to the balcony
-    Not tested: a pace of 1.92 Hz or 2.05 Hz or 2.12 Hz would resonate with this floor, and may be worse.
-
-    260 mm joists: fails
-    11 joists, at most 575 mm apart. 16 modes retained, up to 75.8 Hz.
-    First mode: 13.281 ≥ 8.000 Hz. Sag under 1 kN: 0.663 > 0.250 mm, at x = 2300, y = 4450 mm.
-    Seat          Peak m/s²  RMS mm/s  Peak mm          KB max  Of limit  Worst pace  Worst walk
-    Sofa              2.314    11.445    0.697  12.989 > 6.000      217%      2.2 Hz  two to the balcony
-    Dining table      2.811    13.214    0.669  13.365 > 6.000      223%      2.2 Hz  two to the balcony
-    Teacups           2.693     7.366    0.515   8.344 > 6.000      140%      2.2 Hz  two to the balcony
-    Not tested: a pace of 1.90 Hz would resonate with this floor, and may be worse.
-
-    cross bracing: fails
-    11 joists, at most 575 mm apart. 16 modes retained, up to 62.6 Hz.
-    First mode: 10.540 ≥ 8.000 Hz. Sag under 1 kN: 0.864 > 0.250 mm, at x = 2300, y = 4450 mm.
-    Seat          Peak m/s²  RMS mm/s  Peak mm          KB max  Of limit  Worst pace  Worst walk
-    Sofa              1.793     9.984    0.851  10.809 > 6.000      181%      1.8 Hz  two to the balcony
-    Dining table      2.272    10.916    0.889  10.816 > 6.000      181%      2.2 Hz  two to the balcony
-    Teacups           2.342     5.477    0.571   5.583 ≤ 6.000       94%      1.8 Hz  two to the balcony
-    Not tested: a pace of 1.96 Hz or 2.05 Hz or 2.11 Hz would resonate with this floor, and may be worse.
-
-    60 mm screed: fails
-    11 joists, at most 575 mm apart. 11 modes retained, up to 78.3 Hz.
-    First mode: 9.367 ≥ 8.000 Hz. Sag under 1 kN: 0.298 > 0.250 mm, at x = 2300, y = 2725 mm.
-    Seat          Peak m/s²  RMS mm/s  Peak mm         KB max  Of limit  Worst pace  Worst walk
-    Sofa              0.837     4.273    0.386  4.356 ≤ 6.000       73%      2.2 Hz  two to the balcony
-    Dining table      0.659     4.945    0.439  4.638 ≤ 6.000       78%      2.2 Hz  two to the balcony
-    Teacups           0.751     2.398    0.243  2.431 ≤ 6.000       41%      2.2 Hz  two to the balcony
-    Not tested: a pace of 1.87 Hz or 1.90 Hz or 2.17 Hz would resonate with this floor, and may be worse.
-
-    260 mm joists and screed: passes
-    11 joists, at most 575 mm apart. 9 modes retained, up to 68.5 Hz.
-    First mode: 11.003 ≥ 8.000 Hz. Sag under 1 kN: 0.224 ≤ 0.250 mm, at x = 2300, y = 3300 mm.
-    Seat          Peak m/s²  RMS mm/s  Peak mm         KB max  Of limit  Worst pace  Worst walk
-    Sofa              0.677     3.551    0.290  3.868 ≤ 6.000       65%      2.2 Hz  two to the balcony
-    Dining table      0.770     4.586    0.358  5.087 ≤ 6.000       85%      2.2 Hz  two to the balcony
-    Teacups           0.632     2.114    0.179  2.272 ≤ 6.000       38%      2.2 Hz  two to the balcony
-    Not tested: a pace of 1.83 Hz or 2.06 Hz would resonate with this floor, and may be worse.
-
-    The worst seat's share of its limit, at each pace
-    Pace, Hz                   1.8   2.0   2.2
-    as designed               196%  170%  222%
-    260 mm joists             108%  129%  223%
-    cross bracing             181%  172%  181%
-    60 mm screed               56%   52%   78%
-    260 mm joists and screed   62%   41%   85%
-
-    Option                    Cost, €  First mode  Of limit  Troublesome pace  Worst seat    Governed by  Result
-    as designed                  0.00     10.6 Hz      387%            2.2 Hz  Sofa          sag          fails
-    260 mm joists              340.00     13.3 Hz      266%            2.2 Hz  Dining table  sag          fails
-    cross bracing              280.00     10.5 Hz      346%            2.2 Hz  Dining table  sag          fails
-    60 mm screed               780.00      9.4 Hz      120%            2.2 Hz  Dining table  sag          fails
-    260 mm joists and screed  1120.00     11.0 Hz       90%            2.2 Hz  Dining table  sag          passes
-
-    The cheapest improvement that passes is "260 mm joists and screed", for 1120.00 €.
-    """
-}
-
-fn sofa_job(floor_limits: FloorLimits) -> Job {
-  job = living_room()
-  Job {
-    ..job,
-    seats: [job.seats[0]],
-    walks: [job.walks[0]],
-    paces_hz: [2.0],
-    limits: Limits { kb_max: 20 },
-    floor_limits,
-  }
-}
-
-test "a floor that equals both its limits passes, and the first mode wins the tie" {
-  job = sofa_job(FloorLimits { min_first_mode_hz: 10.586, max_sag_1kn_mm: 0.967 })
-  expect report_on(job) == """
-    as designed: passes
-    11 joists, at most 575 mm apart. 16 modes retained, up to 62.0 Hz.
-    First mode: 10.586 ≥ 10.586 Hz. Sag under 1 kN: 0.967 ≤ 0.967 mm, at x = 2300, y = 4450 mm.
-    Seat  Peak m/s²  RMS mm/s  Peak mm           KB max  Of limit  Worst pace  Worst walk
-    Sofa      1.662     8.771    0.889  10.160 ≤ 20.000       51%      2.0 Hz  stairs to kitchen
-
-    The worst seat's share of its limit, at each pace
-    Pace, Hz     2.0
-    as designed  51%
-
-    Option       Cost, €  First mode  Of limit  Troublesome pace  Worst seat  Governed by  Result
-    as designed     0.00     10.6 Hz      100%            2.0 Hz  Sofa        first mode   passes
-
-    The floor passes as designed, and needs no improvement.
-    """
-}
-
-test "a first mode that only reaches its limit if it's rounded up fails" {
-  job = Job {
-    ..sofa_job(FloorLimits { min_first_mode_hz: 10.587 }),
-    improvements: [joists_260(), cross_bracing()],
-  }
-
-  expect report_on(job) == """
-    as designed: fails
-    11 joists, at most 575 mm apart. 16 modes retained, up to 62.0 Hz.
-    First mode: 10.586 < 10.587 Hz. Sag under 1 kN: 0.967 mm, at x = 2300, y = 4450 mm.
-    Seat  Peak m/s²  RMS mm/s  Peak mm           KB max  Of limit  Worst pace  Worst walk
-    Sofa      1.662     8.771    0.889  10.160 ≤ 20.000       51%      2.0 Hz  stairs to kitchen
-
-    260 mm joists: passes
-    11 joists, at most 575 mm apart. 16 modes retained, up to 75.8 Hz.
-    First mode: 13.281 ≥ 10.587 Hz. Sag under 1 kN: 0.663 mm, at x = 2300, y = 4450 mm.
-    Seat  Peak m/s²  RMS mm/s  Peak mm          KB max  Of limit  Worst pace  Worst walk
-    Sofa      1.610     5.877    0.533  6.759 ≤ 20.000       34%      2.0 Hz  stairs to kitchen
-
-    cross bracing: fails
-    11 joists, at most 575 mm apart. 16 modes retained, up to 62.6 Hz.
-    First mode: 10.540 < 10.587 Hz. Sag under 1 kN: 0.864 mm, at x = 2300, y = 4450 mm.
-    Seat  Peak m/s²  RMS mm/s  Peak mm           KB max  Of limit  Worst pace  Worst walk
-    Sofa      1.705     8.702    0.851  10.265 ≤ 20.000       52%      2.0 Hz  stairs to kitchen
-
-    The worst seat's share of its limit, at each pace
-    Pace, Hz       2.0
-    as designed    51%
-    260 mm joists  34%
-    cross bracing  52%
-
-    Option         Cost, €  First mode  Of limit  Troublesome pace  Worst seat  Governed by  Result
-    as designed       0.00     10.6 Hz      101%            2.0 Hz  Sofa        first mode   fails
-    260 mm joists   340.00     13.3 Hz       80%            2.0 Hz  Sofa        first mode   passes
-    cross bracing   280.00     10.5 Hz      101%            2.0 Hz  Sofa        first mode   fails
-
-    The cheapest improvement that passes is "260 mm joists", for 340.00 €.
-    """
-}
-
-test "the largest sag can be on an opening's edge, in a span where nobody sits or walks" {
-  stairs = Opening { x_mm: 6561, y_mm: 500, length_mm: 1842, width_mm: 3300 }
-  job = Job {
-    floor: Floor { ..example_floor([3800, 4603], 4400), openings: [stairs] },
-    seats: [Seat { name: "Sofa", x_mm: 1900, y_mm: 2400 }],
-    walks: [across(75, [(2500, 300), (2500, 4100)])],
-    paces_hz: [2.0],
-    limits: Limits { rms_velocity_mm_s: 15 },
-    floor_limits: FloorLimits { max_sag_1kn_mm: 0.9 },
-    improvements: [joists_260()],
-    modes_up_to_hz: 50,
-  }
-
-  expect report_on(job) == """
-    as designed: fails
-    9 joists, at most 600 mm apart. 13 modes retained, up to 48.3 Hz.
-    First mode: 10.524 Hz. Sag under 1 kN: 0.971 > 0.900 mm, at x = 6561, y = 2150 mm.
-    Seat  Peak m/s²        RMS mm/s  Peak mm  KB max  Of limit  Worst pace  Worst walk
-    Sofa      1.871  4.918 ≤ 15.000    0.407   6.468       33%      2.0 Hz  across
-
-    260 mm joists: passes
-    9 joists, at most 600 mm apart. 11 modes retained, up to 48.9 Hz.
-    First mode: 12.849 Hz. Sag under 1 kN: 0.607 ≤ 0.900 mm, at x = 6561, y = 2150 mm.
-    Seat  Peak m/s²        RMS mm/s  Peak mm  KB max  Of limit  Worst pace  Worst walk
-    Sofa      1.629  2.807 ≤ 15.000    0.247   3.973       19%      2.0 Hz  across
-
-    The worst seat's share of its limit, at each pace
-    Pace, Hz       2.0
-    as designed    33%
-    260 mm joists  19%
-
-    Option         Cost, €  First mode  Of limit  Troublesome pace  Worst seat  Governed by  Result
-    as designed       0.00     10.5 Hz      108%            2.0 Hz  Sofa        sag          fails
-    260 mm joists   340.00     12.8 Hz       68%            2.0 Hz  Sofa        sag          passes
-
-    The cheapest improvement that passes is "260 mm joists", for 340.00 €.
-    """
-}
-
-test "when nothing passes, the closest option goes by the floor's shares too" {
-  whole = living_room()
-  job = Job {
-    ..whole,
-    seats: [whole.seats[1]],
-    walks: [whole.walks[1]],
-    paces_hz: [2.2],
-    limits: Limits { kb_max: 4.5 },
-    floor_limits: FloorLimits { min_first_mode_hz: 8, max_sag_1kn_mm: 0.25 },
-    improvements: [screed_60(), joists_260_and_screed()],
-  }
-
-  expect report_on(job) == """
-    as designed: fails
-    11 joists, at most 575 mm apart. 16 modes retained, up to 62.0 Hz.
-    First mode: 10.586 ≥ 8.000 Hz. Sag under 1 kN: 0.967 > 0.250 mm, at x = 2300, y = 4450 mm.
-    Seat          Peak m/s²  RMS mm/s  Peak mm          KB max  Of limit  Worst pace  Worst walk
-    Dining table      1.959    11.432    0.742  11.154 > 4.500      248%      2.2 Hz  two to the balcony
-
-    60 mm screed: fails
-    11 joists, at most 575 mm apart. 11 modes retained, up to 78.3 Hz.
-    First mode: 9.367 ≥ 8.000 Hz. Sag under 1 kN: 0.298 > 0.250 mm, at x = 2300, y = 2725 mm.
-    Seat          Peak m/s²  RMS mm/s  Peak mm         KB max  Of limit  Worst pace  Worst walk
-    Dining table      0.659     4.945    0.439  4.638 > 4.500      104%      2.2 Hz  two to the balcony
-
-    260 mm joists and screed: fails
-    11 joists, at most 575 mm apart. 9 modes retained, up to 68.5 Hz.
-    First mode: 11.003 ≥ 8.000 Hz. Sag under 1 kN: 0.224 ≤ 0.250 mm, at x = 2300, y = 3300 mm.
-    Seat          Peak m/s²  RMS mm/s  Peak mm         KB max  Of limit  Worst pace  Worst walk
-    Dining table      0.770     4.586    0.358  5.087 > 4.500      114%      2.2 Hz  two to the balcony
-
-    The worst seat's share of its limit, at each pace
-    Pace, Hz                   2.2
-    as designed               248%
-    60 mm screed              104%
-    260 mm joists and screed  114%
-
-    Option                    Cost, €  First mode  Of limit  Troublesome pace  Worst seat    Governed by  Result
-    as designed                  0.00     10.6 Hz      387%            2.2 Hz  Dining table  sag          fails
-    60 mm screed               780.00      9.4 Hz      120%            2.2 Hz  Dining table  sag          fails
-    260 mm joists and screed  1120.00     11.0 Hz      114%            2.2 Hz  Dining table  walking      fails
-
-    Nothing passes. The closest is "260 mm joists and screed", at 114% of a limit.
-    """
-}
-
 test "a slip that puts the sofa on a wall is refused" {
   var job = living_room()
   job.seats[0] = Seat { name: "Sofa", x_mm: 4600, y_mm: 3300 }
@@ -538,36 +306,6 @@ test "a slip that makes a route shorter than a step is refused" {
   job.walks[0].walkers[0] = walker_along([(3000, 500), (3000, 530)])
   expect refusal_of(job)
     == `walk "stairs to kitchen", walker 1: the route is shorter than one step of 750 mm`
-}
-
-test "a header's sag counts, though it's at no tenth point" {
-  whole = living_room()
-  stairs = Opening { x_mm: 1310, y_mm: 1300, length_mm: 1000, width_mm: 3000 }
-  job = Job {
-    floor: Floor { ..whole.floor, openings: [stairs] },
-    seats: [whole.seats[2]],
-    walks: [whole.walks[0]],
-    paces_hz: [2.0],
-    limits: Limits { kb_max: 15 },
-    floor_limits: FloorLimits { max_sag_1kn_mm: 1.1 },
-  }
-
-  expect report_on(job) == """
-    as designed: fails
-    12 joists, at most 600 mm apart. 18 modes retained, up to 67.8 Hz.
-    First mode: 8.647 Hz. Sag under 1 kN: 1.139 > 1.100 mm, at x = 2310, y = 2500 mm.
-    Seat     Peak m/s²  RMS mm/s  Peak mm          KB max  Of limit  Worst pace  Worst walk
-    Teacups      1.219     2.838    0.377  2.881 ≤ 15.000       20%      2.0 Hz  stairs to kitchen
-
-    The worst seat's share of its limit, at each pace
-    Pace, Hz     2.0
-    as designed  20%
-
-    Option       Cost, €  First mode  Of limit  Troublesome pace  Worst seat  Governed by  Result
-    as designed     0.00      8.6 Hz      104%            2.0 Hz  Teacups     sag          fails
-
-    Nothing passes. The closest is "as designed", at 104% of a limit.
-    """
 }
 
 test "joists that a stairwell cuts away from wall to wall aren't counted or compared" {

@@ -1,7 +1,12 @@
+import ./answers { report_on }
 import ./beams { bare_frame }
+import ./comfort { Limits }
 import ./floor { Bracing, Sides }
+import ./floor_limits { FloorLimits }
 import ./grid { Grid }
-import ./samples { Sketches, room, sketched_floor, struts }
+import ./houses { across, joists_260, living_room }
+import ./job { Job, Seat }
+import ./samples { Sketches, example_floor, room, sketched_floor, struts }
 
 fn largest_on(floor: Floor, cutoff_hz: F64 = 30) -> Sag {
   largest(floor, Modes.of(floor, cutoff_hz)) else panic("it's in range")
@@ -103,4 +108,73 @@ test "so does a wide floor, whose nodes are numbered along the joists" {
 
 test "and one with a span so short that some of its places are on a wall" {
   expect_plain_sags(Floor { ..room(), spans_mm: [3, 4000, 1] })
+}
+
+test "the largest sag can be on an opening's edge, in a span where nobody sits or walks" {
+  stairs = Opening { x_mm: 6561, y_mm: 500, length_mm: 1842, width_mm: 3300 }
+  job = Job {
+    floor: Floor { ..example_floor([3800, 4603], 4400), openings: [stairs] },
+    seats: [Seat { name: "Sofa", x_mm: 1900, y_mm: 2400 }],
+    walks: [across(75, [(2500, 300), (2500, 4100)])],
+    paces_hz: [2.0],
+    limits: Limits { rms_velocity_mm_s: 15 },
+    floor_limits: FloorLimits { max_sag_1kn_mm: 0.9 },
+    improvements: [joists_260()],
+    modes_up_to_hz: 50,
+  }
+
+  expect report_on(job) == """
+    as designed: fails
+    9 joists, at most 600 mm apart. 13 modes retained, up to 48.3 Hz.
+    First mode: 10.524 Hz. Sag under 1 kN: 0.971 > 0.900 mm, at x = 6561, y = 2150 mm.
+    Seat  Peak m/s²        RMS mm/s  Peak mm  KB max  Of limit  Worst pace  Worst walk
+    Sofa      1.871  4.918 ≤ 15.000    0.407   6.468       33%      2.0 Hz  across
+
+    260 mm joists: passes
+    9 joists, at most 600 mm apart. 11 modes retained, up to 48.9 Hz.
+    First mode: 12.849 Hz. Sag under 1 kN: 0.607 ≤ 0.900 mm, at x = 6561, y = 2150 mm.
+    Seat  Peak m/s²        RMS mm/s  Peak mm  KB max  Of limit  Worst pace  Worst walk
+    Sofa      1.629  2.807 ≤ 15.000    0.247   3.973       19%      2.0 Hz  across
+
+    The worst seat's share of its limit, at each pace
+    Pace, Hz       2.0
+    as designed    33%
+    260 mm joists  19%
+
+    Option         Cost, €  First mode  Of limit  Troublesome pace  Worst seat  Governed by  Result
+    as designed       0.00     10.5 Hz      108%            2.0 Hz  Sofa        sag          fails
+    260 mm joists   340.00     12.8 Hz       68%            2.0 Hz  Sofa        sag          passes
+
+    The cheapest improvement that passes is "260 mm joists", for 340.00 €.
+    """
+}
+
+test "a header's sag counts, though it's at no tenth point" {
+  whole = living_room()
+  stairs = Opening { x_mm: 1310, y_mm: 1300, length_mm: 1000, width_mm: 3000 }
+  job = Job {
+    floor: Floor { ..whole.floor, openings: [stairs] },
+    seats: [whole.seats[2]],
+    walks: [whole.walks[0]],
+    paces_hz: [2.0],
+    limits: Limits { kb_max: 15 },
+    floor_limits: FloorLimits { max_sag_1kn_mm: 1.1 },
+  }
+
+  expect report_on(job) == """
+    as designed: fails
+    12 joists, at most 600 mm apart. 18 modes retained, up to 67.8 Hz.
+    First mode: 8.647 Hz. Sag under 1 kN: 1.139 > 1.100 mm, at x = 2310, y = 2500 mm.
+    Seat     Peak m/s²  RMS mm/s  Peak mm          KB max  Of limit  Worst pace  Worst walk
+    Teacups      1.219     2.838    0.377  2.881 ≤ 15.000       20%      2.0 Hz  stairs to kitchen
+
+    The worst seat's share of its limit, at each pace
+    Pace, Hz     2.0
+    as designed  20%
+
+    Option       Cost, €  First mode  Of limit  Troublesome pace  Worst seat  Governed by  Result
+    as designed     0.00      8.6 Hz      104%            2.0 Hz  Teacups     sag          fails
+
+    Nothing passes. The closest is "as designed", at 104% of a limit.
+    """
 }

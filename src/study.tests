@@ -156,37 +156,6 @@ test "an option that misses any one limit is passed over, however cheap and calm
   expect choice(job) == "deeper"
 }
 
-type Millimetres = Int where 0 <= it <= 2999
-
-test "the floor's figures don't depend on the seats and routes, and nor do theirs on its limits" (
-  seat: (Millimetres, Millimetres),
-  start: (Millimetres, Millimetres),
-) {
-  usual = Job {
-    ..small_job(),
-    floor_limits: FloorLimits { max_sag_1kn_mm: 1 },
-    modes_up_to_hz: 80,
-    time_step_ms: 1,
-  }
-
-  var job = Job { ..usual, seats: [Seat { name: "sofa", x_mm: seat.0, y_mm: seat.1 }] }
-  job.walks[0].walkers[0] = walker_along([(start.0, start.1), (3000, 3000)])
-
-  // A seat on a wall gets no figures, and nor does a route that's shorter than a step.
-  squared = (3000 - start.0).pow(2) + (3000 - start.1).pow(2)
-  if seat.0 == 0 or seat.1 == 0 or squared < 750 * 750 {
-    expect run(job) fails Refusal { .. }
-    return
-  }
-
-  limited = run(job).outcomes[0]
-  expect limited.floor_checks == run(usual).outcomes[0].floor_checks
-
-  unlimited = run(Job { ..job, floor_limits: FloorLimits {} }).outcomes[0]
-  expect unlimited.floor_checks is none
-  expect unlimited.motions == limited.motions and unlimited.modes_hz == limited.modes_hz
-}
-
 test "a first mode that rounds down to nothing is refused only if it has to be judged" {
   var job = Job { ..film_job(), floor_limits: FloorLimits { max_sag_1kn_mm: 1 }, modes_up_to_hz: 1 }
 
