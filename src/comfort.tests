@@ -1,3 +1,7 @@
+import ./answers { report_on }
+import ./houses { living_room, screed_60 }
+import ./job { Job }
+
 test rounded_up {
   0.0       => 0
   0.25      => 0.25
@@ -65,4 +69,41 @@ test "a seat's own limit wins on every measure, whether it's tighter or looser" 
   )
 
   expect own.over(general) == own
+}
+
+test "KB can be a seat's only limit, and its own counts before the general one" {
+  var job = Job {
+    ..living_room(),
+    paces_hz: [2.2],
+    limits: Limits { kb_max: 2.5 },
+    improvements: [screed_60()],
+    time_step_ms: 1,
+  }
+
+  job.seats.remove(1)
+  job.seats[0].limits.kb_max = 4.5
+  expect report_on(job) == """
+    as designed: fails
+    11 joists, at most 575 mm apart. 16 modes retained, up to 62.0 Hz.
+    Seat     Peak m/s²  RMS mm/s  Peak mm          KB max  Of limit  Worst pace  Worst walk
+    Sofa         2.040    11.930    0.935  13.278 > 4.500      296%      2.2 Hz  stairs to kitchen
+    Teacups      2.564     6.377    0.640   6.384 > 2.500      256%      2.2 Hz  two to the balcony
+
+    60 mm screed: passes
+    11 joists, at most 575 mm apart. 11 modes retained, up to 78.3 Hz.
+    Seat     Peak m/s²  RMS mm/s  Peak mm         KB max  Of limit  Worst pace  Worst walk
+    Sofa         0.835     4.272    0.385  4.355 ≤ 4.500       97%      2.2 Hz  two to the balcony
+    Teacups      0.749     2.397    0.242  2.430 ≤ 2.500       98%      2.2 Hz  two to the balcony
+
+    The worst seat's share of its limit, at each pace
+    Pace, Hz       2.2
+    as designed   296%
+    60 mm screed   98%
+
+    Option        Cost, €  First mode  Of limit  Troublesome pace  Worst seat  Result
+    as designed      0.00     10.6 Hz      296%            2.2 Hz  Sofa        fails
+    60 mm screed   780.00      9.4 Hz       98%            2.2 Hz  Teacups     passes
+
+    The cheapest improvement that passes is "60 mm screed", for 780.00 €.
+    """
 }

@@ -1,7 +1,9 @@
-import ./answers { check_after, check_with_improvement }
+import ./answers { check_after, check_with_improvement, refusal_of }
 import ./floor { Sides }
+import ./houses { living_room }
 import ./refusal { Refusal }
-import ./samples { room, screed_layer, small_job, walker_along }
+import ./samples { room, screed_layer, small_job, stairs, walker_along }
+import ./study
 
 fn check_with_route(corners: [(Int, Int)]) -> Text {
   check_after((edit job) => job.walks.push(Walk {
@@ -28,6 +30,13 @@ test "a route may pass a millimetre from each edge of an opening, but not along 
     expect check_with_route([(x, 0), (x, 3000)]) == expected
     expect check_with_route([(0, y), (4000, y)]) == expected
   }
+}
+
+test "a route across the stairs is never simulated" {
+  var job = small_job()
+  job.floor.openings = [stairs()]
+  job.walks[0].walkers[0] = walker_along([(100, 900), (3000, 900)])
+  expect study.run(job) fails Refusal { .. }
 }
 
 test "a route has to be on the floor, and lead somewhere" {
@@ -58,6 +67,25 @@ test "a seat or a route may be a millimetre from a wall" {
   expect check_after((edit job) => job.seats[0].x_mm = 3999) == "accepted"
   expect check_after((edit job) => job.seats[0].y_mm = 1) == "accepted"
   expect check_with_route([(0, 2999), (4000, 2999)]) == "accepted"
+}
+
+test "a slip that puts the sofa on a wall is refused" {
+  var job = living_room()
+  job.seats[0] = Seat { name: "Sofa", x_mm: 4600, y_mm: 3300 }
+  expect refusal_of(job) == `seat "Sofa" is on a wall, where the floor doesn't move`
+}
+
+test "a slip that puts a route along a wall is refused" {
+  var job = living_room()
+  job.walks[0].walkers[0] = walker_along([(4600, 500), (4600, 5300)])
+  expect refusal_of(job) == `walk "stairs to kitchen", walker 1: every heel lands on a wall`
+}
+
+test "a slip that makes a route shorter than a step is refused" {
+  var job = living_room()
+  job.walks[0].walkers[0] = walker_along([(3000, 500), (3000, 530)])
+  expect refusal_of(job)
+    == `walk "stairs to kitchen", walker 1: the route is shorter than one step of 750 mm`
 }
 
 test "a seat needs floor under it, and a limit" {

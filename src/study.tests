@@ -3,7 +3,7 @@ import ./comfort { Limits }
 import ./floor { Joists, Layer }
 import ./improvement { Improvement }
 import ./job { Seat }
-import ./samples { joists_of_depth, small_job, stairs, treading_at, walker_along }
+import ./samples { joists_of_depth, small_job, treading_at, walker_along }
 
 fn choice_among(improvements: [Improvement]) -> Text {
   choice(Job {
@@ -65,6 +65,35 @@ test "one seat on one walk at one pace is enough to fail" {
   expect choice(job) == "nothing"
 }
 
+test "an option that misses any one limit is passed over, however cheap and calm it is otherwise" {
+  var job = Job {
+    ..small_job(),
+    limits: Limits { rms_velocity_mm_s: 999 },
+    floor_limits: FloorLimits { max_sag_1kn_mm: 999 },
+    improvements: [joists_of_depth("deeper", 500, 300)],
+    time_step_ms: 1,
+  }
+
+  designed = run(job).outcomes[0]
+  checks = designed.floor_checks else panic("it has a floor limit")
+  kb = designed.motions[0][0][0].kb_max
+  job.seats[0].limits.kb_max = kb
+  job.floor_limits = FloorLimits {
+    min_first_mode_hz: checks.first_mode_hz,
+    max_sag_1kn_mm: checks.sag_1kn_mm,
+  }
+
+  expect choice(job) == "as designed"
+
+  match each(0..3) {
+    0 => job.seats[0].limits.kb_max = kb - 0.001
+    1 => job.floor_limits.max_sag_1kn_mm = checks.sag_1kn_mm - 0.001
+    else => job.floor_limits.min_first_mode_hz = designed.modes_hz[0]  // which is rounded up
+  }
+
+  expect choice(job) == "deeper"
+}
+
 test "each result is filed under its own pace, walk and seat" {
   var job = Job { ..small_job(), paces_hz: [2.2, 1.6] }
   job.seats.push(Seat { name: "desk", x_mm: 2000, y_mm: 1500 })
@@ -78,13 +107,6 @@ test "each result is filed under its own pace, walk and seat" {
   }
 
   expect run(job).outcomes[0].motions[pace][walk][seat] == run(alone).outcomes[0].motions[0][0][0]
-}
-
-test "a route across the stairs is never simulated" {
-  var job = small_job()
-  job.floor.openings = [stairs()]
-  job.walks[0].walkers[0] = walker_along([(100, 900), (3000, 900)])
-  expect run(job) fails Refusal { .. }
 }
 
 // Next to no stiffness or mass, as if the units were wrong.
@@ -125,35 +147,6 @@ test "a job whose other figures are in range isn't refused for its KB" {
   expect run(job).outcomes[0].motions[0][0][0].kb_max > 1_000_000_000
   job.walks[0].walkers[0].mass_kg = 150
   expect_out_of_range(job)
-}
-
-test "an option that misses any one limit is passed over, however cheap and calm it is otherwise" {
-  var job = Job {
-    ..small_job(),
-    limits: Limits { rms_velocity_mm_s: 999 },
-    floor_limits: FloorLimits { max_sag_1kn_mm: 999 },
-    improvements: [joists_of_depth("deeper", 500, 300)],
-    time_step_ms: 1,
-  }
-
-  designed = run(job).outcomes[0]
-  checks = designed.floor_checks else panic("it has a floor limit")
-  kb = designed.motions[0][0][0].kb_max
-  job.seats[0].limits.kb_max = kb
-  job.floor_limits = FloorLimits {
-    min_first_mode_hz: checks.first_mode_hz,
-    max_sag_1kn_mm: checks.sag_1kn_mm,
-  }
-
-  expect choice(job) == "as designed"
-
-  match each(0..3) {
-    0 => job.seats[0].limits.kb_max = kb - 0.001
-    1 => job.floor_limits.max_sag_1kn_mm = checks.sag_1kn_mm - 0.001
-    else => job.floor_limits.min_first_mode_hz = designed.modes_hz[0]  // which is rounded up
-  }
-
-  expect choice(job) == "deeper"
 }
 
 test "a first mode that rounds down to nothing is refused only if it has to be judged" {

@@ -1,3 +1,5 @@
+import ./answers { report_on }
+import ./houses { living_room }
 import ./job { Walk }
 import ./plan { Point }
 import ./samples { Sketches, sketched_floor, small_job }
@@ -131,6 +133,30 @@ test "each of the first eight harmonics is pointed out, slowest pace first, if i
     == [1.65, 1.8, 1.9, 1.98, 2.0, 2.1]
   expect untested_resonances([16, 18.1], [1.9, 2.1]) == [2.0]  // the eighth, and not the ninth
   expect untested_resonances([8], [1.8, 1.97, 2.03]) == [2.0]
+}
+
+// At 2.12 Hz, whose fifth harmonic meets the first mode, it fails at 104%.
+test "a floor that passes is warned of the pace that would fail it" {
+  job = living_room()
+  expect report_on(Job { ..job, paces_hz: [2.12] }).ends_with("at 104% of a limit.")
+  expect report_on(job) == """
+    as designed: passes
+    11 joists, at most 575 mm apart. 16 modes retained, up to 62.0 Hz.
+    Seat          Peak m/s²         RMS mm/s  Peak mm  KB max  Of limit  Worst pace  Worst walk
+    Sofa              2.043  11.933 ≤ 14.000    0.935  13.281       86%      2.2 Hz  stairs to kitchen
+    Dining table      2.121  11.432 ≤ 14.000    0.965  12.157       82%      2.2 Hz  two to the balcony
+    Teacups           2.584   6.379 ≤ 14.000    0.640   6.387       46%      2.2 Hz  two to the balcony
+    Not tested: a pace of 1.65 Hz or 1.68 Hz or 1.76 Hz or 1.92 Hz or 2.05 Hz or 2.12 Hz would resonate with this floor, and may be worse.
+
+    The worst seat's share of its limit, at each pace
+    Pace, Hz     1.6  1.8  2.0  2.2
+    as designed  41%  80%  63%  86%
+
+    Option       Cost, €  First mode  Of limit  Troublesome pace  Worst seat  Result
+    as designed     0.00     10.6 Hz       86%            2.2 Hz  Sofa        passes
+
+    The floor passes as designed, and needs no improvement.
+    """
 }
 
 type Hundredths = Int where 100 <= it <= 280
