@@ -24,7 +24,7 @@ type Copies = Int where 1 <= it <= 3
 type Masses = Int where 1 <= it <= 12
 type Cutoff = Int where 1 <= it <= 40
 
-test "finds every mode below the cutoff, even where several coincide" (
+test "every mode below the cutoff is found, even where several coincide" (
   count: Copies,
   masses_each: Masses,
   cutoff: Cutoff,

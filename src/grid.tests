@@ -202,7 +202,7 @@ test "an opening takes away its deck and cut joists, and adds headers" {
   expect grid.structure(floor).masses.sum().is_near(total - on_walls, 1e-6)
 }
 
-test "so does a second opening, and each row of bracing adds its own struts" {
+test "two openings each take away their own timber, and each row of bracing adds its own struts" {
   hatch = Opening { x_mm: 2000, y_mm: 1800, length_mm: 1000, width_mm: 1200, plies: 2 }
   openings: List<Opening> = [Opening { ..stairs(), y_mm: 0, width_mm: 1200 }, hatch]
   floor = Floor {

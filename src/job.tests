@@ -129,7 +129,7 @@ test "names can't repeat" {
   }) == `two options are named "as designed"`
 }
 
-test "nor can they look the same, by a space at one end or another way to type an umlaut" {
+test "names can't look the same, by a space at one end or another way to type an umlaut" {
   (first, second) = each(("screed", "screed "), ("Küche", "Ku\u{308}che"))
   found = check_after((edit job) => {
     job.improvements = [

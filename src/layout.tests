@@ -2,7 +2,7 @@ test "a width that divides exactly gets no extra joist" {
   expect spread(2500, [], 625) == [0, 625, 1250, 1875, 2500]
 }
 
-test "one millimetre more takes another joist" {
+test "a width one millimetre over a whole number of bays takes another joist" {
   expect spread(2501, [], 625) == [0, 500, 1000, 1500, 2000, 2501]
 }
 

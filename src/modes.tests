@@ -104,17 +104,17 @@ test "the retained modes are just those that a plain version finds" (
   expect_every_mode(floor, F64(cutoff))
 }
 
-test "none is missed where joists that are hardly joined have almost the same frequency" {
+test "no mode is missed where joists that are hardly joined have almost the same frequency" {
   var floor = Floor { ..room(), sides: :free }
   floor.decking.e_n_mm2 = 1
   expect_every_mode(floor, each(1.0, 30.0, 160.0))
 }
 
-test "nor is one missed where twice the first mode takes over from the cutoff" {
+test "no mode is missed where twice the first mode takes over from the cutoff" {
   expect_every_mode(room(), F64(each(14..36)))
 }
 
-test "nor at the highest cutoff that a job can ask for" {
+test "no mode is missed at the highest cutoff that a job can ask for" {
   floor = Floor { ..room(), spans_mm: [600], width_mm: 1200 }
   expect_every_mode(floor, 10_000)
 }

@@ -16,7 +16,12 @@ test is_clear {
 type Few = Int where 0 <= it <= 5
 
 // On this small plan, a line can only reach an edge after a whole number of sixtieths of the way.
-test "agrees with walking along the line in small steps" (x1: Few, y1: Few, x2: Few, y2: Few) {
+test "a line is clear of an area just if small steps along it never touch that" (
+  x1: Few,
+  y1: Few,
+  x2: Few,
+  y2: Few,
+) {
   is_touched = List.filled_by(61, i => i).any(part => {
     x = x1 * 60 + (x2 - x1) * part
     y = y1 * 60 + (y2 - y1) * part

@@ -151,14 +151,14 @@ test "a walk along a beam agrees with the plain version" {
   expect_close(beam_peaks([walker()], pace, 0.0005), plain_peaks(pace, 1.3, [(75, 0)]), 1)
 }
 
-test "so do three walkers who are out of step" {
+test "three walkers who are out of step agree with the plain version" {
   pace = each(1.6, 2.3)
   three: [(F64, F64)] = [(60, 2.5), (75, 0), (110, 0.25)]
   walkers = three.map(((mass_kg, delay_steps)) => Walker { ..walker(), mass_kg, delay_steps })
   expect_close(beam_peaks(walkers, pace, 0.0005), plain_peaks(pace, 1.3, three), 1)
 }
 
-test "the coarsest time step that is allowed is still close" {
+test "the coarsest time step that is allowed gives nearly a fine one's figures" {
   expect_close(beam_peaks([walker()], 2, 0.0018), beam_peaks([walker()], 2, 0.0002), 3)
 }
 

@@ -19,7 +19,7 @@ test "a joist sags as the beam tables say, however few modes are retained" {
 }
 
 // 23 P L³ / 1536 EI is 1.6335 mm, in the middle of both spans of both joists.
-test "a tie goes to the smallest x, and then the smallest y" {
+test "a tie between sags goes to the smallest x, and then the smallest y" {
   expect largest_on(Floor { ..bare_frame(600), spans_mm: [4000, 4000] })
     == Sag { mm: 1.634, at: Point { x_mm: 2000, y_mm: 0 } }
 }
@@ -102,11 +102,11 @@ test "each place sags as a plain version says, and the largest is the floor's" (
   expect_plain_sags(floor)
 }
 
-test "so does a wide floor, whose nodes are numbered along the joists" {
+test "a wide floor, whose nodes are numbered along the joists, sags as the plain version says" {
   expect_plain_sags(Floor { ..room(), width_mm: 9000 })
 }
 
-test "and one with a span so short that some of its places are on a wall" {
+test "a floor with places on a wall, in a very short span, sags as the plain version says" {
   expect_plain_sags(Floor { ..room(), spans_mm: [3, 4000, 1] })
 }
 

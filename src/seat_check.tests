@@ -37,7 +37,7 @@ test "the default cutoff is enough all over an ordinary floor, even beside its w
   }
 }
 
-test "each span is judged by its own modes" {
+test "a seat is judged by its own span's modes" {
   floor = Floor { ..room(), spans_mm: [4000, 1500, 4000], width_mm: 1200 }
   (cutoff_hz, expected) = each((80.0, [true, false, true]), (250.0, [true, true, true]))
   modes = Modes.of(floor, cutoff_hz)

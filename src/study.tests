@@ -22,7 +22,7 @@ test "the cheapest improvement that passes is chosen" {
   ]) == "fair"
 }
 
-test "a tie goes to the first that is listed" {
+test "a tie between prices goes to the first that is listed" {
   expect choice_among([joists_of_depth("first", 500, 300), joists_of_depth("second", 500, 320)])
     == "first"
 }
