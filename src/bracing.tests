@@ -1,15 +1,19 @@
 // Rows of bracing: which are refused, which count as a change, and which get the same figures.
 // What a strut adds to the grid is in grid.tests.
 
-import ./answers { check_after, refusal_of }
+import ./answers { check_after, refusal_of, report_on }
 import ./beams { beam_job }
+import ./comfort { Limits }
 import ./floor { Bracing, Floor, Opening }
 import ./floor_limits { FloorLimits }
-import ./houses { centres, living_room }
-import ./improvement { Improvement }
-import ./job { Job }
+import ./gait { Walker }
+import ./houses { across, centres, joists_260, living_room, stair_hall }
+import ./improvement { Euros, Improvement }
+import ./job { Job, Seat, Walk }
 import ./layout { Position }
-import ./samples { joists_of_depth, room, small_job, struts, treading_at }
+import ./samples {
+  example_floor, joists_of_depth, room, small_job, struts, treading_at, walker_along,
+}
 import ./study { Outcome }
 
 fn check_rows(rows_x_mm: [Position]) {
@@ -139,4 +143,108 @@ test "options get the same figures just if they have the same struts" (
 
   // The extra rows keep each improvement from being refused as listing the design's own.
   expect_same_struts_same_figures(rows[0], [rows[1] + [1300], rows[2] + [2100]])
+}
+
+fn rows_at(name: Str, cost_eur: Euros, rows_x_mm: [Position]) -> Improvement {
+  Improvement { name, cost_eur, bracing: Bracing { ..struts(), rows_x_mm } }
+}
+
+test "bracing whose only new row is in a stairwell is accepted, and gets the figures without it" {
+  job = Job {
+    floor: stair_hall().floor,
+    seats: [Seat { name: "Bench", x_mm: 4500, y_mm: 1000 }],
+    walks: [across(75, [(4200, 250), (4200, 1750)])],
+    paces_hz: [2.0],
+    limits: Limits { kb_max: 3 },
+    improvements: [
+      rows_at("a row in the stairwell", 140, [1500]),
+      rows_at("a row under the bench", 140, [4500]),
+      rows_at("both rows", 280, [4500, 1500]),
+    ],
+  }
+
+  expect report_on(job) == """
+    as designed: fails
+    5 joists, at most 500 mm apart. 5 modes retained, up to 76.8 Hz.
+    Seat   Peak m/s²  RMS mm/s  Peak mm         KB max  Of limit  Worst pace  Worst walk
+    Bench      3.159     4.036    0.240  6.489 > 3.000      217%      2.0 Hz  across
+
+    a row in the stairwell: fails
+    5 joists, at most 500 mm apart. 5 modes retained, up to 76.8 Hz.
+    Seat   Peak m/s²  RMS mm/s  Peak mm         KB max  Of limit  Worst pace  Worst walk
+    Bench      3.159     4.036    0.240  6.489 > 3.000      217%      2.0 Hz  across
+
+    a row under the bench: fails
+    5 joists, at most 500 mm apart. 5 modes retained, up to 77.1 Hz.
+    Seat   Peak m/s²  RMS mm/s  Peak mm         KB max  Of limit  Worst pace  Worst walk
+    Bench      3.323     3.876    0.226  6.210 > 3.000      207%      2.0 Hz  across
+
+    both rows: fails
+    5 joists, at most 500 mm apart. 5 modes retained, up to 77.1 Hz.
+    Seat   Peak m/s²  RMS mm/s  Peak mm         KB max  Of limit  Worst pace  Worst walk
+    Bench      3.323     3.876    0.226  6.210 > 3.000      207%      2.0 Hz  across
+
+    The worst seat's share of its limit, at each pace
+    Pace, Hz                 2.0
+    as designed             217%
+    a row in the stairwell  217%
+    a row under the bench   207%
+    both rows               207%
+
+    Option                  Cost, €  First mode  Of limit  Troublesome pace  Worst seat  Result
+    as designed                0.00     29.2 Hz      217%            2.0 Hz  Bench       fails
+    a row in the stairwell   140.00     29.2 Hz      217%            2.0 Hz  Bench       fails
+    a row under the bench    140.00     29.3 Hz      207%            2.0 Hz  Bench       fails
+    both rows                280.00     29.3 Hz      207%            2.0 Hz  Bench       fails
+
+    Nothing passes. The closest is "a row under the bench", at 207% of a limit.
+    """
+}
+
+test "bracing with no rows takes the floor's own out" {
+  walker = Walker { ..walker_along([(400, 1300), (4200, 1300)]), mass_kg: 77 }
+  job = Job {
+    floor: Floor {
+      ..example_floor([4600], 3000),
+      bracing: Bracing { ..struts(), rows_x_mm: [2300] },
+    },
+    seats: [Seat { name: "Sofa", x_mm: 2300, y_mm: 1700 }],
+    walks: [Walk { name: "along", walkers: [walker] }],
+    paces_hz: [2.0],
+    limits: Limits { rms_velocity_mm_s: 7 },
+    improvements: [
+      Improvement { ..rows_at("260 mm joists, no bracing", 60, []), joist_depth_mm: 260 },
+      Improvement { ..joists_260(), cost_eur: 200 },
+    ],
+  }
+
+  expect report_on(job) == """
+    as designed: fails
+    6 joists, at most 600 mm apart. 8 modes retained, up to 49.7 Hz.
+    Seat  Peak m/s²       RMS mm/s  Peak mm  KB max  Of limit  Worst pace  Worst walk
+    Sofa      1.442  8.539 > 7.000    0.823   8.937      122%      2.0 Hz  along
+
+    260 mm joists, no bracing: fails
+    6 joists, at most 600 mm apart. 8 modes retained, up to 58.6 Hz.
+    Seat  Peak m/s²       RMS mm/s  Peak mm  KB max  Of limit  Worst pace  Worst walk
+    Sofa      2.411  8.578 > 7.000    0.607   9.630      123%      2.0 Hz  along
+
+    260 mm joists: fails
+    6 joists, at most 600 mm apart. 8 modes retained, up to 58.6 Hz.
+    Seat  Peak m/s²       RMS mm/s  Peak mm  KB max  Of limit  Worst pace  Worst walk
+    Sofa      2.064  8.588 > 7.000    0.574   9.495      123%      2.0 Hz  along
+
+    The worst seat's share of its limit, at each pace
+    Pace, Hz                    2.0
+    as designed                122%
+    260 mm joists, no bracing  123%
+    260 mm joists              123%
+
+    Option                     Cost, €  First mode  Of limit  Troublesome pace  Worst seat  Result
+    as designed                   0.00     10.9 Hz      122%            2.0 Hz  Sofa        fails
+    260 mm joists, no bracing    60.00     13.4 Hz      123%            2.0 Hz  Sofa        fails
+    260 mm joists               200.00     13.5 Hz      123%            2.0 Hz  Sofa        fails
+
+    Nothing passes. The closest is "as designed", at 122% of a limit.
+    """
 }

@@ -65,6 +65,19 @@ pub fn living_room() -> Job {
   }
 }
 
+// All of examples/living-room.json.
+pub fn example_job() -> Job {
+  var job = Job {
+    ..living_room(),
+    paces_hz: [1.6, 1.7, 1.8, 1.9, 2.0, 2.1, 2.2],
+    limits: Limits { rms_velocity_mm_s: 6, peak_acceleration_m_s2: 1.5 },
+    improvements: [joists_260(), cross_bracing(), screed_60(), joists_260_and_screed()],
+  }
+
+  job.seats[2].limits.peak_acceleration_m_s2 = 0.8
+  job
+}
+
 // A span of 4.2 m, with a screed on joists of 100 by 240 mm.
 pub fn screeded_room(width_mm: Int) -> Job {
   floor = Floor {

@@ -1,8 +1,8 @@
 import ./answers { check_after, check_with_improvement, refusal_of }
 import ./floor { Sides }
-import ./houses { living_room }
+import ./houses { example_job, living_room }
 import ./refusal { Refusal }
-import ./samples { room, screed_layer, small_job, stairs, walker_along }
+import ./samples { example_floor, room, screed_layer, small_job, stairs, walker_along }
 import ./study
 
 fn check_with_route(corners: [(Int, Int)]) -> Text {
@@ -30,6 +30,13 @@ test "a route may pass a millimetre from each edge of an opening, but not along 
     expect check_with_route([(x, 0), (x, 3000)]) == expected
     expect check_with_route([(0, y), (4000, y)]) == expected
   }
+}
+
+test "a route that cuts the corner of the example's stairs is refused" {
+  var job = example_job()
+  job.walks[0].walkers[0] = walker_along([(3000, 500), (1500, 1500)])
+  expect refusal_of(job)
+    == `walk "stairs to kitchen", walker 1: the route crosses or touches opening 1 after point 1`
 }
 
 test "a route across the stairs is never simulated" {
@@ -61,6 +68,19 @@ test "a walker who strides from wall to wall is refused, though a toe lands betw
   expect check_with_route([(3550, 3000), (4000, 2400)])
     == `walk "b", walker 2: every heel lands on a wall`
   expect check_with_route([(3550, 3000), (4000, 2399)]) == "accepted"
+}
+
+test "a walker who clears a hall in one step is refused" {
+  walker = Walker { ..walker_along([(0, 2800), (1500, 2800)]), step_mm: 1500 }
+  job = Job {
+    ..example_job(),
+    floor: example_floor([1500], 5600),
+    seats: [Seat { name: "Bench", x_mm: 750, y_mm: 2800 }],
+    walks: [Walk { name: "over the hall", walkers: [walker] }],
+    improvements: [],
+  }
+
+  expect refusal_of(job) == `walk "over the hall", walker 1: every heel lands on a wall`
 }
 
 test "a seat or a route may be a millimetre from a wall" {

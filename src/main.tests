@@ -42,6 +42,16 @@ test "the result is written as JSON" with scenarios {
   })
 }
 
+const sofa_job: [u8] = embed "golden/sofa-job.json"
+const sofa_result: [u8] = embed "golden/sofa-result.json"
+
+test "the JSON of a job with floor limits keeps every name and figure" with scenarios {
+  with_tool(() => {
+    expect run_command("- --json", input: sofa_job.utf8_lossy())
+      == CommandResult { exit_code: 1, stdout: sofa_result.utf8_lossy() }
+  })
+}
+
 test "the JSON has each option's verdict and the cheapest pass, and so does the exit code"
     with scenarios {
   deepest = `{"name": "deepest", "cost_eur": 200, "joist_depth_mm": 270},`
@@ -224,6 +234,14 @@ test "what a job leaves out is as the README says" {
   expect walker.step_mm == 750 and walker.delay_steps == 0.0
   expect job.floor.openings[0].plies == 1 and job.floor.decking.g_n_mm2 == 0.0
   expect job.floor.extra_mass_kg_m2 == 0.0
+}
+
+test "a null topping in an improvement leaves the floor's own" {
+  topping = `"topping": {"thickness_mm": 25, "density_kg_m3": 1150, "e_n_mm2": 3800}, "openings"`
+  job = parse_job(
+    sample_job.replace(`"openings"`, topping).replace("260}", `260, "topping": null}`)
+  )
+  expect job.improvements[0].applied_to(job.floor).topping?.thickness_mm == 25
 }
 
 fn run_spaced_at(spacing: Str) -> CommandResult {

@@ -182,6 +182,20 @@ test "joists that only lift a landing's modes over the cutoff aren't recommended
     """
 }
 
+test "a seat between a trimmer and a cut joist is judged by the landing, and not the whole trimmer" {
+  stairs = Opening { x_mm: 300, y_mm: 1000, length_mm: 2400, width_mm: 1200, plies: 2 }
+  job = Job {
+    floor: Floor { ..example_floor([4600], 4000), openings: [stairs] },
+    seats: [Seat { name: "Landing", x_mm: 150, y_mm: 1400 }],
+    walks: [across(75, [(150, 300), (150, 3700)])],
+    paces_hz: [2.0],
+    limits: Limits { kb_max: 2 },
+  }
+
+  expect refusal_of(job)
+    == `option "as designed": the retained modes miss how the floor moves under seat "Landing", so raise modes_up_to_hz`
+}
+
 type Landing = Int where 2 <= it <= 16
 type Across = Int where 1 <= it <= 9
 

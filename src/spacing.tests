@@ -1,11 +1,14 @@
 // An improvement's `joist_spacing_mm`: where it puts the joists, when it's refused, and which
 // figures it gets.
 
-import ./answers { check_with_improvement, report_on }
+import ./answers { check_with_improvement, refusal_of, report_on }
 import ./comfort { Limits }
 import ./floor { Bracing, Floor, Joists, Opening }
 import ./floor_limits { FloorLimits }
-import ./houses { across, centres, joists_260_and_screed, living_room, screed_60, screeded_room }
+import ./houses {
+  across, centres, example_job, joists_260, joists_260_and_screed, living_room, screed_60,
+  screeded_room,
+}
 import ./improvement { Improvement }
 import ./job { Job, Seat }
 import ./refusal { Refusal }
@@ -115,6 +118,18 @@ test "the example refuses a spacing that moves nothing, or is too close or too w
 
   job = Job { ..living_room(), improvements: [centres(spacing, 90)] }
   expect (report_on(job) catch refusal { refusal.reason }) == reason
+}
+
+test "deeper joists don't excuse a spacing that is too wide for the example" {
+  wider = Improvement {
+    ..joists_260(),
+    name: "260 mm joists at 700",
+    cost_eur: 250,
+    joist_spacing_mm: 700,
+  }
+
+  expect refusal_of(Job { ..example_job(), improvements: [wider] })
+    == `improvement "260 mm joists at 700": joists would be 658 mm apart, and max_spacing_mm is 625`
 }
 
 // From 534 mm up, these leave the joists where the design has them.

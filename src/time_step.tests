@@ -1,6 +1,7 @@
 import ./beams { beam_job }
 import ./comfort { Motion, rounded_up }
 import ./gait { Spot }
+import ./houses { example_job }
 import ./improvement { Improvement }
 import ./job { Job }
 import ./modes { Modes }
@@ -45,6 +46,10 @@ fn advised_step(job: Job) -> TimeStep {
   }
 
   panic("the job was accepted")
+}
+
+test "the example needs a time step of 1.277 ms or less" {
+  expect advised_step(Job { ..example_job(), time_step_ms: 1.3 }) == 1.277
 }
 
 test "the time step that a refusal asks for suits the later options too" {
