@@ -12,7 +12,7 @@
    whose own piece of floor those modes leave out.
 6. I never get a result for a seat on a wall, or for a walker whose heels touch only walls or whose whole
    route is shorter than their step.
-7. A floor beyond a size limit never gets a result.
+7. A floor over the maximum size never gets a result.
 8. The figures are those of the floor that I described. No mode of its grid below the cutoff is missed, each
    walker puts their whole weight on it, and no span is given timber for an opening that doesn't reach into it.
 9. No place that counts sags more than I'm told, wherever the seats and routes are.
@@ -20,41 +20,30 @@
     option's, and two options in a job that are the same floor get the same figures.
 
 ## Other rules
-- The spec's "steps too coarse" are time steps. A walker's stride is limited only to 1.5 m, whatever
-  the modes and spans. Feet land where the route and stride put them, and can miss a short span's middle.
-- Only the tested paces decide a result.
+- The spec's "steps too coarse" are time steps, and a walker's stride doesn't depend on the modes or spans.
+  Feet land where the route and stride put them, and can miss a short span's middle.
 - Joists run on unbroken over inner walls.
-- "Cheapest" goes by the price that is listed with each improvement. Improvements aren't combined, and
-  prices aren't worked out from quantities.
-- Motion, KB and each place's sag are rounded up to three decimals before they're judged, and the first
-  mode is rounded down. A figure that equals its limit passes. `modes_hz` is rounded up.
+- A figure that equals its limit passes. Motion, KB and each place's sag are rounded up to three decimals before
+  they're judged, and the first mode is rounded down. `modes_hz` is rounded up.
 - KB is the largest √s over a walk. With v in mm/s, a time step of h seconds and a = 5.6·π·h, each step
   sets w = ((1 − a)·w + v − previous v) / (1 + a), and then s = s + (1 − e^(−h/0.125))·(w² − s). All
   start at 0.
-- Sag is taken on every joist, at the nine inner tenth points of every span, with x rounded down to a
-  millimetre. It's also taken at both ends of every opening, on its trimmers and each joist that it cuts.
-  A place inside an opening is left out, and one on its edge counts. Between places whose rounded sags tie,
-  the smallest x wins, and then the smallest y.
-- An option's share is the largest of its seats', its first mode's (the limit over the mode) and its
-  sag's. That one governs, and ties to a millionth go in that order. The pace table, the troublesome
-  pace and the worst seat go by the seats alone.
+- For the sag, a tenth point's x is rounded down to a millimetre, and a place on an opening's edge counts.
+  Between places whose rounded sags tie, the smallest x wins, and then the smallest y.
+- The first mode's share is its limit over the mode. If shares tie to a millionth, walking governs before the
+  first mode, and that before the sag. The pace table and the worst seat go by the seats alone.
 - An empty `floor_limits` counts as none. Floor limits don't stand in for a seat's limit.
 - A first mode that rounds down to 0.000 Hz has no share, so with `min_first_mode_hz` the job is refused
   as out of all range.
-- The floor as designed is an option that costs nothing. Between equal prices, the first listed wins.
-- The troublesome pace is the one at which a seat takes up the largest share of one of its limits.
+- Between equal prices, the floor as designed wins, and then the first listed.
 - If nothing passes, the report names the option whose largest share is smallest. Shares are compared
   to a millionth, and not by the whole percentages that are printed. A tie goes to the first listed.
-- A route or a seat that only touches an opening's edge is refused too, as is one outside the floor.
-- An opening has a trimmer along each side, even against a wall. Between trimmers and the floor's
-  sides, joists are as few as possible and evenly spaced. A trimmer counts as one joist, whatever its
-  plies.
-- A trimmer's extra plies run from wall to wall, through just the spans that its opening reaches into.
-  Touching a wall isn't reaching beyond it. In other spans the trimmer is a single joist. Where openings
-  share a trimmer, each span takes the most plies among those that reach into it.
+- A seat in an opening or on its edge is refused, as is a seat or a route outside the floor.
+- An opening has a trimmer along each side even against a wall. A trimmer counts as one joist, whatever its plies.
+- A trimmer's extra plies run from wall to wall of each span that its opening reaches into. Touching a wall
+  isn't reaching beyond it.
 - Joists are refused as overlapping only if they overlap within a span. One that an opening cuts away
   from wall to wall overlaps nothing in that span.
-- A `joist_spacing_mm` may be over the design's maximum, so long as no bay is.
 - A row of bracing stops at an opening, and goes on beyond it. A row along an opening's end is whole.
   An improvement's row that lies wholly in an opening changes no figure. It's accepted, even as the only change.
 - Bracing with no rows is no bracing, which is how an improvement takes the floor's bracing out. The rows'
@@ -70,7 +59,5 @@
   trimmer, or outside it, takes the whole span.
 - If any option can't be simulated, as with too coarse a time step, the whole job is refused. The
   step that the refusal asks for suits every option.
-- The report warns if one of the first eight harmonics meets any retained mode at a pace between the
-  tested ones, and over 1% from each once it's rounded to 0.01 Hz. The warning doesn't change the result.
 - No length, and no total of the spans, may be over 1 km. That is refused as the file is read, and so
   before the area is looked at.

@@ -1,5 +1,5 @@
-// The size limit on retained modes. They're counted before any are found, so that a floor with too
-// many is refused in seconds.
+// The maximum number of retained modes. They're counted before any are found, so that a floor with
+// too many is refused in seconds.
 
 import ./eigen { Structure }
 import ./floor { Floor }
