@@ -191,6 +191,7 @@ pub fn Floor.joists_with_timber(self) -> List<Position> {
   prove lines.is_sorted()
   prove every opening in @openings { opening.y_mm + opening.width_mm <= @width_mm }
   prove @has_timber_at(@width_mm)
+  length_mm = @length_mm()
   var ys = List<Position>()
   for at, y in lines {
     invariant every other: Position {
@@ -207,7 +208,7 @@ pub fn Floor.joists_with_timber(self) -> List<Position> {
         and (ys[ys.size - 1] == lines[at - 1] or @is_open_after(ys[ys.size - 1]))
     }
 
-    if not @is_cut_away(Area.along_joist(y, 0, @length_mm())) { ys.push(y) }
+    if not @is_cut_away(Area.along_joist(y, 0, length_mm)) { ys.push(y) }
   }
 
   prove ys.has(@width_mm) and ys.is_sorted()
