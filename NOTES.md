@@ -16,8 +16,8 @@
 8. The figures are those of the floor that I described. No mode of its grid below the cutoff is missed, each
    walker puts their whole weight on it, and no span is given timber for an opening that doesn't reach into it.
 9. No place that counts sags more than I'm told, wherever the seats and routes are.
-10. An option's joists and figures depend on its own floor alone. So an improvement's spacing changes no other
-    option's, and two options in a job that are the same floor get the same figures.
+10. Two options in a job that are the same floor get the same figures, and an improvement's spacing changes no
+    other option's joists or figures.
 
 ## Other rules
 - The spec's "steps too coarse" are time steps, and a walker's stride doesn't depend on the modes or spans.
